@@ -1,0 +1,99 @@
+// A Python function's signature, and how Python binds a call's arguments to it.
+
+// A default, as Python source. A literal means the same wherever it's written. Any other
+// expression uses the library's own names, so it can't be copied into a script.
+pub type Default = literal(Text) | expression(Text)
+
+pub type Kind = positional_only | positional_or_keyword | keyword_only
+pub data Parameter { name: Text, kind: Kind = :positional_or_keyword, default: Default? = none }
+
+pub data Signature {
+  parameters: List<Parameter>,   // As in Python, the keyword-only ones come last.
+  var_positional: Text? = none,  // the name of *args
+  var_keyword: Text? = none,     // the name of **kwargs
+}
+
+// How an argument is passed. `unpacked` is a `*` or `**` whose contents aren't known.
+pub type Passing = positional | keyword(Text) | unpacked
+
+// Where an argument ends up: in a parameter, at an index of *args, or under a key of **kwargs.
+pub type Slot = named(Text) | extra_position(Int) | extra_keyword(Text)
+
+// Why a call can't be bound.
+pub type Misfit = unpacks | too_many | unknown_keyword(Text) | repeated | missing(Text)
+
+// Python's rule for where the argument at this position of a call ends up.
+pub spec fn reaches(signature: Signature, position: Int, passing: Passing, slot: Slot) -> Bool {
+  parameters = signature.parameters
+  positions = parameters.count(parameter => parameter.kind != :keyword_only)
+  match (passing, slot) {
+    (:positional, :named(name)) => 0 <= position < positions and parameters[position].name == name
+    (:positional, :extra_position(index)) =>
+      signature.var_positional is not none and index >= 0 and position == positions + index
+    (:keyword(keyword), :named(name)) => keyword == name and has_keyword(signature, name)
+    (:keyword(keyword), :extra_keyword(key)) =>
+      signature.var_keyword is not none and keyword == key and not has_keyword(signature, key)
+    else => false
+  }
+}
+
+pub spec fn has_keyword(signature: Signature, name: Str) -> Bool {
+  any parameter in signature.parameters {
+    parameter.name == name and parameter.kind != :positional_only
+  }
+}
+
+pub fn Signature.parameter(self, name: Str) -> Parameter? {
+  @parameters.first_where(parameter => parameter.name == name)
+}
+
+pub fn Signature.slot_at(self, position: Size) -> Slot? {
+  claim if result is some(slot) { reaches(self, position, :positional, slot) }
+
+  positions = @parameters.count(parameter => parameter.kind != :keyword_only)
+  if position < positions { return :named(@parameters[position].name) }
+  if @var_positional is none { none } else { :extra_position(position - positions) }
+}
+
+pub fn Signature.slot_for(self, keyword: Str) -> Slot? {
+  if @parameters.any(
+    parameter => parameter.name == keyword and parameter.kind != :positional_only
+  ) {
+    return :named(keyword)
+  }
+
+  if @var_keyword is none { none } else { :extra_keyword(keyword) }
+}
+
+// Returns the slot of each argument, or fails where Python would raise a TypeError.
+pub fn Signature.bind(self, call: [Passing]) -> List<Slot> {
+  claim if call.has(:unpacked) { fails }
+  claim if succeeds {
+    result.size == call.size and every at, slot in result { reaches(self, at, call[at], slot) }
+  }
+
+  if call.has(:unpacked) { fail Misfit.unpacks }
+
+  var slots = List<Slot>()
+  for position, passing in call {
+    invariant slots.size == position
+    invariant every at, slot in slots { reaches(self, at, call[at], slot) }
+
+    slot = if passing is :keyword(keyword) {
+      @slot_for(keyword) else fail Misfit.unknown_keyword(keyword)
+    } else {
+      @slot_at(position) else fail Misfit.too_many
+    }
+
+    if slots.has(slot) { fail Misfit.repeated }
+    slots.push(slot)
+  }
+
+  for parameter in @parameters {
+    if parameter.default is none and not slots.has(:named(parameter.name)) {
+      fail Misfit.missing(parameter.name)
+    }
+  }
+
+  slots
+}
