@@ -65,6 +65,18 @@ pub fn Signature.slot_for(self, keyword: Str) -> Slot? {
   if @var_keyword is none { none } else { :extra_keyword(keyword) }
 }
 
+// Returns none for a slot that can only be reached by position.
+pub fn Signature.keyword_for(self, slot: Slot) -> Text? {
+  claim if result is some(keyword) {
+    every position: Int { reaches(self, position, :keyword(keyword), slot) }
+  }
+
+  match slot {
+    :named(keyword) | :extra_keyword(keyword) if @slot_for(keyword) == slot => keyword
+    else => none
+  }
+}
+
 // Returns the slot of each argument, or fails where Python would raise a TypeError.
 pub fn Signature.bind(self, call: [Passing]) -> List<Slot> {
   claim if call.has(:unpacked) { fails }

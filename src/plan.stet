@@ -1,0 +1,260 @@
+// Decides which arguments a call passes under the new signature, how, and in what order.
+//
+// Arguments stay in the order they were written, and get a keyword where their position no longer
+// fits. They only move when the new signature takes one of them by position alone.
+import ./change { Change, is_same_parameter, means_the_same }
+import ./signature { Default, Misfit, Passing, Signature, Slot, reaches }
+
+// What evaluating an argument does. Whatever isn't a literal or a plain variable may run code.
+pub type Effect = constant | reads_variable | runs_code
+
+pub data Argument { passing: Passing, effect: Effect }
+
+// What an argument of the new call holds: one of the old call's, or a default's Python source.
+pub type Value = given(Size) | default(Text)
+pub data Planned { value: Value, passing: Passing }
+
+pub type Refusal =
+  | misfit(Misfit)  // The call doesn't bind under the old signature.
+  | no_place(Slot)
+  | newly_required(Text)
+  | default_is_code(name: Text, source: Text)
+  | would_reorder
+
+// A value, and the slot of the new signature that it has to reach.
+data Delivery { value: Value, slot: Slot }
+
+// A variable counts too, since the other argument's code might assign to it.
+table can_trade_places(first: Effect, second: Effect) -> Bool {
+  :constant       | _               => true
+  _               | :constant       => true
+  :reads_variable | :reads_variable => true
+  _               | _               => false
+}
+
+// Whether an argument of the old call belongs in this slot of the new signature.
+spec fn belongs(change: Change, call: [Argument], index: Int, to: Slot) -> Bool {
+  0 <= index < call.size and any from: Slot {
+    reaches(change.before, index, call[index].passing, from) and means_the_same(change, from, to)
+  }
+}
+
+spec fn is_left_out(change: Change, call: [Argument], name: Text) -> Bool {
+  every index, argument in call {
+    not reaches(change.before, index, argument.passing, :named(name))
+  }
+}
+
+spec fn delivers(signature: Signature, planned: [Planned], value: Value, slot: Slot) -> Bool {
+  any position, argument in planned {
+    argument.value == value and reaches(signature, position, argument.passing, slot)
+  }
+}
+
+spec fn is_order_kept(call: [Argument], planned: [Planned]) -> Bool {
+  every later in 0..planned.size {
+    every earlier in 0..later {
+      if planned[earlier].value is :given(a)
+          and planned[later].value is :given(b)
+          and b < a < call.size {
+        (call[a].effect != :runs_code or call[b].effect == :constant)
+          and (call[b].effect != :runs_code or call[a].effect == :constant)
+      }
+    }
+  }
+}
+
+pub fn plan(change: Change, call: [Argument]) -> List<Planned> {
+  // **Same meaning.** Every argument reaches the parameter with the same meaning as before.
+  claim if succeeds {
+    every index in 0..call.size {
+      any to: Slot {
+        belongs(change, call, index, to) and delivers(change.after, result, :given(index), to)
+      }
+    }
+  }
+
+  // **Nothing lost or doubled.** Each argument is still evaluated exactly once.
+  claim if succeeds {
+    every index in 0..call.size { result.count(planned => planned.value == :given(index)) == 1 }
+  }
+
+  // **Old defaults.** A parameter that was left out still has its default, or is passed it.
+  claim if succeeds {
+    every was in change.before.parameters {
+      every now in change.after.parameters {
+        if is_left_out(change, call, was.name)
+            and change.successor(was.name) == now
+            and now.default != was.default {
+          was.default is some(:literal(source))
+            and delivers(change.after, result, :default(source), :named(now.name))
+        }
+      }
+    }
+  }
+
+  // **Order kept.** An argument that may run code only ever trades places with a constant.
+  claim if succeeds { is_order_kept(call, result) }
+
+  // **Unknown lists.** There's no plan for a call that unpacks one.
+  claim if call.any(argument => argument.passing == :unpacked) { fails }
+
+  slots = change.before.bind(call.map(argument => argument.passing)) catch misfit {
+    fail Refusal.misfit(misfit)
+  }
+
+  deliveries = given_values(change, slots) + old_defaults(change, slots)
+  check_required(change.after, deliveries)
+  planned = arrange(change.after, call, deliveries)
+  if not keeps_order(call, planned) { fail Refusal.would_reorder }
+  planned
+}
+
+spec fn times_given(deliveries: [Delivery], index: Int) -> Int {
+  deliveries.count(delivery => delivery.value is :given(given) and given == index)
+}
+
+fn given_values(change: Change, slots: [Slot]) -> List<Delivery> {
+  claim if succeeds {
+    result.size == slots.size and every index, delivery in result {
+      delivery.value == :given(index) and means_the_same(change, slots[index], delivery.slot)
+    }
+  }
+
+  claim if succeeds {
+    every index in 0..slots.size { times_given(result, index) == 1 }
+  }
+
+  var deliveries = List<Delivery>()
+  for index, from in slots {
+    slot = change.new_slot(from) else fail Refusal.no_place(from)
+    deliveries.push(Delivery { value: :given(index), slot })
+  }
+
+  deliveries
+}
+
+// The changed defaults that a call relied on, if it filled only these slots.
+fn old_defaults(change: Change, slots: [Slot]) -> List<Delivery> {
+  claim if succeeds {
+    every delivery in result { delivery.value is :default(_) }
+  }
+
+  claim if succeeds {
+    every parameter in change.before.parameters {
+      if not slots.has(:named(parameter.name))
+          and change.changed_default(parameter) is some(changed) {
+        changed.old_value is :literal(source)
+          and result.has(Delivery { value: :default(source), slot: :named(changed.name) })
+      }
+    }
+  }
+
+  var deliveries = List<Delivery>()
+  for parameter in change.before.parameters {
+    if slots.has(:named(parameter.name)) { continue }
+    changed = change.changed_default(parameter) else continue
+    value = written_out(changed.name, changed.old_value)
+    deliveries.push(Delivery { value, slot: :named(changed.name) })
+  }
+
+  deliveries
+}
+
+fn written_out(name: Str, default: Default) -> Value {
+  match default {
+    :literal(source) => :default(source)
+    :expression(source) => fail Refusal.default_is_code(name, source)
+  }
+}
+
+fn check_required(signature: Signature, deliveries: [Delivery]) {
+  for parameter in signature.parameters {
+    is_passed = deliveries.any(delivery => delivery.slot == :named(parameter.name))
+    if parameter.default is none and not is_passed { fail Refusal.newly_required(parameter.name) }
+  }
+}
+
+// Fills positions for as long as something needs or prefers one, and passes the rest by keyword.
+fn arrange(signature: Signature, call: [Argument], deliveries: [Delivery]) -> List<Planned> {
+  claim if succeeds {
+    every delivery in deliveries { delivers(signature, result, delivery.value, delivery.slot) }
+  }
+
+  claim if succeeds {
+    every index in 0..call.size {
+      result.count(planned => planned.value == :given(index)) == times_given(deliveries, index)
+    }
+  }
+
+  var planned = List<Planned>(), pending = copy deliveries
+  while wants_position(signature, call, pending, planned.size) {
+    invariant every delivery in deliveries {
+      pending.has(delivery) or delivers(signature, planned, delivery.value, delivery.slot)
+    }
+
+    invariant every index in 0..call.size {
+      planned.count(done => done.value == :given(index)) + times_given(pending, index)
+        == times_given(deliveries, index)
+    }
+
+    slot = signature.slot_at(planned.size) else panic("a slot that has no keyword has a position")
+    value = if pending.find_where(delivery => delivery.slot == slot) is some(at) {
+      pending.remove(at).value
+    } else {
+      placeholder(signature, slot)
+    }
+
+    planned.push(Planned { value, passing: :positional })
+  }
+
+  for at, delivery in pending {
+    invariant every due in deliveries {
+      pending[at..].has(due) or delivers(signature, planned, due.value, due.slot)
+    }
+
+    invariant every index in 0..call.size {
+      planned.count(done => done.value == :given(index)) + times_given(pending[at..], index)
+        == times_given(deliveries, index)
+    }
+
+    keyword = signature.keyword_for(delivery.slot) else panic("all that's left has a keyword")
+    planned.push(Planned { value: delivery.value, passing: :keyword(keyword) })
+  }
+
+  planned
+}
+
+// True if the next argument was positional and can stay so, or if any has no keyword.
+fn wants_position(
+  signature: Signature,
+  call: [Argument],
+  pending: [Delivery],
+  position: Size,
+) -> Bool {
+  next = pending.first() else return false
+  was_positional = next.value is :given(index) and call[index].passing == :positional
+  if was_positional and signature.slot_at(position) == next.slot { return true }
+  pending.any(delivery => signature.keyword_for(delivery.slot) is none)
+}
+
+// A position can't be skipped, so it's passed the default that it would have had anyway.
+fn placeholder(signature: Signature, slot: Slot) -> Value {
+  :named(name) = slot else panic("*args has no gaps")
+  default = signature.parameter(name)?.default else panic("required parameters are all passed")
+  written_out(name, default)
+}
+
+fn keeps_order(call: [Argument], planned: [Planned]) -> Bool {
+  claim if result { is_order_kept(call, planned) }
+
+  for later, second in planned {
+    for first in planned[..later] {
+      if first.value is :given(a) and second.value is :given(b) and a > b {
+        if not can_trade_places(call[a].effect, call[b].effect) { return false }
+      }
+    }
+  }
+
+  true
+}
