@@ -1,0 +1,11 @@
+// Asks Python to parse one line of a file of signatures. declarations.py answers the port.
+import ./signature { Signature }
+
+// A line gives a function's signature, or says that the name is another for a function above it.
+pub type Meaning = function(Signature) | alias(Text)
+pub data Declaration { name: Text, meaning: Meaning }
+pub data BadDeclaration { message: Text }
+
+pub port Declarations {
+  parse(line: Str) readonly -> Declaration fails BadDeclaration
+}

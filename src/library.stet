@@ -1,0 +1,135 @@
+// Reads the three files that staff provide: the old signatures, the new ones and the renames.
+import unicode
+import ./change { Change }
+import ./declarations { Declarations }
+import ./signature { Signature }
+
+// A function of the old library. It has no change if the new library lacks it.
+pub data Function { name: Text, before: Signature, change: Change? }
+
+pub fn Function.is_changed(self) -> Bool {
+  known = @change else return true
+  known.before != known.after or not known.renames.is_empty()
+}
+
+// The old library's functions by their full names, such as scope.stage.move. Each alias has an
+// entry of its own.
+pub data Library { functions: Map<Text, Function> }
+
+pub type Input = old_signatures | new_signatures | renames
+pub data BadLine { input: Input, line: Int, message: Text }
+
+// `home` is the name that an alias stands for, or else the function's own.
+data Declared { home: Text, signature: Signature }
+
+pub fn Library.read(old_text: Str, new_text: Str, renames_text: Str) -> Library {
+  before = read_signatures(:old_signatures, old_text)
+  after = read_signatures(:new_signatures, new_text)
+  renames = read_renames(renames_text, before, after)
+
+  var functions = Map<Text, Function>()
+  for name, was in before {
+    changed = after.get(name).map(now => Change {
+      before: was.signature,
+      after: now.signature,
+      renames: renames.get(was.home) else Map(),
+    })
+
+    functions[name] = Function { name, before: was.signature, change: changed }
+  }
+
+  Library { functions }
+}
+
+// The lines that aren't blank or comments, with their numbers.
+fn numbered_lines(text: Str) -> List<(Int, Str)> {
+  var lines = List<(Int, Str)>()
+  for index, line in text.trim_prefix("\u{feff}").lines() {
+    if not line.is_blank() and not line.trim().starts_with("#") {
+      lines.push((index + 1, line.trim()))
+    }
+  }
+
+  lines
+}
+
+fn read_signatures(input: Input, text: Str) -> Map<Text, Declared> {
+  var declared = Map<Text, Declared>()
+  for (line, source) in numbered_lines(text) {
+    declaration = Declarations.parse(source) catch e {
+      fail BadLine { input, line, message: e.message }
+    }
+
+    name = declaration.name
+    if declared.has(name) {
+      fail BadLine { input, line, message: "{name} is listed twice" }
+    }
+
+    // Scripts don't call these by name, so their calls would be missed without a word.
+    if name.contains(".__") and name.ends_with("__") {
+      message = "special methods aren't supported; list a constructor as module.Class(parameters)"
+      fail BadLine { input, line, message }
+    }
+
+    entry: Declared = match declaration.meaning {
+      :function(parsed) => Declared { home: name, signature: parsed }
+      :alias(home) => declared.get(home)
+        else fail BadLine { input, line, message: "{home} isn't listed above" }
+    }
+
+    declared[name] = entry
+  }
+
+  declared
+}
+
+data Rename { function: Text, from: Text, to: Text }
+
+// Reads a line such as "scope.acquire: exposure -> exposure_s".
+fn parse_rename(line: Str) -> Rename? {
+  normalized = unicode.nfkc(line.cut('#').0)  // Python spells every name in this form.
+  (function, names) = normalized.cut(':')
+  (from, to) = (try names).cut_text("->")
+  Rename { function: function.trim(), from: from.trim(), to: (try to).trim() }
+}
+
+// Returns each function's renames, under its home name so that its aliases share them.
+fn read_renames(
+  text: Str,
+  before: Map<Text, Declared>,
+  after: Map<Text, Declared>,
+) -> Map<Text, Map<Text, Text>> {
+  var by_function = Map<Text, Map<Text, Text>>()
+  for (line, source) in numbered_lines(text) {
+    rename = parse_rename(source)
+      else fail bad_rename(line, "expected module.function: old_name -> new_name")
+    Rename { function, from, to } = rename
+    was = before.get(function) else fail bad_rename(line, "{function} has no old signature")
+    now = after.get(function) else fail bad_rename(line, "{function} has no new signature")
+    if not has_name(was.signature, from) {
+      fail bad_rename(line, "the old {function} has no parameter {from}")
+    }
+
+    if not has_name(now.signature, to) {
+      fail bad_rename(line, "the new {function} has no parameter {to}")
+    }
+
+    edit renames = by_function.get_or_insert(was.home, Map())
+    if renames.has(from) { fail bad_rename(line, "{from} is renamed twice") }
+    if renames.any((_, target) => target == to) {
+      fail bad_rename(line, "two parameters are renamed to {to}")
+    }
+
+    renames[from] = to
+  }
+
+  by_function
+}
+
+fn has_name(declared: Signature, name: Str) -> Bool {
+  declared.parameter(name) is not none
+    or declared.var_positional == name
+    or declared.var_keyword == name
+}
+
+fn bad_rename(line: Int, message: Str) -> BadLine { BadLine { input: :renames, line, message } }

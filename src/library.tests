@@ -1,0 +1,63 @@
+// These tests call the real Python, in its sandbox.
+import ./signature { Parameter }
+
+fn function(read_in: Library, name: Str) -> Function {
+  read_in.functions.get(name) else panic("it's listed")
+}
+
+test "a signature is read with every kind of parameter" {
+  line = `scope.f(a, b: int = 0x10, /, c=Mode.FAST, *rest, d, e="#", **tags) -> None  # a comment`
+  expect function(Library.read("\u{feff}# Version 1\r\n\r\n{line}\r\n", "", ""), "scope.f").before
+    == Signature {
+      parameters: [
+        Parameter { name: "a", kind: :positional_only },
+        Parameter { name: "b", kind: :positional_only, default: :literal("16") },
+        Parameter { name: "c", default: :expression("Mode.FAST") },
+        Parameter { name: "d", kind: :keyword_only },
+        Parameter { name: "e", kind: :keyword_only, default: :literal("'#'") },
+      ],
+      var_positional: "rest",
+      var_keyword: "tags",
+    }
+}
+
+test "a default's spelling isn't a change, but its type is" {
+  expect not function(Library.read("m.f(a=1.0)", "m.f(a = 1.00)", ""), "m.f").is_changed()
+  expect function(Library.read("m.f(a=1)", each("m.f(a=1.0)", "m.f(a=True)", ""), ""), "m.f")
+    .is_changed()
+}
+
+test "an alias shares its function's signature and renames" {
+  read_in = Library.read(
+    "m.s.f(x)\nm.g = m.s.f",
+    "m.s.f(x_\u{b5}m)\nm.g = m.s.f",
+    "m.s.f: x -> x_\u{b5}m  # units",
+  )
+  expect function(read_in, "m.g").change?.new_slot(:named("x")) == :named("x_\u{3bc}m")
+}
+
+fn complaint(old_text: Str, renames: Str) -> Text {
+  _ = Library.read(old_text, "m.f(c, d)", renames) catch e { return "{e.line}: {e.message}" }
+  "accepted"
+}
+
+test "a mistake in the signatures is refused" {
+  expect complaint("\ndef f(a)", "").starts_with("2: expected module.function(parameters)")
+  expect complaint(each("m.f(a", "m.f(a, a)", "m.f(a=1, b)", "m.f(\0)"), "")
+    .starts_with("1: the signature isn't valid Python")
+  expect complaint("m.f(a=...)", "").starts_with("1: a default of ...")
+  expect complaint("m.C.__init__(self)", "").starts_with("1: special methods")
+  expect complaint("m.f()\nm.f(a)", "") == "2: m.f is listed twice"
+  expect complaint("m.g = m.f", "") == "1: m.f isn't listed above"
+}
+
+test "a mistake in the renames is refused" {
+  listed = "m.f(a, b)\nm.gone(a)"
+  expect complaint(listed, "m.f a c") == "1: expected module.function: old_name -> new_name"
+  expect complaint(listed, "m.g: a -> c") == "1: m.g has no old signature"
+  expect complaint(listed, "m.gone: a -> c") == "1: m.gone has no new signature"
+  expect complaint(listed, "m.f: c -> d") == "1: the old m.f has no parameter c"
+  expect complaint(listed, "m.f: a -> b") == "1: the new m.f has no parameter b"
+  expect complaint(listed, "m.f: a -> c\nm.f: a -> d") == "2: a is renamed twice"
+  expect complaint(listed, "m.f: a -> c\nm.f: b -> c") == "2: two parameters are renamed to c"
+}
