@@ -1,0 +1,113 @@
+"""Describes a call's arguments, and finds the punctuation that ast leaves out."""
+import ast
+import re
+
+from literals import is_literal
+from stet import Argument, Call, Effect, Passing, Span, Written
+
+TRIVIA = re.compile(rb"(?:[\s\\]|#[^\r\n]*)*")
+KEYWORD = re.compile(rb"[\w\x80-\xff]+")
+
+
+def in_written_order(call):
+    return sorted(call.args + call.keywords, key=lambda node: (node.lineno, node.col_offset))
+
+
+def value_of(node):
+    return node.value if isinstance(node, (ast.keyword, ast.Starred)) else node
+
+
+def effect(value):
+    if is_literal(value):
+        return Effect.constant
+
+    # Even stage.position may be a property that talks to the hardware.
+    return Effect.reads_variable if isinstance(value, ast.Name) else Effect.runs_code
+
+
+def describe(node):
+    match node:
+        case ast.Starred() | ast.keyword(arg=None):
+            return Argument(Passing.unpacked, Effect.runs_code)
+        case ast.keyword(arg=name):
+            passing = Passing.keyword(name)
+        case _:
+            passing = Passing.positional
+    return Argument(passing, effect(value_of(node)))
+
+
+class Cursor:
+    """Steps through the text between nodes, which has no strings in it to hide a bracket or a #."""
+
+    def __init__(self, source, at):
+        self.source = source
+        self.at = at
+
+    def next_token(self):
+        return TRIVIA.match(self.source.utf8, self.at).end()
+
+    def accept(self, token):
+        start = self.next_token()
+        is_there = self.source.utf8.startswith(token, start)
+        if is_there:
+            self.at = start + len(token)
+        return is_there
+
+    def expect(self, token):
+        if not self.accept(token):
+            raise AssertionError(f"expected {token} at offset {self.at}")
+
+    def separator(self, token):
+        """Passes this token, if it's next, and returns it with the spaces and comments around it."""
+        start = self.at
+        self.accept(token)
+        self.at = self.next_token()
+        return self.source.between(start, self.at)
+
+    def expression(self, node):
+        """Passes a node and the parentheses around it, and returns their span."""
+        start, depth = self.next_token(), 0
+        while self.next_token() < self.source.start(node):
+            self.expect(b"(")
+            depth += 1
+        self.at = self.source.end(node)
+        for _ in range(depth):
+            self.expect(b")")
+        return Span(start, self.at)
+
+
+def lay_out(source, call):
+    cursor = Cursor(source, source.end(call.func))
+    while cursor.accept(b")"):  # as in (scope.acquire)(1)
+        pass
+    cursor.expect(b"(")
+    span = Span(cursor.at - 1, source.end(call))
+
+    # A lone generator shares the call's parentheses.
+    if call.args and source.start(call.args[0]) == span.start:
+        inside = Span(span.start + 1, span.end - 1)
+        return Call(span, [Written(describe(call.args[0]), "", "=", inside, True)], "", False)
+
+    arguments = [read_argument(cursor, node) for node in in_written_order(call)]
+    tail = source.between(cursor.at, span.end - 1)
+    return Call(span, arguments, tail, cursor.accept(b","))
+
+
+def read_argument(cursor, node):
+    lead, equals = cursor.separator(b","), "="
+    match node:
+        case ast.Starred():
+            cursor.expect(b"*")
+        case ast.keyword(arg=None):
+            cursor.expect(b"**")
+        case ast.keyword():
+            cursor.at = KEYWORD.match(cursor.source.utf8, cursor.at).end()
+            equals = cursor.separator(b"=")
+    return read_value(cursor, node, lead, equals)
+
+
+def read_value(cursor, node, lead, equals):
+    value = value_of(node)
+    span = cursor.expression(value)
+    is_bare_walrus = isinstance(value, ast.NamedExpr) and span.start == cursor.source.start(value)
+    return Written(describe(node), lead, equals, span, is_bare_walrus)

@@ -1,0 +1,46 @@
+// What Python's ast module finds in a script. outline.py answers the port, and never runs a script.
+import ./plan { Argument }
+
+// Byte offsets into an outline's text.
+pub data Span { start: Size, end: Size } where start <= end
+
+// An argument as it's laid out in the script.
+pub data Written {
+  argument: Argument,
+  lead: Text,               // the comma, spaces and comments before it
+  equals: Text,             // what separates its keyword from its value, or would if it had one
+  value: Span,              // with any parentheses around it
+  needs_parentheses: Bool,  // a bare generator or `:=`, which can't follow a keyword
+}
+
+pub data Call {
+  span: Span,  // the parentheses, and all between them
+  arguments: List<Written>,
+  tail: Text,  // what's between the last argument and the closing parenthesis
+  has_trailing_comma: Bool,
+}
+
+pub type Role =
+  | call(Call)
+  | call_in_f_string(List<Argument>)  // Python before 3.12 can't say reliably where it is.
+  | reference                         // read without being called
+  | assigned                          // an attribute that's set or deleted
+
+// A dotted name such as scope.stage.move. It has no root if it starts with another kind of
+// expression, as `stages[0].move` does.
+pub data Use { root: Text?, attributes: List<Text>, role: Role, line: Int, at: Size }
+
+pub data Outline {
+  text: Text,  // the script, decoded, with its own line endings
+  encoding: Text,
+  uses: List<Use>,  // in the order they're written
+}
+
+pub data BadScript { message: Text }
+
+pub port Python {
+  outline(script: [u8]) readonly -> Outline fails BadScript
+
+  // Turns an edited text back into a script's bytes, if it's still valid Python.
+  encode(text: Str, encoding: Str) readonly -> List<u8> fails BadScript
+}
