@@ -1,17 +1,20 @@
 """The Python side of outline.stet."""
 import ast
+import sys
 from typing import NamedTuple
 
 from arguments import describe, in_written_order, lay_out
+from bindings import Namespace, to_scopes
 from sources import Source
-from stet import Outline, Role, Use
+from stet import Binding, Import, Origin, Outline, Role, Use
 
 
 def outline(script):
     source = Source(script)
     walk = Walk(source)
     walk.run()
-    return Outline(source.text, source.encoding, sorted(walk.uses, key=lambda use: use.at))
+    uses = sorted(walk.uses, key=lambda use: use.end)
+    return Outline(source.text, source.encoding, to_scopes(walk.namespaces), uses)
 
 
 def encode(text, encoding):
@@ -24,6 +27,7 @@ def encode(text, encoding):
 
 class Place(NamedTuple):
     """What a node is inside of."""
+    namespace: Namespace
     in_f_string: bool = False
     in_annotation: bool = False
 
@@ -34,7 +38,9 @@ class Walk:
     def __init__(self, source):
         self.source = source
         self.uses = []
-        self.pending = [(source.tree, Place())]
+        self.namespaces = [Namespace(0, None)]
+        self.top_level = set(source.tree.body)
+        self.pending = [(source.tree, Place(self.namespaces[0]))]
 
     def run(self):
         while self.pending:
@@ -54,13 +60,76 @@ class Walk:
                 self.use(node, Role.assigned, place)
             case ast.JoinedStr():
                 self.later(node.values, place._replace(in_f_string=True))
-            case ast.arg():
-                self.later([node.annotation], place._replace(in_annotation=True))
             case ast.AnnAssign():
                 self.later([node.annotation], place._replace(in_annotation=True))
                 self.later([node.target, node.value], place)
+            case ast.Import() | ast.ImportFrom():
+                self.visit_import(node, place)
+            case ast.FunctionDef() | ast.AsyncFunctionDef():
+                self.bind(place.namespace, node.name, node)
+                self.later(node.decorator_list, place)
+                self.later([node.returns], place._replace(in_annotation=True))
+                self.later(node.body, self.enter_function(node.args, place))
+            case ast.Lambda():
+                self.later([node.body], self.enter_function(node.args, place))
+            case ast.ClassDef():
+                self.bind(place.namespace, node.name, node)
+                self.later(node.decorator_list + node.bases + node.keywords, place)
+                self.later(node.body, self.enter(place, is_class=True))
+            case ast.ListComp() | ast.SetComp() | ast.GeneratorExp():
+                self.later([node.elt], self.enter_comprehension(node.generators, place))
+            case ast.DictComp():
+                self.later([node.key, node.value], self.enter_comprehension(node.generators, place))
+            case ast.NamedExpr():
+                owner = next(each for each in place.namespace.outward() if not each.is_comprehension)
+                self.bind(owner, node.target.id, node)
+                self.later([node.value], place)
+            case ast.Global():
+                place.namespace.globals += node.names
+            case ast.Nonlocal():
+                place.namespace.nonlocals += node.names
+            case ast.Name(id=name) | ast.ExceptHandler(name=str(name)) | ast.MatchAs(name=str(name)) \
+                    | ast.MatchStar(name=str(name)) | ast.MatchMapping(rest=str(name)):
+                self.bind(place.namespace, name, node)
+                self.later(ast.iter_child_nodes(node), place)
             case _:
                 self.later(ast.iter_child_nodes(node), place)
+
+    def bind(self, namespace, name, node, origin=Origin.local):
+        namespace.bindings[name].append(Binding(origin, self.source.end(node), node in self.top_level))
+
+    def visit_import(self, node, place):
+        for alias in node.names:
+            name = alias.asname or alias.name.partition(".")[0]
+            if isinstance(node, ast.Import):
+                path = alias.name if alias.asname else name
+            else:
+                module = "." * node.level + (node.module or "")
+                path = module if name == "*" else f"{module}.{alias.name}"
+
+            found = Import(path, path.partition(".")[0] in sys.stdlib_module_names)
+            self.bind(place.namespace, name, node, Origin.star(found) if name == "*" else Origin.imported(found))
+
+    def enter(self, place, **kind):
+        self.namespaces.append(Namespace(len(self.namespaces), place.namespace, **kind))
+        return place._replace(namespace=self.namespaces[-1])
+
+    def enter_function(self, parameters, place):
+        inside = self.enter(place)
+        for node in ast.iter_child_nodes(parameters):
+            if isinstance(node, ast.arg):
+                self.bind(inside.namespace, node.arg, node)
+                self.later([node.annotation], place._replace(in_annotation=True))
+            else:
+                self.later([node], place)  # A default is evaluated outside the function.
+        return inside
+
+    def enter_comprehension(self, generators, place):
+        inside = self.enter(place, is_comprehension=True)
+        for index, generator in enumerate(generators):
+            self.later([generator.iter], place if index == 0 else inside)
+            self.later([generator.target, *generator.ifs], inside)
+        return inside
 
     def role_of_call(self, call, place):
         if place.in_f_string:
@@ -79,4 +148,5 @@ class Walk:
 
         # Naming a class as a type doesn't hand it to anything that would call it.
         if not (place.in_annotation and role == Role.reference):
-            self.uses.append(Use(root, attributes, role, node.end_lineno, self.source.end(node)))
+            scope = place.namespace.index
+            self.uses.append(Use(root, attributes, role, scope, node.end_lineno, self.source.end(node)))

@@ -1,5 +1,6 @@
 // What Python's ast module finds in a script. outline.py answers the port, and never runs a script.
 import ./plan { Argument }
+import ./scopes { Scope }
 
 // Byte offsets into an outline's text.
 pub data Span { start: Size, end: Size } where start <= end
@@ -28,11 +29,12 @@ pub type Role =
 
 // A dotted name such as scope.stage.move. It has no root if it starts with another kind of
 // expression, as `stages[0].move` does.
-pub data Use { root: Text?, attributes: List<Text>, role: Role, line: Int, at: Size }
+pub data Use { root: Text?, attributes: List<Text>, role: Role, scope: Size, line: Int, end: Size }
 
 pub data Outline {
   text: Text,  // the script, decoded, with its own line endings
   encoding: Text,
+  scopes: List<Scope>,
   uses: List<Use>,  // in the order they're written
 }
 

@@ -1,0 +1,44 @@
+"""Collects the names that each scope of a script binds."""
+from collections import defaultdict
+
+from stet import Scope
+
+
+class Namespace:
+    def __init__(self, index, parent, is_class=False, is_comprehension=False):
+        self.index = index
+        self.parent = parent
+        self.is_class = is_class
+        self.is_comprehension = is_comprehension
+        self.globals = []
+        self.nonlocals = []
+        self.bindings = defaultdict(list)
+
+    def outward(self):
+        namespace = self
+        while namespace:
+            yield namespace
+            namespace = namespace.parent
+
+    def owner(self, name):
+        """The namespace that an assignment to this name here really changes."""
+        if name in self.globals:
+            return list(self.outward())[-1]
+        if name in self.nonlocals:
+            for outer in self.outward():
+                if not outer.is_class and name in outer.bindings and name not in outer.nonlocals:
+                    return outer
+        return self
+
+
+def to_scopes(namespaces):
+    for namespace in namespaces:
+        for name in list(namespace.bindings):
+            owner = namespace.owner(name)
+            if owner is not namespace:
+                owner.bindings[name] += namespace.bindings.pop(name)
+
+    return [
+        Scope(each.parent and each.parent.index, each.is_class, each.globals, dict(each.bindings))
+        for each in namespaces
+    ]

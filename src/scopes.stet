@@ -1,0 +1,48 @@
+// Python's rules for looking up a name. They ignore which branch runs, so a name may hold whatever
+// any of its bindings gave it.
+
+// The path of a relative import starts with a dot.
+pub data Import { path: Text, is_standard_library: Bool }
+
+pub type Origin =
+  | imported(Import)
+  | star(Import)  // `from path import *`, which may bind any name
+  | local         // a parameter, an assignment, a definition or anything else
+
+// `end` is where the name has been bound. A top-level statement is in no `if`, `try` or loop.
+pub data Binding { origin: Origin, end: Size, is_top_level: Bool }
+
+// An outline's first scope is the module's. A binding of a `global` or `nonlocal` name is listed in
+// the scope that owns the name.
+pub data Scope {
+  parent: Size?,
+  is_class: Bool,
+  globals: List<Text>,
+  bindings: Map<Text, List<Binding>>,  // Star imports are under "*".
+}
+
+fn Scope.bindings_of(self, name: Str) -> List<Binding> { @bindings.get(name) else [] }
+
+// Returns every binding that code in the scope `start` might see under this name.
+pub fn look_up(scopes: [Scope], start: Size, name: Str) -> List<Binding> {
+  var in_class = List<Binding>(), at = start
+  while scopes[at].parent is some(parent) {
+    scope = scopes[at]
+
+    // A method can't see its class's names.
+    if at == start or not scope.is_class {
+      if scope.globals.has(name) { break }
+      if scope.bindings.get(name) is some(bindings) {
+        if not scope.is_class { return bindings }
+
+        // Until a class's body has bound a name, it sees the module's.
+        in_class = bindings
+        break
+      }
+    }
+
+    at = parent
+  }
+
+  in_class + scopes[0].bindings_of(name) + scopes[0].bindings_of("*")
+}
