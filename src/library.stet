@@ -12,6 +12,8 @@ pub fn Function.is_changed(self) -> Bool {
   known.before != known.after or not known.renames.is_empty()
 }
 
+pub fn Function.is_method(self) -> Bool { @before.parameters.first()?.name == "self" }
+
 // The old library's functions by their full names, such as scope.stage.move. Each alias has an
 // entry of its own.
 pub data Library { functions: Map<Text, Function> }

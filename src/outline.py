@@ -63,6 +63,9 @@ class Walk:
             case ast.AnnAssign():
                 self.later([node.annotation], place._replace(in_annotation=True))
                 self.later([node.target, node.value], place)
+            case ast.Assign(targets=[ast.Name(id=name)], value=ast.Constant(value=None)):
+                # None can't be called, so `except ImportError: scope = None` casts no doubt on calls.
+                place.namespace.bindings.setdefault(name, [])
             case ast.Import() | ast.ImportFrom():
                 self.visit_import(node, place)
             case ast.FunctionDef() | ast.AsyncFunctionDef():

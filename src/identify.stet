@@ -1,0 +1,155 @@
+// Decides whether a dotted name in a script is one of the library's changed functions.
+import ./library { Function, Library }
+import ./outline { Outline, Use }
+import ./scopes { Binding, Import }
+
+pub type Identity =
+  | certainly(Function)
+  | perhaps(List<Function>)
+  | container(Text)  // a module or a class that has changed functions in it
+  | unrelated
+
+// These can't be handing on the facility's library, so np.save isn't mistaken for scope.save.
+const well_known_packages: List<Text> = [
+  "PIL", "cv2", "dask", "h5py", "imageio", "matplotlib", "numpy", "pandas", "pylab", "scipy",
+  "skimage", "tifffile", "torch", "xarray", "yaml", "zarr",
+]
+
+pub type Index {
+  functions: Map<Text, Function>,
+  paths: Set<Text> = Set(),  // every function, and every module or class around one
+  changed_containers: Set<Text> = Set(),
+  suspects: Map<Text, List<Function>> = Map(),  // changed functions by the last part of their names
+}
+
+pub fn Index.of(listed: Library) -> Index {
+  var index = Index { functions: listed.functions }
+  for name, function in listed.functions {
+    index.paths.add(name)
+    index.paths.extend(containers(name))
+    if function.is_changed() {
+      index.changed_containers.extend(containers(name))
+      index.suspects.get_or_insert(last_part(name), []).push(function)
+    }
+  }
+
+  index
+}
+
+// For a.b.c, returns a and a.b.
+fn containers(path: Str) -> List<Text> {
+  var found = List<Text>()
+  for at, byte in path.bytes {
+    if byte == '.' { found.push(path[..at]) }
+  }
+
+  found
+}
+
+fn last_part(path: Str) -> Str { path.cut_last('.').1 else path }
+
+// Returns the identity of each of a script's uses.
+pub fn Index.identify(self, script: Outline) -> List<Identity> {
+  // After `scope.acquire = wrapper`, a call of scope.acquire may not be the library's.
+  var replaced = Set<Text>()
+  for use in script.uses {
+    if use.role == :assigned {
+      replaced.extend(@readings(script, use).filter_map(reading => reading?.path))
+    }
+  }
+
+  script.uses.map(use => @identity(use, @readings(script, use), replaced))
+}
+
+fn Index.identity(self, use: Use, readings: [Import?], replaced: Set<Text>) -> Identity {
+  if readings is [some(only)] and @functions.get(only.path) is some(function) {
+    if not function.is_changed() { return :unrelated }
+    is_replaced = replaced.has(only.path) or containers(only.path).any(outer => replaced.has(outer))
+    if not is_replaced { return :certainly(function) }
+  }
+
+  candidates = readings.flat_map(reading => @candidates(use, reading))
+  if not candidates.is_empty() { return :perhaps(candidates) }
+
+  for reading in readings {
+    if reading is some(found) and @changed_containers.has(found.path) {
+      return :container(found.path)
+    }
+  }
+
+  :unrelated
+}
+
+// The changed functions that one reading of a use might be.
+fn Index.candidates(self, use: Use, reading: Import?) -> List<Function> {
+  if reading is some(found) and @functions.get(found.path) is some(function) {
+    return if function.is_changed() { [function] } else { [] }
+  }
+
+  if use.role == :assigned { return [] }
+
+  // Another module may have imported the function from the library.
+  if reading is some(found) {
+    if is_independent(found) { return [] }
+    return @suspects.get(last_part(found.path)) else []
+  }
+
+  // An unknown object may be one of the library's objects, or one of its modules.
+  attribute = use.attributes.last() else return []
+  namesakes = @suspects.get(attribute) else return []
+  namesakes.filter(function => function.is_method() or use.role != :reference)
+}
+
+fn is_independent(from: Import) -> Bool {
+  from.is_standard_library or well_known_packages.has(from.path.cut('.').0)
+}
+
+// Returns each full path that a use may stand for, and none if it may start from a value that
+// wasn't imported.
+fn Index.readings(self, script: Outline, use: Use) -> List<Import?> {
+  root = use.root else return [none]
+  written = scopes.look_up(script.scopes, use.scope, root)
+  bindings = written.map(binding => @resolve_star(binding, root))
+  suffix = use.attributes.map(attribute => ".{attribute}").join("")
+
+  var readings = List<Import?>()
+  for at, binding in bindings {
+    if written[at].origin is :star(_) and bindings.any(later => overwrites(later, binding, use)) {
+      continue
+    }
+
+    match binding.origin {
+      :imported(from) => readings.push_unique(Import { ..from, path: from.path + suffix })
+      :local => readings.push_unique(none)
+      :star(from) => if not bindings.any(other => @rules_out_star(other, from, root)) {
+        readings.push_unique(Import { ..from, path: "{from.path}.{root}{suffix}" })
+      }
+    }
+  }
+
+  // Until it's bound, a name is a builtin, or comes from the program that runs the script.
+  is_early = use.scope == 0 and bindings.all(binding => use.end < binding.end)
+  if is_early or bindings.is_empty() { readings.push_unique(none) }
+  readings
+}
+
+// A star import from the library is an ordinary import of each name that the signatures list.
+fn Index.resolve_star(self, binding: Binding, name: Str) -> Binding {
+  if binding.origin is :star(from) and @paths.has("{from.path}.{name}") {
+    return Binding { ..binding, origin: :imported(Import { ..from, path: "{from.path}.{name}" }) }
+  }
+
+  binding
+}
+
+// Whether a binding is sure to run between an earlier one and a use.
+fn overwrites(later: Binding, earlier: Binding, use: Use) -> Bool {
+  later.is_top_level and later.origin is not :star(_) and earlier.end < later.end < use.end
+}
+
+// A name that came from the library isn't replaced by a part of the library that doesn't list it.
+// Nor does a package like numpy have anything with the name of the library itself.
+fn Index.rules_out_star(self, binding: Binding, star: Import, name: Str) -> Bool {
+  :imported(from) = binding.origin else return false
+  @paths.has(from.path) and (@paths.has(star.path) or (is_independent(star) and name == from.path))
+}

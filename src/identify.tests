@@ -1,0 +1,64 @@
+import ./outline { Python }
+
+// Identifies a script's last dotted name. Every function here has changed, apart from home.
+fn last_use(script: Str) -> Text {
+  before = "scope.save(a)\nscope.stage.move(a)\nscope.Camera.snap(self)\nscope.home()"
+  index = Index.of(Library.read(before, "scope.home()", ""))
+  match index.identify(Python.outline(script)).last() else panic("the script has a name") {
+    :certainly(function) => function.name
+    :perhaps(functions) => "perhaps {functions[0].name}"
+    :container(path) => "holds {path}"
+    :unrelated => "unrelated"
+  }
+}
+
+test "a function is recognized under any import alias" {
+  expect last_use(
+    each(
+      "import scope\nscope.stage.move()",
+      "import scope.stage as st\nst.move()",
+      "from scope import stage as s\ns.move()",
+      "from scope.stage import move as go\ngo()",
+      "from scope import *\nstage.move()",
+      "from helpers import *\nfrom scope.stage import *\nfrom scope import *\nmove()",
+      "import scope\nfrom numpy import *\nscope.stage.move()",
+      "try: import scope\nexcept ImportError: scope = None\nscope.stage.move()",
+    )
+  ) == "scope.stage.move"
+}
+
+test "a name that could be something else is in doubt" {
+  expect last_use(
+    each(
+      "try: import scope\nexcept ImportError: import simulator as scope\nscope.save()",
+      "from scope import save\nif dry: save = print\nsave()",
+      "from scope import save\nfrom numpy import *\nsave()",
+      "from numpy import *\nif real: from scope import save\nsave()",
+      "import scope\nfrom helpers import *\nscope.save()",
+      "import scope\nscope.save = wrapper\nscope.save()",
+      "open()\nfrom scope import save as open",
+      "from helpers import save\nsave()",
+      "from . import scope\nscope.save()",
+      "from scope.stage import *\nsave()",
+      "def run(lib): lib.save()",
+      "__import__('scope').save()",
+    )
+  ) == "perhaps scope.save"
+}
+
+expect last_use("cameras[0].snap") == "perhaps scope.Camera.snap"
+expect last_use("import scope\nlib = scope.stage") == "holds scope.stage"
+
+test "other things of the same name are left alone" {
+  expect last_use(
+    each(
+      "import scope\nscope.home()",
+      "import shutil\nshutil.move()",
+      "import numpy as np\nnp.save()",
+      "from scope import save\ndef f(save): save()",
+      "from scope import *\ndef save(): pass\nsave()",
+      "def f(options): options.save",
+      "def f(self): self.snap = 1",
+    )
+  ) == "unrelated"
+}
