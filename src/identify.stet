@@ -65,7 +65,7 @@ fn Index.identity(self, use: Use, readings: [Import?], replaced: Set<Text>) -> I
   if readings is [some(only)] and @functions.get(only.path) is some(function) {
     if not function.is_changed() { return :unrelated }
     is_replaced = replaced.has(only.path) or containers(only.path).any(outer => replaced.has(outer))
-    if not is_replaced { return :certainly(function) }
+    if use.role == :assigned or not is_replaced { return :certainly(function) }
   }
 
   candidates = readings.flat_map(reading => @candidates(use, reading))

@@ -1,0 +1,73 @@
+import ./library { Library }
+import ./outline { Python }
+
+const old_signatures = """
+  scope.acquire(channel, exposure=0.1, binning=1)
+  scope.move(x, y)
+  scope.park()
+  scope.Camera(port, gain=1)
+  scope.Camera.snap(self, ms, dark=False)
+  """
+
+const new_signatures = """
+  scope.acquire(channel, binning=2, exposure_s=0.1)
+  scope.move(y, x, /)
+  scope.Camera(port, gain=4)
+  scope.Camera.snap(self, ms, *, dark=False)
+  """
+
+fn migrated(script: Str) -> Migration {
+  listed = Library.read(old_signatures, new_signatures, "scope.acquire: exposure -> exposure_s")
+  migrate(Index.of(listed), Python.outline("import scope\n{script}"))
+}
+
+fn becomes(script: Str, expected: Str) {
+  migration = migrated(script)
+  expect migration.text == "import scope\n{expected}" and migration.findings.is_empty()
+}
+
+// Returns the one message about a script, which has to be left as it was.
+fn listed(script: Str) -> Text {
+  migration = migrated(script)
+  expect migration.text == "import scope\n{script}" and migration.findings.size == 1
+  migration.findings[0].reason.message()
+}
+
+test "reordered and renamed parameters and changed defaults are migrated" {
+  becomes("scope.acquire(c(), e())", "scope.acquire(c(), exposure_s=e(), binning=1)")
+  becomes(
+    "scope.acquire('a', binning=3, exposure=1)",
+    "scope.acquire('a', binning=3, exposure_s=1)",
+  )
+  becomes("scope.move(a, b)", "scope.move(b, a)")
+  becomes("cam: scope.Camera = scope.Camera(0)", "cam: scope.Camera = scope.Camera(0, gain=1)")
+}
+
+test "what needs no change is neither touched nor listed" {
+  script = each(
+    "scope.acquire( 'a',binning = 1 )",
+    "'scope.move(1, 2)'  # scope.move(1, 2)",
+    "lock.acquire()",
+    "cam.snap(5)",
+  )
+
+  becomes(script, script)
+}
+
+test "calls that can't be rewritten safely are listed" {
+  expect listed(each("scope.move(*xy)", "scope.acquire('a', **options)"))
+    .contains("unpacks an unknown")
+  expect listed(each("scope.move(f(), g())", "scope.move(p.x, p.y)")).contains("side effects")
+  expect listed("scope.move(1)").contains("y is missing")
+  expect listed("scope.park()").contains("isn't in the new")
+  expect listed(`f"{scope.move(1, 2)}"`).contains("f-string")
+  expect listed("scope.move(1,  # x\n 2)").contains("comment")
+}
+
+test "uses that can't be followed are listed" {
+  expect listed(each("go = scope.move", "class Mine(scope.Camera): pass", "getattr(scope, name)"))
+    .contains("used as a value")
+  expect listed("scope.move = print") == "the script replaces it"
+  expect listed(each("cam.snap(5, True)", "Base.snap(self, 5, True)", "lib.move(*xy)"))
+    .contains("may be the library's")
+}
