@@ -1,0 +1,107 @@
+// Migrates a folder of scripts. One that can't be handled is listed, and doesn't stop the others.
+import io
+import printf
+import ./identify { Index }
+import ./migrate
+import ./outline { Outline, Python }
+import ./patch
+
+// Scripts are named by their paths below the folder.
+pub data Patch { script: Text, contents: List<u8> }
+pub data Note { script: Text, line: Int? = none, message: Text }
+
+pub data Outcome {
+  scripts_read: Int = 0,
+  calls_rewritten: Int = 0,
+  patches: List<Patch> = [],
+  for_a_person: List<Note> = [],
+}
+
+data Script { name: Text, bytes: List<u8>, outline: Outline }
+
+pub fn migrate_folder(index: Index, path: Path) -> Outcome {
+  folder = io.Folder.open_to_read(path)
+  var outcome = Outcome {}
+  for name in outcome.find_scripts(folder) {
+    script = outcome.read_script(folder, name) else continue
+    outcome.migrate_script(index, script)
+  }
+
+  outcome
+}
+
+fn Outcome.skip(edit self, name: Str, why: Str) {
+  @for_a_person.push(Note { script: name, message: "not migrated: {why}" })
+}
+
+// Hidden and installed code, such as .git or a virtual environment's, isn't a researcher's.
+fn is_searched(folder: Str) -> Bool {
+  name = folder.cut_last('/').1 else folder
+  not name.starts_with(".") and name != "site-packages"
+}
+
+fn Outcome.find_scripts(edit self, folder: io.Folder) -> List<Text> {
+  entries =
+    folder.walk(enter: below => is_searched(below), on_failure: (below, e) => @skip(below, "{e}"))
+
+  var names = List<Text>()
+  for entry in entries {
+    extension = (entry.name.cut_last('.').1 else "").lower_ascii()
+    if entry.stat.kind == :link {
+      @skip(entry.name, "links aren't followed")
+    } else if entry.stat.kind == :file and extension == "ipynb" {
+      @skip(entry.name, "notebooks aren't read")
+    } else if entry.stat.kind == :file and extension is "py" | "pyw" {
+      names.push(entry.name)
+    }
+  }
+
+  names
+}
+
+fn Outcome.read_script(edit self, folder: io.Folder, name: Str) -> Script? {
+  bytes = folder.read(name) catch e {
+    @skip(name, "{e}")
+    return none
+  }
+
+  found = Python.outline(bytes) catch e {
+    @skip(name, e.message)
+    return none
+  }
+
+  @scripts_read += 1
+  Script { name, bytes, outline: found }
+}
+
+fn Outcome.migrate_script(edit self, index: Index, script: Script) {
+  migration = migrate.migrate(index, script.outline)
+  for finding in migration.findings {
+    message = "{finding.name}: {finding.reason.message()}"
+    @for_a_person.push(Note { script: script.name, line: finding.line, message })
+  }
+
+  if migration.rewritten == 0 { return }
+  edited = Python.encode(migration.text, script.outline.encoding) catch e {
+    return @skip(script.name, "once rewritten in {script.outline.encoding}, {e.message}")
+  }
+
+  @calls_rewritten += migration.rewritten
+  @patches.push(Patch {
+    script: script.name,
+    contents: patch.between(script.name, script.bytes, edited),
+  })
+}
+
+pub fn Outcome.report(self) -> Text {
+  var report = ""
+  for note in @for_a_person.sorted_by(note => note.script[..]) {
+    place: Text = if note.line is some(line) { "{note.script}:{line}" } else { note.script }
+    report.add(printf.replace_control_chars("{place}: {note.message}") + "\n")
+  }
+
+  report.add("Read {@scripts_read.with_noun("script", "scripts")}. ")
+  report.add("Rewrote {@calls_rewritten.with_noun("call", "calls")} ")
+  report.add("in {@patches.size.with_noun("patch", "patches")}. ")
+  report + "Listed {@for_a_person.size} for a person.\n"
+}
