@@ -1,5 +1,6 @@
 """Describes a call's arguments, and finds the punctuation that ast leaves out."""
 import ast
+import keyword
 import re
 
 from literals import is_literal
@@ -88,7 +89,12 @@ def lay_out(source, call):
         inside = Span(span.start + 1, span.end - 1)
         return Call(span, [Written(describe(call.args[0]), "", "=", inside, True)], "", False)
 
-    arguments = [read_argument(cursor, node) for node in in_written_order(call)]
+    arguments, follows_keyword = [], False
+    for node in in_written_order(call):
+        written = read_argument(cursor, node)
+        arguments += read_known_items(source, node, written, follows_keyword) or [written]
+        follows_keyword = follows_keyword or isinstance(node, ast.keyword)
+
     tail = source.between(cursor.at, span.end - 1)
     return Call(span, arguments, tail, cursor.accept(b","))
 
@@ -104,6 +110,32 @@ def read_argument(cursor, node):
             cursor.at = KEYWORD.match(cursor.source.utf8, cursor.at).end()
             equals = cursor.separator(b"=")
     return read_value(cursor, node, lead, equals)
+
+
+def read_known_items(source, node, whole, follows_keyword):
+    """The arguments that *[a, b] or **{"k": v} stands for. There are none for anything else."""
+    if b"#" in source.utf8[whole.value.start:whole.value.end]:
+        return []  # Taking it apart could lose a comment.
+
+    cursor, items = Cursor(source, source.start(value_of(node)) + 1), []
+    match node:
+        # In f(k=a(), *[b()]), Python calls b first, so the written order isn't the real one.
+        case ast.Starred(ast.List(elements) | ast.Tuple(elements)) if not follows_keyword:
+            items = [read_argument(cursor, element) for element in elements]
+        case ast.keyword(None, ast.Dict(keys, values)) if all(map(can_be_keyword, keys)):
+            for key, value in zip(keys, values):
+                lead = cursor.separator(b",")
+                cursor.expression(key)
+                cursor.expect(b":")
+                items.append(read_value(cursor, ast.keyword(key.value, value), lead, "="))
+    return items and [items[0]._replace(lead=whole.lead), *items[1:]]
+
+
+def can_be_keyword(key):
+    match key:
+        case ast.Constant(str(name)):
+            return name.isascii() and name.isidentifier() and not keyword.iskeyword(name)
+    return False
 
 
 def read_value(cursor, node, lead, equals):

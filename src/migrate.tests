@@ -71,3 +71,22 @@ test "uses that can't be followed are listed" {
   expect listed(each("cam.snap(5, True)", "Base.snap(self, 5, True)", "lib.move(*xy)"))
     .contains("may be the library's")
 }
+
+test "a list or a dict that's spelled out in the call is known" {
+  becomes("scope.move(*(1, (2),))", "scope.move((2), 1)")
+  becomes(
+    "scope.acquire(*['a'], **\{'exposure': e()})",
+    "scope.acquire('a', exposure_s=e(), binning=1)",
+  )
+  becomes("scope.acquire(*['a'], binning=3)", "scope.acquire(*['a'], binning=3)")
+
+  script = each(
+    "scope.move(*[1, *rest])",
+    "scope.move(1, **\{key: 2})",
+    "scope.move(1, **\{**more})",
+    "scope.acquire(binning=b(), *[c()])",
+    "scope.move(*[  # corner\n 1, 2])",
+  )
+
+  expect listed(script).contains("unpacks an unknown")
+}
