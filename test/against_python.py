@@ -1,0 +1,160 @@
+#!/usr/bin/env python3
+"""Migrates random calls of random functions, and has Python itself judge the result.
+
+Each call is run under the old library, and after patching under the new one. The same values have
+to arrive at the parameters that mean the same, after the same side effects.
+"""
+import collections
+import inspect
+import os
+import random
+import re
+import subprocess
+from inspect import Parameter
+from pathlib import Path
+
+FUNCTIONS, CALLS = 400, 25
+NAMES = list("abcdef")
+REQUIRED = Parameter.empty
+DEFAULTS = [REQUIRED, REQUIRED, 1, 1.0, True, None, "it's µ", (1, -2)]
+KINDS = [Parameter.POSITIONAL_ONLY, Parameter.KEYWORD_ONLY] + [Parameter.POSITIONAL_OR_KEYWORD] * 3
+SEPARATOR = "\n# next\n"
+rng = random.Random(1)
+
+
+def make_signature(defaults, stars):
+    kinds = sorted(rng.choice(KINDS) for _ in defaults)
+    names = sorted(defaults, key=lambda name: (defaults[name] is not REQUIRED, rng.random()))
+    parameters = [Parameter(name, kind, default=defaults[name]) for name, kind in zip(names, kinds)]
+    return inspect.Signature(sorted(parameters + stars, key=lambda parameter: parameter.kind))
+
+
+def make_function():
+    """Returns two signatures, and the new name of each old parameter that's kept."""
+    old = {name: rng.choice(DEFAULTS) for name in rng.sample(NAMES, rng.randint(0, 4))}
+    kept = [name for name in old if rng.random() < 0.95]
+    successors = dict(zip(kept, rng.choice([kept, rng.sample(NAMES, len(kept))])))
+    new = {successors[name]: rng.choice([old[name], rng.choice(DEFAULTS)]) for name in kept}
+    if rng.random() < 0.3:
+        new["added"] = rng.choice(DEFAULTS)
+
+    stars = [Parameter("args", Parameter.VAR_POSITIONAL), Parameter("kwargs", Parameter.VAR_KEYWORD)]
+    stars = [star for star in stars if rng.random() < 0.25]
+    successors |= {star.name: star.name for star in stars}
+    return make_signature(old, stars), make_signature(new, stars), successors
+
+
+def make_value():
+    forms = ["N", "'N,)'", "(N)", "count", "tick(N)", "(tick(N)) + 0", "probe.value", "(count := N)"]
+    return rng.choice(forms).replace("N", str(rng.randrange(100, 1000)))
+
+
+def make_call(old):
+    while True:
+        positional = [make_value() for _ in range(rng.randint(0, 5))]
+        keywords = {name: make_value() for name in [*old.parameters, "added"] if rng.random() < 0.4}
+        try:
+            define(old)(*positional, **keywords)
+            break
+        except TypeError:
+            pass
+
+    if positional and rng.random() < 0.2:
+        positional = [rng.choice(["*[%s]", "*(%s,)", "*list([%s])"]) % ", ".join(positional)]
+    named = [rng.choice(["%s=%s", "%s = %s", "**{%r: %s}"]) % item for item in keywords.items()]
+    rng.shuffle(named)
+    comma = rng.choice([", ", " ,", ",\n    ", ",  # (a, b\n    "])
+    arguments = comma.join(positional + named)
+    return f"received = f({arguments}{arguments and rng.choice(['', comma])})"
+
+
+def define(signature):
+    namespace = {}
+    exec(f"def f{signature}: return locals()", namespace)
+    return namespace["f"]
+
+
+def run(call, signature):
+    """Returns what each parameter received, and the side effects in order."""
+    effects = []
+
+    def tick(label):
+        effects.append(label)
+        namespace["count"] += 1
+        return namespace["count"]
+
+    class Probe:
+        value = property(lambda _: tick("probe"))
+
+    namespace = {"f": define(signature), "count": 0, "tick": tick, "probe": Probe()}
+    exec(call, namespace)
+    return {name: repr(value) for name, value in namespace["received"].items()}, effects
+
+
+def may_be_listed(call, old, new, successors):
+    """False if keywords alone are sure to be enough."""
+    added = new.parameters.get("added")
+    return (
+        "*list" in call
+        or ("*" in call and "#" in call)
+        or len(successors) < len(old.parameters)
+        or (added and (added.default is REQUIRED or "added" in call))
+        or "kwargs" in old.parameters and any(name != to for name, to in successors.items())
+        or "kwargs" in old.parameters and "/" in str(old)
+        or any(each.kind in (each.POSITIONAL_ONLY, each.VAR_POSITIONAL) for each in new.parameters.values())
+    )
+
+
+def check(call, patched, is_listed, old, new, successors):
+    if is_listed:
+        assert patched == call and may_be_listed(call, old, new, successors)
+        return "listed"
+
+    if "*list" in call:  # It only goes unlisted if its function hasn't changed at all.
+        assert patched == call and str(old) == str(new) and list(successors) == list(successors.values())
+
+    (before, old_effects), (after, new_effects) = run(call, old), run(patched, new)
+    assert old_effects == new_effects
+    for name, value in before.items():
+        assert value == (after[successors[name]] if name in successors else repr(old.parameters[name].default))
+    if "added" in after:
+        assert after["added"] == repr(new.parameters["added"].default)
+    return "unchanged" if patched == call else "rewritten"
+
+
+def main():
+    functions = {f"f{number}": make_function() for number in range(FUNCTIONS)}
+    files = collections.defaultdict(str)
+    for name, (old, new, successors) in functions.items():
+        files["old"] += f"scope.{name}{old}\n"
+        files["new"] += f"scope.{name}{new}\n"
+        files["renames"] += "".join(f"scope.{name}: {a} -> {b}\n" for a, b in successors.items() if a != b)
+        calls = [make_call(old) for _ in range(CALLS)]
+        files[f"scripts/{name}.py"] = SEPARATOR.join([f"from scope import {name} as f", *calls])
+
+    os.mkdir("scripts")
+    for path, text in files.items():
+        Path(path).write_text(text, "utf-8")
+    command = [os.environ["PROGRAM"], *"--old old --new new --renames renames --out patches scripts".split()]
+    result = subprocess.run(command, capture_output=True, encoding="utf-8")
+    assert result.returncode == 1, result.stderr
+    subprocess.run("cat patches/*.patch | patch -s -p1 -d scripts", shell=True, check=True)
+
+    listed = set(re.findall(r"^(\w+)\.py:(\d+):", result.stdout, re.MULTILINE))
+    outcomes = collections.Counter()
+    for name, function in functions.items():
+        path, line = f"scripts/{name}.py", 3
+        calls, patched_calls = files[path].split(SEPARATOR), Path(path).read_text("utf-8").split(SEPARATOR)
+        for call, patched in zip(calls[1:], patched_calls[1:], strict=True):
+            try:
+                outcomes[check(call, patched, (name, str(line)) in listed, *function)] += 1
+            except Exception:
+                print(*function, call, patched, sep="\n")
+                raise
+            line += (call + SEPARATOR).count("\n")
+
+    print(outcomes)
+    assert outcomes["rewritten"] > outcomes["listed"] > 0
+
+
+main()
