@@ -19,14 +19,13 @@ pub data Outcome {
 
 data Script { name: Text, bytes: List<u8>, outline: Outline }
 
-pub fn migrate_folder(index: Index, path: Path) -> Outcome {
+pub fn migrate_folder(take index: Index, path: Path) -> Outcome {
   folder = io.Folder.open_to_read(path)
   var outcome = Outcome {}
-  for name in outcome.find_scripts(folder) {
-    script = outcome.read_script(folder, name) else continue
-    outcome.migrate_script(index, script)
-  }
-
+  names = outcome.find_scripts(folder)
+  scripts = names.filter_map(name => outcome.read_script(folder, name))
+  index.learn_nicknames(scripts.flat_map(script => script.outline.scopes[0].aliases()))
+  for script in scripts { outcome.migrate_script(index, script) }
   outcome
 }
 

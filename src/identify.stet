@@ -1,7 +1,7 @@
 // Decides whether a dotted name in a script is one of the library's changed functions.
 import ./library { Function, Library }
 import ./outline { Outline, Use }
-import ./scopes { Binding, Import }
+import ./scopes { Alias, Binding, Import }
 
 pub type Identity =
   | certainly(Function)
@@ -19,7 +19,8 @@ pub type Index {
   functions: Map<Text, Function>,
   paths: Set<Text> = Set(),  // every function, and every module or class around one
   changed_containers: Set<Text> = Set(),
-  suspects: Map<Text, List<Function>> = Map(),  // changed functions by the last part of their names
+  suspects: Map<Text, List<Text>> = Map(),  // changed functions' names, by their last parts
+  nicknames: Map<Text, Set<Text>> = Map(),  // the same names, by the aliases that scripts use
 }
 
 pub fn Index.of(listed: Library) -> Index {
@@ -29,11 +30,42 @@ pub fn Index.of(listed: Library) -> Index {
     index.paths.extend(containers(name))
     if function.is_changed() {
       index.changed_containers.extend(containers(name))
-      index.suspects.get_or_insert(last_part(name), []).push(function)
+      index.suspects.get_or_insert(last_part(name), []).push(name)
     }
   }
 
   index
+}
+
+// If one script says `from scope import acquire as grab`, another can import grab from it.
+pub fn Index.learn_nicknames(edit self, aliases: [Alias]) {
+  var has_grown = true
+  while has_grown {  // An alias may be of another alias.
+    has_grown = false
+    for alias in aliases {
+      for name in @reachable_as(alias.from) {
+        edit known = @nicknames.get_or_insert(alias.name, Set())
+        if not known.has(name) { has_grown = true }
+        known.add(name)
+      }
+    }
+  }
+}
+
+// The names of the changed functions that an import may lead to. If the signatures don't list it,
+// it may be in a module that imported it from the library.
+fn Index.reachable_as(self, from: Import) -> List<Text> {
+  if @functions.get(from.path) is some(function) {
+    return if function.is_changed() { [function.name] } else { [] }
+  }
+
+  if is_independent(from) { return [] }
+  name = last_part(from.path)
+  (@suspects.get(name) else []) + (@nicknames.get(name)?.keys() else [])
+}
+
+fn Index.function(self, name: Str) -> Function {
+  @functions.get(name) else panic("suspects and nicknames only name listed functions")
 }
 
 // For a.b.c, returns a and a.b.
@@ -82,21 +114,15 @@ fn Index.identity(self, use: Use, readings: [Import?], replaced: Set<Text>) -> I
 
 // The changed functions that one reading of a use might be.
 fn Index.candidates(self, use: Use, reading: Import?) -> List<Function> {
-  if reading is some(found) and @functions.get(found.path) is some(function) {
-    return if function.is_changed() { [function] } else { [] }
-  }
-
-  if use.role == :assigned { return [] }
-
-  // Another module may have imported the function from the library.
   if reading is some(found) {
-    if is_independent(found) { return [] }
-    return @suspects.get(last_part(found.path)) else []
+    if use.role == :assigned and not @functions.has(found.path) { return [] }
+    return @reachable_as(found).map(name => @function(name))
   }
 
   // An unknown object may be one of the library's objects, or one of its modules.
+  if use.role == :assigned { return [] }
   attribute = use.attributes.last() else return []
-  namesakes = @suspects.get(attribute) else return []
+  namesakes = (@suspects.get(attribute) else return []).map(name => @function(name))
   namesakes.filter(function => function.is_method() or use.role != :reference)
 }
 

@@ -58,6 +58,15 @@ test "what needs a person is listed, and the rest is still patched" with scenari
   })
 }
 
+test "a function that other scripts hand on under new names is listed" with scenarios {
+  with_tool(() => {
+    write_file("lab/a.py", "import b\nb.step(1, 2)\n")
+    write_file("lab/b.py", "from c import go as step\n")
+    write_file("lab/c.py", "from scope import move as go\n")
+    expect run_command(command).stdout.starts_with("a.py:2: scope.move: this may be the library's")
+  })
+}
+
 test "bad input stops the run before anything is written" with scenarios {
   with_tool(() => {
     expect run_command("--old old --new new --out out nowhere").exit_code == 2

@@ -21,6 +21,22 @@ pub data Scope {
   bindings: Map<Text, List<Binding>>,  // Star imports are under "*".
 }
 
+pub data Alias { name: Text, from: Import }
+
+// The imports that `as` gave another name.
+pub fn Scope.aliases(self) -> List<Alias> {
+  var aliases = List<Alias>()
+  for name, bindings in @bindings {
+    for binding in bindings {
+      if binding.origin is :imported(from) and not ".{from.path}".ends_with(".{name}") {
+        aliases.push(Alias { name, from })
+      }
+    }
+  }
+
+  aliases
+}
+
 fn Scope.bindings_of(self, name: Str) -> List<Binding> { @bindings.get(name) else [] }
 
 // Returns every binding that code in the scope `start` might see under this name.
