@@ -7,6 +7,7 @@ import system
 import ./batch
 import ./identify { Index }
 import ./library { Library }
+import ./warnings
 
 // Updates Python scripts' calls after a library's parameters are reordered, renamed or given new
 // defaults. Writes patches, and never changes a script.
@@ -63,6 +64,8 @@ fn save(out: Path, outcome: batch.Outcome) {
 // Returns whether anything needs a person.
 fn run(options: Options) -> Bool {
   listed = read_library(options)
+  for warning in warnings.about(listed) { io.print_error("migrate: warning: {warning}") }
+
   outcome = batch.migrate_folder(Index.of(listed), options.scripts.path()) catch e {
     fail Failure.bad_input("{e}")
   }

@@ -67,6 +67,13 @@ test "a function that other scripts hand on under new names is listed" with scen
   })
 }
 
+test "forgetting the renames draws a warning" with scenarios {
+  with_tool(() => {
+    expect run_command("--old old --new new --out out lab").stderr
+      == "migrate: warning: scope.move: x is assumed to be removed, and not renamed to x_um\n"
+  })
+}
+
 test "bad input stops the run before anything is written" with scenarios {
   with_tool(() => {
     expect run_command("--old old --new new --out out nowhere").exit_code == 2
