@@ -1,0 +1,19 @@
+#!/bin/sh
+# Runs the built program on a facility's worth of scripts, and on a very long and a very deep call.
+set -eu
+
+echo 'scope.scan(well, gain=1, *channels)' > old
+echo 'scope.scan(gain, well, *channels)' > new
+
+mkdir scripts
+python3 - <<'END'
+from pathlib import Path
+
+for number in range(900):
+    Path(f"scripts/{number}.py").write_text("import scope\n" + "image = scope.scan(well())\n" * 100)
+Path("scripts/long.py").write_text("import scope\nscope.scan(1, " + "2, " * 10_000 + ")")
+Path("scripts/deep.py").write_text("import scope\n" + "scope.scan(" * 150 + "0" + ")" * 150)
+END
+
+"$PROGRAM" --old old --new new --out patches scripts > report
+echo 'Read 902 scripts. Rewrote 90,151 calls in 902 patches. Listed 0 for a person.' | diff - report
