@@ -11,3 +11,17 @@
 4. A call that unpacks an unknown list or dict is left untouched.
 5. A call that may need a change and doesn't get one is listed for a person.
 6. Only calls of the library change. The rest of my script stays byte for byte, and the script itself is never written to.
+
+## Other rules
+- Arguments keep their written order, and get keywords where their positions no longer fit. They only move to reach a positional-only parameter or to make way for `*args`.
+- Anything but a literal or a plain variable might have side effects, even `stage.x`. A variable never moves past such an argument, which might assign to it.
+- A position that can't be skipped is filled with its default.
+- Defaults are compared as Python would print their source, so `0.10` is `0.1`, but `1` isn't `1.0`. A default such as `[]` is written out as a new list in each call.
+- A parameter counts as removed if another is renamed to its name and it has no rename of its own.
+- `*args` and `**kwargs` are matched by name too, so renaming one needs a line in the renames. A keyword that went to `**kwargs`, and that a new parameter would now catch, goes to a person.
+- A rename has to name a parameter of each signature. A default of `...`, a special method such as `__call__`, and a file with no old signatures are refused.
+- `from scope import *` is taken to import every name that the signatures list in `scope`. A later star import from elsewhere puts earlier names in doubt.
+- `scope = None`, as after a failed import, doesn't put `scope` in doubt.
+- A call that only may be the library's is listed if it fits the old signature and would need a change. A namesake in the standard library or a well-known package such as numpy isn't.
+- Unchanged functions, and classes named in type annotations, are never listed.
+- The report's line numbers are those of the script before it's patched.
