@@ -19,7 +19,7 @@
 - Defaults are compared as Python would print their source, so `0.10` is `0.1`, but `1` isn't `1.0`. A default such as `[]` is written out as a new list in each call.
 - A parameter counts as removed if another is renamed to its name and it has no rename of its own.
 - `*args` and `**kwargs` are matched by name too, so renaming one needs a line in the renames. A keyword that went to `**kwargs`, and that a new parameter would now catch, goes to a person.
-- A rename has to name a parameter of each signature. A default of `...`, a special method such as `__call__`, and a file with no old signatures are refused.
+- A rename has to name a parameter of each signature, and holds for all of the old function's aliases. A default of `...`, a special method such as `__call__`, and a file with no old signatures are refused.
 - `from scope import *` is taken to import every name that the signatures list in `scope`. A later star import from elsewhere puts earlier names in doubt.
 - `scope = None`, as after a failed import, doesn't put `scope` in doubt.
 - A call that only may be the library's is listed if it fits the old signature and would need a change. A namesake in the standard library or a well-known package such as numpy isn't.
