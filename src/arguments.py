@@ -114,7 +114,7 @@ def read_argument(cursor, node):
 
 def read_known_items(source, node, whole, follows_keyword):
     """The arguments that *[a, b] or **{"k": v} stands for. There are none for anything else."""
-    if b"#" in source.utf8[whole.value.start:whole.value.end]:
+    if b"#" in source.utf8[source.start(node):whole.value.end]:
         return []  # Taking it apart could lose a comment.
 
     cursor, items = Cursor(source, source.start(value_of(node)) + 1), []
@@ -134,7 +134,8 @@ def read_known_items(source, node, whole, follows_keyword):
 def can_be_keyword(key):
     match key:
         case ast.Constant(str(name)):
-            return name.isascii() and name.isidentifier() and not keyword.iskeyword(name)
+            is_reserved = keyword.iskeyword(name) or name == "__debug__"
+            return name.isascii() and name.isidentifier() and not is_reserved
     return False
 
 

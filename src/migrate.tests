@@ -86,6 +86,9 @@ test "a list or a dict that's spelled out in the call is known" {
     "scope.move(1, **\{**more})",
     "scope.acquire(binning=b(), *[c()])",
     "scope.move(*[  # corner\n 1, 2])",
+    "scope.move(*  # corner\n [1, 2])",
+    "scope.move(1, **  # corner\n \{'y': 2})",
+    "scope.move(1, **\{'__debug__': 2})",
   )
 
   expect listed(script).contains("unpacks an unknown")
