@@ -87,7 +87,7 @@ def lay_out(source, call):
     # A lone generator shares the call's parentheses.
     if call.args and source.start(call.args[0]) == span.start:
         inside = Span(span.start + 1, span.end - 1)
-        return Call(span, [Written(describe(call.args[0]), "", "=", inside, True)], "", False)
+        return Call(span, [Written(describe(call.args[0]), "", "=", inside, True)], "", None)
 
     arguments, follows_keyword = [], False
     for node in in_written_order(call):
@@ -95,8 +95,9 @@ def lay_out(source, call):
         arguments += read_known_items(source, node, written, follows_keyword) or [written]
         follows_keyword = follows_keyword or isinstance(node, ast.keyword)
 
-    tail = source.between(cursor.at, span.end - 1)
-    return Call(span, arguments, tail, cursor.accept(b","))
+    tail_start = cursor.at
+    comma = cursor.at - 1 - tail_start if cursor.accept(b",") else None
+    return Call(span, arguments, source.between(tail_start, span.end - 1), comma)
 
 
 def read_argument(cursor, node):

@@ -17,8 +17,8 @@ pub data Written {
 pub data Call {
   span: Span,  // the parentheses, and all between them
   arguments: List<Written>,
-  tail: Text,  // what's between the last argument and the closing parenthesis
-  has_trailing_comma: Bool,
+  tail: Text,             // what's between the last argument and the closing parenthesis
+  trailing_comma: Size?,  // its offset in the tail
 }
 
 pub type Role =

@@ -60,14 +60,16 @@ fn label(argument: Planned, equals: Str) -> Piece {
   if argument.passing is :keyword(keyword) { :text(keyword + equals) } else { :text("") }
 }
 
-// Adds arguments at the end. Each gets a line of its own if the last one there has.
+// Adds arguments at the end. Each gets a line of its own if the last one there has, unless that
+// one's comma is down on the line of the closing parenthesis.
 fn tail_with(call: Call, added: [Planned]) -> List<Piece> {
   var pieces = List<Piece>()
   if not added.is_empty()
       and last_indent(call) is some(indent)
-      and call.tail.find_last('\n') is some(at) {
+      and call.tail.find_last('\n') is some(at)
+      and not (call.trailing_comma is some(comma) and comma > at) {
     line_break = if call.tail[..at].ends_with("\r") { "\r\n" } else { "\n" }
-    if not call.has_trailing_comma { pieces.push(:text(",")) }
+    if call.trailing_comma is none { pieces.push(:text(",")) }
     pieces.push(:text(call.tail[..at + 1]))
     for argument in added {
       pieces.push(:text(indent))

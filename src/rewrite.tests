@@ -29,6 +29,7 @@ test "defaults follow the call's layout" {
     ("f()", "f(a=1, b=2)"),
     ("f(0,)", "f(0, a=1, b=2,)"),
     ("f(\n  0)", "f(\n  0, a=1, b=2)"),
+    ("f(\n  0\n  ,)", "f(\n  0, a=1, b=2\n  ,)"),
     ("f(\n  0,  # x\n)", "f(\n  0,  # x\n  a=1,\n  b=2,\n)"),
     ("f(\r\n\t0  # x, y\r\n )", "f(\r\n\t0,  # x, y\r\n\ta=1,\r\n\tb=2,\r\n )"),
     ("f(i for i in y)", "f((i for i in y), a=1, b=2)"),
