@@ -140,20 +140,19 @@ fn Index.readings(self, script: Outline, use: Use) -> List<Import?> {
 
   var readings = List<Import?>()
   for at, binding in bindings {
-    if written[at].origin is :star(_) and bindings.any(later => overwrites(later, binding, use)) {
-      continue
-    }
+    is_implicit = written[at].origin is :star(_) | :builtin
+    if is_implicit and bindings.any(later => overwrites(later, binding, use)) { continue }
 
     match binding.origin {
       :imported(from) => readings.push_unique(Import { ..from, path: from.path + suffix })
-      :local => readings.push_unique(none)
+      :local | :builtin => readings.push_unique(none)
       :star(from) => if not bindings.any(other => @rules_out_star(other, from, root)) {
         readings.push_unique(Import { ..from, path: "{from.path}.{root}{suffix}" })
       }
     }
   }
 
-  // Until it's bound, a name is a builtin, or comes from the program that runs the script.
+  // Until it's bound, a name may come from the program that runs the script.
   is_early = use.scope == 0 and bindings.all(binding => use.end < binding.end)
   if is_early or bindings.is_empty() { readings.push_unique(none) }
   readings

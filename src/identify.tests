@@ -46,6 +46,20 @@ test "a name that could be something else is in doubt" {
   ) == "perhaps scope.save"
 }
 
+test "a builtin's name is only the library's after an import that's sure to have run" {
+  expect last_use("from scope import save as open\ndef f(): open()") == "scope.save"
+  expect last_use("def f():\n from scope import save as open\n open()") == "scope.save"
+  expect last_use(
+    each(
+      "if real: from scope import save as open\nopen()",
+      "try: from scope import save as quit\nexcept: pass\nquit()",
+      "[open() for _ in 'ab']\nfrom scope import save as open",
+      "class C:\n open()\n from scope import save as open",
+      "@run_now\ndef f(): open()\nfrom scope import save as open",
+    )
+  ) == "perhaps scope.save"
+}
+
 expect last_use("cameras[0].snap") == "perhaps scope.Camera.snap"
 expect last_use("import scope\nlib = scope.stage") == "holds scope.stage"
 

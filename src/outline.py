@@ -1,5 +1,6 @@
 """The Python side of outline.stet."""
 import ast
+import builtins
 import sys
 from typing import NamedTuple
 
@@ -7,6 +8,8 @@ from arguments import describe, in_written_order, lay_out
 from bindings import Namespace, to_scopes
 from sources import Source
 from stet import Binding, Import, Origin, Outline, Role, Use
+
+BUILTINS = {*dir(builtins), "exit", "help", "quit"}  # The site module adds the last three.
 
 
 def outline(script):
@@ -45,6 +48,9 @@ class Walk:
     def run(self):
         while self.pending:
             self.visit(*self.pending.pop())
+
+        for name in sorted(BUILTINS.intersection(use.root for use in self.uses)):
+            self.namespaces[0].bindings[name].append(Binding(Origin.builtin, 0, False))
 
     def later(self, nodes, place):
         self.pending += [(node, place) for node in nodes if node is not None]

@@ -7,6 +7,7 @@ pub data Import { path: Text, is_standard_library: Bool }
 pub type Origin =
   | imported(Import)
   | star(Import)  // `from path import *`, which may bind any name
+  | builtin       // what a name such as `open` means until the module binds it
   | local         // a parameter, an assignment, a definition or anything else
 
 // `end` is where the name has been bound. A top-level statement is in no `if`, `try` or loop.

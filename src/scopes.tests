@@ -11,6 +11,7 @@ fn shown(origin: Origin) -> Text {
   match origin {
     :imported(from) => from.path
     :star(from) => "{from.path}.*"
+    :builtin => "builtin"
     :local => "local"
   }
 }
