@@ -48,6 +48,7 @@ test "what needs no change is neither touched nor listed" {
     "scope.acquire( 'a',binning = 1 )",
     "'scope.move(1, 2)'  # scope.move(1, 2)",
     "lock.acquire()",
+    "print(scope.move.__doc__)",
     "cam.snap(5)",
   )
 
@@ -70,6 +71,16 @@ test "uses that can't be followed are listed" {
   expect listed("scope.move = print") == "the script replaces it"
   expect listed(each("cam.snap(5, True)", "Base.snap(self, 5, True)", "lib.move(*xy)"))
     .contains("may be the library's")
+}
+
+test "a call through a special attribute is listed" {
+  script = each(
+    "scope.move.__call__(1, 2)",
+    "from scope import move\nmove.__wrapped__(1, 2)",
+    "scope.Camera.__init__(self, 0)",
+  )
+
+  expect listed(script).contains("used as a value")
 }
 
 test "a list or a dict that's spelled out in the call is known" {

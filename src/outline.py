@@ -11,6 +11,9 @@ from stet import Binding, Import, Origin, Outline, Role, Use
 
 BUILTINS = {*dir(builtins), "exit", "help", "quit"}  # The site module adds the last three.
 
+# Calling one of these attributes calls the function or the class that it's taken from.
+CALLING_ATTRIBUTES = {"__call__", "__func__", "__init__", "__new__", "__wrapped__"}
+
 
 def outline(script):
     source = Source(script)
@@ -146,12 +149,12 @@ class Walk:
         return Role.call(lay_out(self.source, call))
 
     def use(self, node, role, place):
-        base, attributes = node, []
-        while isinstance(base, ast.Attribute):
+        base, attributes, is_value = node, [], False
+        while isinstance(base, ast.Attribute) and not is_value:
             attributes.insert(0, base.attr)
-            base = base.value
+            base, is_value = base.value, base.attr in CALLING_ATTRIBUTES
 
-        root = base.id if isinstance(base, ast.Name) else None
+        root = base.id if isinstance(base, ast.Name) and not is_value else None
         if root is None:
             self.later([base], place)
 
