@@ -5,6 +5,12 @@ pub data Change {
   before: Signature,
   after: Signature,
   renames: Map<Text, Text> = Map(),  // from the old name to the new
+} where is_one_to_one(renames)
+
+fn is_one_to_one(renames: Map<Text, Text>) -> Bool {
+  every name, target in renames {
+    every other_name, other_target in renames { name == other_name or target != other_target }
+  }
 }
 
 // Two names mean the same if one was renamed to the other, or if they're equal and no rename

@@ -8,9 +8,19 @@ pub type Kind = positional_only | positional_or_keyword | keyword_only
 pub data Parameter { name: Text, kind: Kind = :positional_or_keyword, default: Default? = none }
 
 pub data Signature {
-  parameters: List<Parameter>,   // As in Python, the keyword-only ones come last.
+  parameters: List<Parameter>,
   var_positional: Text? = none,  // the name of *args
   var_keyword: Text? = none,     // the name of **kwargs
+} where is_well_formed(parameters)
+
+// As in Python, no two have the same name, and the keyword-only ones come last.
+fn is_well_formed(parameters: [Parameter]) -> Bool {
+  every later in 0..parameters.size {
+    every earlier in 0..later {
+      parameters[earlier].name != parameters[later].name
+        and (parameters[earlier].kind != :keyword_only or parameters[later].kind == :keyword_only)
+    }
+  }
 }
 
 // How an argument is passed. `unpacked` is a `*` or `**` whose contents aren't known.
@@ -41,6 +51,33 @@ pub spec fn has_keyword(signature: Signature, name: Str) -> Bool {
   any parameter in signature.parameters {
     parameter.name == name and parameter.kind != :positional_only
   }
+}
+
+pub spec fn fills(signature: Signature, call: [Passing], slot: Slot) -> Bool {
+  any at, passing in call { reaches(signature, at, passing, slot) }
+}
+
+// Python raises a TypeError unless each argument has a slot of its own, and each parameter that has
+// no default is passed.
+pub spec fn fits(signature: Signature, call: [Passing]) -> Bool {
+  all_have_slots = every at, passing in call {
+    any slot: Slot { reaches(signature, at, passing, slot) }
+  }
+
+  none_share = every later in 0..call.size {
+    every earlier in 0..later {
+      every slot: Slot {
+        not reaches(signature, earlier, call[earlier], slot)
+          or not reaches(signature, later, call[later], slot)
+      }
+    }
+  }
+
+  none_is_missing = every parameter in signature.parameters {
+    parameter.default is not none or fills(signature, call, :named(parameter.name))
+  }
+
+  all_have_slots and none_share and none_is_missing
 }
 
 pub fn Signature.parameter(self, name: Str) -> Parameter? {
@@ -79,6 +116,7 @@ pub fn Signature.keyword_for(self, slot: Slot) -> Text? {
 
 // Returns the slot of each argument, or fails where Python would raise a TypeError.
 pub fn Signature.bind(self, call: [Passing]) -> List<Slot> {
+  claim succeeds == fits(self, call)
   claim if call.has(:unpacked) { fails }
   claim if succeeds {
     result.size == call.size and every at, slot in result { reaches(self, at, call[at], slot) }
@@ -90,6 +128,9 @@ pub fn Signature.bind(self, call: [Passing]) -> List<Slot> {
   for position, passing in call {
     invariant slots.size == position
     invariant every at, slot in slots { reaches(self, at, call[at], slot) }
+    invariant every later in 0..slots.size {
+      every earlier in 0..later { slots[earlier] != slots[later] }
+    }
 
     slot = if passing is :keyword(keyword) {
       @slot_for(keyword) else fail Misfit.unknown_keyword(keyword)
