@@ -3,7 +3,9 @@
 // Arguments stay in the order they were written, and get a keyword where their position no longer
 // fits. They only move when the new signature takes one of them by position alone.
 import ./change { Change, is_same_parameter, means_the_same }
-import ./signature { Default, Misfit, Passing, Signature, Slot, reaches }
+import ./signature {
+  Default, Misfit, Passing, Signature, Slot, fills_none_twice, fits, has_slot_for_each, reaches,
+}
 
 // What evaluating an argument does. Whatever isn't a literal or a plain variable may run code.
 pub type Effect = constant | reads_variable | runs_code
@@ -51,6 +53,16 @@ spec fn delivers(signature: Signature, planned: [Planned], value: Value, slot: S
   }
 }
 
+spec fn passings(planned: [Planned]) -> [Passing] { planned.map(argument => argument.passing) }
+
+spec fn has_keywords_last(planned: [Planned]) -> Bool {
+  every later in 0..planned.size {
+    every earlier in 0..later {
+      if planned[later].passing == :positional { planned[earlier].passing == :positional }
+    }
+  }
+}
+
 spec fn is_order_kept(call: [Argument], planned: [Planned]) -> Bool {
   every later in 0..planned.size {
     every earlier in 0..later {
@@ -93,6 +105,11 @@ pub fn plan(change: Change, call: [Argument]) -> List<Planned> {
     }
   }
 
+  // **Python accepts it.** It fits the new signature, and has no positional argument after a
+  // keyword.
+  claim if succeeds { fits(change.after, passings(result)) }
+  claim if succeeds { has_keywords_last(result) }
+
   // **Order kept.** An argument that may run code only ever trades places with a constant.
   claim if succeeds { is_order_kept(call, result) }
 
@@ -112,6 +129,25 @@ pub fn plan(change: Change, call: [Argument]) -> List<Planned> {
 
 spec fn times_given(deliveries: [Delivery], index: Int) -> Int {
   deliveries.count(delivery => delivery.value is :given(given) and given == index)
+}
+
+spec fn has_distinct_slots(deliveries: [Delivery]) -> Bool {
+  every later in 0..deliveries.size {
+    every earlier in 0..later { deliveries[earlier].slot != deliveries[later].slot }
+  }
+}
+
+// Whether this passes the old value of a changed default, for a parameter that has none of the
+// slots.
+spec fn is_old_default(change: Change, slots: [Slot], delivery: Delivery) -> Bool {
+  delivery.value is :default(source)
+    and delivery.slot is :named(name)
+    and any was in change.before.parameters {
+      not slots.has(:named(was.name))
+        and was.default == :literal(source)
+        and is_same_parameter(change, was.name, name)
+        and any now in change.after.parameters { now.name == name and now.default != was.default }
+    }
 }
 
 fn given_values(change: Change, slots: [Slot]) -> List<Delivery> {
@@ -137,8 +173,10 @@ fn given_values(change: Change, slots: [Slot]) -> List<Delivery> {
 // The changed defaults that a call relied on, if it filled only these slots.
 fn old_defaults(change: Change, slots: [Slot]) -> List<Delivery> {
   claim if succeeds {
-    every delivery in result { delivery.value is :default(_) }
+    every delivery in result { is_old_default(change, slots, delivery) }
   }
+
+  claim if succeeds { has_distinct_slots(result) }
 
   claim if succeeds {
     every parameter in change.before.parameters {
@@ -151,7 +189,15 @@ fn old_defaults(change: Change, slots: [Slot]) -> List<Delivery> {
   }
 
   var deliveries = List<Delivery>()
-  for parameter in change.before.parameters {
+  for at, parameter in change.before.parameters {
+    invariant has_distinct_slots(deliveries)
+    invariant every delivery in deliveries { is_old_default(change, slots, delivery) }
+    invariant every delivery in deliveries {
+      any earlier in 0..at {
+        means_the_same(change, :named(change.before.parameters[earlier].name), delivery.slot)
+      }
+    }
+
     if slots.has(:named(parameter.name)) { continue }
     changed = change.changed_default(parameter) else continue
     value = written_out(changed.name, changed.old_value)
@@ -168,7 +214,16 @@ fn written_out(name: Str, default: Default) -> Value {
   }
 }
 
+spec fn has_required(signature: Signature, deliveries: [Delivery]) -> Bool {
+  every parameter in signature.parameters {
+    parameter.default is not none
+      or any delivery in deliveries { delivery.slot == :named(parameter.name) }
+  }
+}
+
 fn check_required(signature: Signature, deliveries: [Delivery]) {
+  claim succeeds == has_required(signature, deliveries)
+
   for parameter in signature.parameters {
     is_passed = deliveries.any(delivery => delivery.slot == :named(parameter.name))
     if parameter.default is none and not is_passed { fail Refusal.newly_required(parameter.name) }
@@ -177,6 +232,11 @@ fn check_required(signature: Signature, deliveries: [Delivery]) {
 
 // Fills positions for as long as something needs or prefers one, and passes the rest by keyword.
 fn arrange(signature: Signature, call: [Argument], deliveries: [Delivery]) -> List<Planned> {
+  proved require has_distinct_slots(deliveries), has_required(signature, deliveries)
+  claim if succeeds {
+    has_keywords_last(result) and fits(signature, passings(result))
+  }
+
   claim if succeeds {
     every delivery in deliveries { delivers(signature, result, delivery.value, delivery.slot) }
   }
@@ -189,6 +249,14 @@ fn arrange(signature: Signature, call: [Argument], deliveries: [Delivery]) -> Li
 
   var planned = List<Planned>(), pending = copy deliveries
   while wants_position(signature, call, pending, planned.size) {
+    invariant every done in planned { done.passing == :positional }
+    invariant has_slot_for_each(signature, passings(planned))
+
+    invariant has_distinct_slots(pending)
+    invariant every due in pending {
+      every position in 0..planned.size { not reaches(signature, position, :positional, due.slot) }
+    }
+
     invariant every delivery in deliveries {
       pending.has(delivery) or delivers(signature, planned, delivery.value, delivery.slot)
     }
@@ -209,6 +277,15 @@ fn arrange(signature: Signature, call: [Argument], deliveries: [Delivery]) -> Li
   }
 
   for at, delivery in pending {
+    invariant has_keywords_last(planned) and fills_none_twice(signature, passings(planned))
+    invariant has_slot_for_each(signature, passings(planned))
+
+    invariant every later in at..pending.size {
+      every position, done in planned {
+        not reaches(signature, position, done.passing, pending[later].slot)
+      }
+    }
+
     invariant every due in deliveries {
       pending[at..].has(due) or delivers(signature, planned, due.value, due.slot)
     }

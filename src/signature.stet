@@ -57,14 +57,14 @@ pub spec fn fills(signature: Signature, call: [Passing], slot: Slot) -> Bool {
   any at, passing in call { reaches(signature, at, passing, slot) }
 }
 
-// Python raises a TypeError unless each argument has a slot of its own, and each parameter that has
-// no default is passed.
-pub spec fn fits(signature: Signature, call: [Passing]) -> Bool {
-  all_have_slots = every at, passing in call {
+pub spec fn has_slot_for_each(signature: Signature, call: [Passing]) -> Bool {
+  every at, passing in call {
     any slot: Slot { reaches(signature, at, passing, slot) }
   }
+}
 
-  none_share = every later in 0..call.size {
+pub spec fn fills_none_twice(signature: Signature, call: [Passing]) -> Bool {
+  every later in 0..call.size {
     every earlier in 0..later {
       every slot: Slot {
         not reaches(signature, earlier, call[earlier], slot)
@@ -72,12 +72,15 @@ pub spec fn fits(signature: Signature, call: [Passing]) -> Bool {
       }
     }
   }
+}
 
-  none_is_missing = every parameter in signature.parameters {
-    parameter.default is not none or fills(signature, call, :named(parameter.name))
-  }
-
-  all_have_slots and none_share and none_is_missing
+// Python raises a TypeError for a call that doesn't fit.
+pub spec fn fits(signature: Signature, call: [Passing]) -> Bool {
+  has_slot_for_each(signature, call)
+    and fills_none_twice(signature, call)
+    and every parameter in signature.parameters {
+      parameter.default is not none or fills(signature, call, :named(parameter.name))
+    }
 }
 
 pub fn Signature.parameter(self, name: Str) -> Parameter? {
