@@ -2,7 +2,10 @@
 //
 // Arguments stay in the order they were written, and get a keyword where their position no longer
 // fits. They only move when the new signature takes one of them by position alone.
+part proofs/plan
+
 import ./change { Change, is_same_parameter, means_the_same }
+import ./rules { belongs, delivers, has_keywords_last, is_left_out, is_order_kept, passings }
 import ./signature {
   Default, Misfit, Passing, Signature, Slot, fills_none_twice, fits, has_slot_for_each, reaches,
 }
@@ -32,48 +35,6 @@ table can_trade_places(first: Effect, second: Effect) -> Bool {
   _               | :constant       => true
   :reads_variable | :reads_variable => true
   _               | _               => false
-}
-
-// Whether an argument of the old call belongs in this slot of the new signature.
-spec fn belongs(change: Change, call: [Argument], index: Int, to: Slot) -> Bool {
-  0 <= index < call.size and any from: Slot {
-    reaches(change.before, index, call[index].passing, from) and means_the_same(change, from, to)
-  }
-}
-
-spec fn is_left_out(change: Change, call: [Argument], name: Text) -> Bool {
-  every index, argument in call {
-    not reaches(change.before, index, argument.passing, :named(name))
-  }
-}
-
-spec fn delivers(signature: Signature, planned: [Planned], value: Value, slot: Slot) -> Bool {
-  any position, argument in planned {
-    argument.value == value and reaches(signature, position, argument.passing, slot)
-  }
-}
-
-spec fn passings(planned: [Planned]) -> [Passing] { planned.map(argument => argument.passing) }
-
-spec fn has_keywords_last(planned: [Planned]) -> Bool {
-  every later in 0..planned.size {
-    every earlier in 0..later {
-      if planned[later].passing == :positional { planned[earlier].passing == :positional }
-    }
-  }
-}
-
-spec fn is_order_kept(call: [Argument], planned: [Planned]) -> Bool {
-  every later in 0..planned.size {
-    every earlier in 0..later {
-      if planned[earlier].value is :given(a)
-          and planned[later].value is :given(b)
-          and b < a < call.size {
-        (call[a].effect != :runs_code or call[b].effect == :constant)
-          and (call[b].effect != :runs_code or call[a].effect == :constant)
-      }
-    }
-  }
 }
 
 pub fn plan(change: Change, call: [Argument]) -> List<Planned> {
@@ -125,29 +86,6 @@ pub fn plan(change: Change, call: [Argument]) -> List<Planned> {
   planned = arrange(change.after, call, deliveries)
   if not keeps_order(call, planned) { fail Refusal.would_reorder }
   planned
-}
-
-spec fn times_given(deliveries: [Delivery], index: Int) -> Int {
-  deliveries.count(delivery => delivery.value is :given(given) and given == index)
-}
-
-spec fn has_distinct_slots(deliveries: [Delivery]) -> Bool {
-  every later in 0..deliveries.size {
-    every earlier in 0..later { deliveries[earlier].slot != deliveries[later].slot }
-  }
-}
-
-// Whether this passes the old value of a changed default, for a parameter that has none of the
-// slots.
-spec fn is_old_default(change: Change, slots: [Slot], delivery: Delivery) -> Bool {
-  delivery.value is :default(source)
-    and delivery.slot is :named(name)
-    and any was in change.before.parameters {
-      not slots.has(:named(was.name))
-        and was.default == :literal(source)
-        and is_same_parameter(change, was.name, name)
-        and any now in change.after.parameters { now.name == name and now.default != was.default }
-    }
 }
 
 fn given_values(change: Change, slots: [Slot]) -> List<Delivery> {
@@ -211,13 +149,6 @@ fn written_out(name: Str, default: Default) -> Value {
   match default {
     :literal(source) => :default(source)
     :expression(source) => fail Refusal.default_is_code(name, source)
-  }
-}
-
-spec fn has_required(signature: Signature, deliveries: [Delivery]) -> Bool {
-  every parameter in signature.parameters {
-    parameter.default is not none
-      or any delivery in deliveries { delivery.slot == :named(parameter.name) }
   }
 }
 
