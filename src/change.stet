@@ -1,5 +1,5 @@
 // How one function changed: which new parameter means the same as which old one.
-import ./signature { Default, Parameter, Signature, Slot }
+import ./signature { Default, Parameter, Signature, Slot, has_slot }
 
 pub data Change {
   before: Signature,
@@ -56,7 +56,9 @@ pub fn Change.successor(self, name: Str) -> Parameter? {
 
 // Returns where an argument has to go now, or none if no place means the same.
 pub fn Change.new_slot(self, slot: Slot) -> Slot? {
-  claim if result is some(to) { means_the_same(self, slot, to) }
+  claim if result is some(to) {
+    means_the_same(self, slot, to) and (not has_slot(@before, slot) or has_slot(@after, to))
+  }
 
   is_kept = match slot {
     :named(name) => return :named((try @successor(name)).name)

@@ -5,9 +5,13 @@
 part proofs/plan
 
 import ./change { Change, is_same_parameter, means_the_same }
-import ./rules { belongs, delivers, has_keywords_last, is_left_out, is_order_kept, passings }
+import ./rules {
+  belongs, delivers, has_keywords_last, is_left_out, is_order_kept, passings, is_accounted_for,
+  is_due, is_new, must_pass, needs_default, needs_position, as_passed,
+}
 import ./signature {
   Default, Misfit, Passing, Signature, Slot, fills_none_twice, fits, has_slot_for_each, reaches,
+  forces_position, has_slot,
 }
 
 // What evaluating an argument does. Whatever isn't a literal or a plain variable may run code.
@@ -57,13 +61,18 @@ pub fn plan(change: Change, call: [Argument]) -> List<Planned> {
     every was in change.before.parameters {
       every now in change.after.parameters {
         if is_left_out(change, call, was.name)
-            and change.successor(was.name) == now
+            and is_same_parameter(change, was.name, now.name)
             and now.default != was.default {
           was.default is some(:literal(source))
             and delivers(change.after, result, :default(source), :named(now.name))
         }
       }
     }
+  }
+
+  // **Nothing made up.** Whatever else is passed is a default, with the right value and a reason.
+  claim if succeeds {
+    every position, planned in result { is_accounted_for(change, call, position, planned) }
   }
 
   // **Python accepts it.** It fits the new signature, and has no positional argument after a
@@ -77,18 +86,35 @@ pub fn plan(change: Change, call: [Argument]) -> List<Planned> {
   // **Unknown lists.** There's no plan for a call that unpacks one.
   claim if call.any(argument => argument.passing == :unpacked) { fails }
 
+  deliveries = what_is_due(change, call)
+  check_required(change.after, deliveries)
+  planned = arrange(change.after, call, deliveries)
+  if not keeps_order(call, planned) { fail Refusal.would_reorder }
+  proof old_defaults_are_due(change, call, deliveries)
+  proof nothing_is_made_up(change, call, deliveries, planned)
+  planned
+}
+
+fn what_is_due(change: Change, call: [Argument]) -> List<Delivery> {
+  claim if succeeds { lists_what_is_due(change, call, result) }
+  claim if succeeds { has_distinct_slots(result) }
+  claim if succeeds {
+    every delivery in result { has_slot(change.after, delivery.slot) }
+  }
+
   slots = change.before.bind(call.map(argument => argument.passing)) catch misfit {
     fail Refusal.misfit(misfit)
   }
 
-  deliveries = given_values(change, slots) + old_defaults(change, slots)
-  check_required(change.after, deliveries)
-  planned = arrange(change.after, call, deliveries)
-  if not keeps_order(call, planned) { fail Refusal.would_reorder }
-  planned
+  given_values(change, slots) + old_defaults(change, slots)
 }
 
 fn given_values(change: Change, slots: [Slot]) -> List<Delivery> {
+  proved require every slot in slots { has_slot(change.before, slot) }
+  claim if succeeds {
+    every delivery in result { has_slot(change.after, delivery.slot) }
+  }
+
   claim if succeeds {
     result.size == slots.size and every index, delivery in result {
       delivery.value == :given(index) and means_the_same(change, slots[index], delivery.slot)
@@ -164,6 +190,8 @@ fn check_required(signature: Signature, deliveries: [Delivery]) {
 // Fills positions for as long as something needs or prefers one, and passes the rest by keyword.
 fn arrange(signature: Signature, call: [Argument], deliveries: [Delivery]) -> List<Planned> {
   proved require has_distinct_slots(deliveries), has_required(signature, deliveries)
+  proved require every delivery in deliveries { has_slot(signature, delivery.slot) }
+  claim if succeeds { adds_only_gaps(signature, deliveries, result) }
   claim if succeeds {
     has_keywords_last(result) and fits(signature, passings(result))
   }
@@ -183,6 +211,8 @@ fn arrange(signature: Signature, call: [Argument], deliveries: [Delivery]) -> Li
     invariant every done in planned { done.passing == :positional }
     invariant has_slot_for_each(signature, passings(planned))
 
+    invariant adds_only_gaps(signature, deliveries, planned)
+    invariant every due in pending { deliveries.has(due) }
     invariant has_distinct_slots(pending)
     invariant every due in pending {
       every position in 0..planned.size { not reaches(signature, position, :positional, due.slot) }
@@ -211,6 +241,7 @@ fn arrange(signature: Signature, call: [Argument], deliveries: [Delivery]) -> Li
     invariant has_keywords_last(planned) and fills_none_twice(signature, passings(planned))
     invariant has_slot_for_each(signature, passings(planned))
 
+    invariant adds_only_gaps(signature, deliveries, planned)
     invariant every later in at..pending.size {
       every position, done in planned {
         not reaches(signature, position, done.passing, pending[later].slot)

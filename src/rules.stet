@@ -1,8 +1,8 @@
 // The terms that the claims about a call are stated in. None of them runs, and none calls the code
 // that it judges.
-import ./change { Change, means_the_same }
+import ./change { Change, is_same_parameter, means_the_same }
 import ./plan { Argument, Planned, Value }
-import ./signature { Passing, Signature, Slot, reaches }
+import ./signature { Default, Parameter, Passing, Signature, Slot, forces_position, reaches }
 
 // Whether an argument of the old call belongs in this slot of the new signature.
 pub spec fn belongs(change: Change, call: [Argument], index: Int, to: Slot) -> Bool {
@@ -23,6 +23,8 @@ pub spec fn delivers(signature: Signature, planned: [Planned], value: Value, slo
   }
 }
 
+pub spec fn as_passed(call: [Argument]) -> [Passing] { call.map(argument => argument.passing) }
+
 pub spec fn passings(planned: [Planned]) -> [Passing] { planned.map(argument => argument.passing) }
 
 pub spec fn has_keywords_last(planned: [Planned]) -> Bool {
@@ -42,6 +44,60 @@ pub spec fn is_order_kept(call: [Argument], planned: [Planned]) -> Bool {
         (call[a].effect != :runs_code or call[b].effect == :constant)
           and (call[b].effect != :runs_code or call[a].effect == :constant)
       }
+    }
+  }
+}
+
+pub spec fn is_new(change: Change, now: Parameter) -> Bool {
+  every was in change.before.parameters { not is_same_parameter(change, was.name, now.name) }
+}
+
+// Whether this is the right value for a parameter of the new signature. That's the old default if
+// the call left the parameter out, or its own default if it's new.
+pub spec fn is_due(change: Change, call: [Argument], now: Parameter, value: Default) -> Bool {
+  if is_new(change, now) { return now.default == value }
+  any was in change.before.parameters {
+    is_same_parameter(change, was.name, now.name)
+      and is_left_out(change, call, was.name)
+      and was.default == value
+  }
+}
+
+// Whether the new call has to pass something here: an argument, or a default that has changed.
+pub spec fn must_pass(change: Change, call: [Argument], slot: Slot) -> Bool {
+  (any index in 0..call.size { belongs(change, call, index, slot) })
+    or any now in change.after.parameters {
+      slot == :named(now.name)
+        and any value: Default { is_due(change, call, now, value) and now.default != value }
+    }
+}
+
+// Whether the new call has to have a positional argument here.
+pub spec fn needs_position(change: Change, call: [Argument], position: Int) -> Bool {
+  any slot: Slot {
+    must_pass(change, call, slot) and forces_position(change.after, slot, position)
+  }
+}
+
+// Whether this default has to be written out for the new signature's parameter at this index,
+// because it has changed or because its position can't be skipped.
+pub spec fn needs_default(change: Change, call: [Argument], at: Int, value: Default) -> Bool {
+  change.after.parameters.get(at) is some(now)
+    and is_due(change, call, now, value)
+    and (now.default != value or (now.kind != :keyword_only and needs_position(change, call, at)))
+}
+
+pub spec fn is_accounted_for(
+  change: Change,
+  call: [Argument],
+  position: Int,
+  planned: Planned,
+) -> Bool {
+  match planned.value {
+    :given(index) => index < call.size
+    :default(source) => any at, now in change.after.parameters {
+      reaches(change.after, position, planned.passing, :named(now.name))
+        and needs_default(change, call, at, :literal(source))
     }
   }
 }

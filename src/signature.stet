@@ -32,10 +32,19 @@ pub type Slot = named(Text) | extra_position(Int) | extra_keyword(Text)
 // Why a call can't be bound.
 pub type Misfit = unpacks | too_many | unknown_keyword(Text) | repeated | missing(Text)
 
+pub spec fn position_count(signature: Signature) -> Int {
+  claim 0 <= result <= signature.parameters.size
+  claim every at, parameter in signature.parameters {
+    (at < result) == (parameter.kind != :keyword_only)
+  }
+
+  signature.parameters.count(parameter => parameter.kind != :keyword_only)
+}
+
 // Python's rule for where the argument at this position of a call ends up.
 pub spec fn reaches(signature: Signature, position: Int, passing: Passing, slot: Slot) -> Bool {
   parameters = signature.parameters
-  positions = parameters.count(parameter => parameter.kind != :keyword_only)
+  positions = position_count(signature)
   match (passing, slot) {
     (:positional, :named(name)) => 0 <= position < positions and parameters[position].name == name
     (:positional, :extra_position(index)) =>
@@ -50,6 +59,25 @@ pub spec fn reaches(signature: Signature, position: Int, passing: Passing, slot:
 pub spec fn has_keyword(signature: Signature, name: Str) -> Bool {
   any parameter in signature.parameters {
     parameter.name == name and parameter.kind != :positional_only
+  }
+}
+
+pub spec fn has_slot(signature: Signature, slot: Slot) -> Bool {
+  match slot {
+    :named(name) => any parameter in signature.parameters { parameter.name == name }
+    :extra_position(index) => signature.var_positional is not none and index >= 0
+    :extra_keyword(key) => signature.var_keyword is not none and not has_keyword(signature, key)
+  }
+}
+
+// Whether a call can only reach this slot if it has a positional argument at this position.
+pub spec fn forces_position(signature: Signature, slot: Slot, position: Int) -> Bool {
+  match slot {
+    :named(name) => any at, parameter in signature.parameters {
+      parameter.name == name and parameter.kind == :positional_only and position <= at
+    }
+    :extra_position(index) => position <= position_count(signature) + index
+    :extra_keyword(_) => false
   }
 }
 
