@@ -58,6 +58,10 @@ pub fn Change.successor(self, name: Str) -> Parameter? {
 pub fn Change.new_slot(self, slot: Slot) -> Slot? {
   claim if result is some(to) {
     means_the_same(self, slot, to) and (not has_slot(@before, slot) or has_slot(@after, to))
+  } else {
+    every to: Slot {
+      not means_the_same(self, slot, to) or not has_slot(@after, to)
+    }
   }
 
   is_kept = match slot {

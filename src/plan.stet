@@ -7,11 +7,12 @@ part proofs/plan
 import ./change { Change, is_same_parameter, means_the_same }
 import ./rules {
   belongs, delivers, has_keywords_last, is_left_out, is_order_kept, passings, is_accounted_for,
-  is_due, is_new, must_pass, needs_default, needs_position, as_passed,
+  is_justified, must_reorder, order_matters, belongs_at, is_due, is_new, must_pass, needs_default,
+  needs_position, as_passed,
 }
 import ./signature {
   Default, Misfit, Passing, Signature, Slot, fills_none_twice, fits, has_slot_for_each, reaches,
-  forces_position, has_slot,
+  forces_position, position_count, has_slot,
 }
 
 // What evaluating an argument does. Whatever isn't a literal or a plain variable may run code.
@@ -42,6 +43,11 @@ table can_trade_places(first: Effect, second: Effect) -> Bool {
 }
 
 pub fn plan(change: Change, call: [Argument]) -> List<Planned> {
+  // Python's grammar allows no positional argument straight after a keyword.
+  require every at in 1..call.size {
+    call[at].passing != :positional or call[at - 1].passing is not :keyword(_)
+  }
+
   // **Same meaning.** Every argument reaches the parameter with the same meaning as before.
   claim if succeeds {
     every index in 0..call.size {
@@ -86,17 +92,26 @@ pub fn plan(change: Change, call: [Argument]) -> List<Planned> {
   // **Unknown lists.** There's no plan for a call that unpacks one.
   claim if call.any(argument => argument.passing == :unpacked) { fails }
 
+  // **No needless refusal.** Every call gets a plan, unless the reason that's given is true of it.
+  claim if fails refusal { is_justified(change, call, refusal) }
+  claim never panics
+  claim terminates
+
   deliveries = what_is_due(change, call)
+  proof extras_have_no_gaps(change, call, deliveries)
+  proof refusals_are_justified(change, call, deliveries)
   check_required(change.after, deliveries)
   planned = arrange(change.after, call, deliveries)
+  proof nothing_is_made_up(change, call, deliveries, planned)
+  proof moves_are_unavoidable(change, call, deliveries, planned)
   if not keeps_order(call, planned) { fail Refusal.would_reorder }
   proof old_defaults_are_due(change, call, deliveries)
-  proof nothing_is_made_up(change, call, deliveries, planned)
   planned
 }
 
 fn what_is_due(change: Change, call: [Argument]) -> List<Delivery> {
   claim if succeeds { lists_what_is_due(change, call, result) }
+  claim if fails refusal { is_justified(change, call, refusal) }
   claim if succeeds { has_distinct_slots(result) }
   claim if succeeds {
     every delivery in result { has_slot(change.after, delivery.slot) }
@@ -111,6 +126,10 @@ fn what_is_due(change: Change, call: [Argument]) -> List<Delivery> {
 
 fn given_values(change: Change, slots: [Slot]) -> List<Delivery> {
   proved require every slot in slots { has_slot(change.before, slot) }
+  claim if fails refusal {
+    refusal is :no_place(from) and slots.has(from) and rules.is_gone(change, from)
+  }
+
   claim if succeeds {
     every delivery in result { has_slot(change.after, delivery.slot) }
   }
@@ -136,6 +155,11 @@ fn given_values(change: Change, slots: [Slot]) -> List<Delivery> {
 
 // The changed defaults that a call relied on, if it filled only these slots.
 fn old_defaults(change: Change, slots: [Slot]) -> List<Delivery> {
+  claim if fails refusal {
+    refusal is :default_is_code(name, source)
+      and relied_on(change, slots, name, :expression(source))
+  }
+
   claim if succeeds {
     every delivery in result { is_old_default(change, slots, delivery) }
   }
@@ -190,7 +214,15 @@ fn check_required(signature: Signature, deliveries: [Delivery]) {
 // Fills positions for as long as something needs or prefers one, and passes the rest by keyword.
 fn arrange(signature: Signature, call: [Argument], deliveries: [Delivery]) -> List<Planned> {
   proved require has_distinct_slots(deliveries), has_required(signature, deliveries)
-  proved require every delivery in deliveries { has_slot(signature, delivery.slot) }
+  proved require are_in_range(signature, call, deliveries)
+  proved require is_in_call_order(deliveries), has_every_extra(deliveries)
+  claim if fails refusal {
+    refusal is :default_is_code(name, source) and any at, parameter in signature.parameters {
+      parameter.name == name and is_gap(signature, deliveries, at, :expression(source))
+    }
+  }
+
+  claim if succeeds { moves_only_if_forced(signature, deliveries, result) }
   claim if succeeds { adds_only_gaps(signature, deliveries, result) }
   claim if succeeds {
     has_keywords_last(result) and fits(signature, passings(result))
@@ -206,6 +238,9 @@ fn arrange(signature: Signature, call: [Argument], deliveries: [Delivery]) -> Li
     }
   }
 
+  claim never panics
+  claim terminates
+
   var planned = List<Planned>(), pending = copy deliveries
   while wants_position(signature, call, pending, planned.size) {
     invariant every done in planned { done.passing == :positional }
@@ -213,10 +248,10 @@ fn arrange(signature: Signature, call: [Argument], deliveries: [Delivery]) -> Li
 
     invariant adds_only_gaps(signature, deliveries, planned)
     invariant every due in pending { deliveries.has(due) }
-    invariant has_distinct_slots(pending)
-    invariant every due in pending {
-      every position in 0..planned.size { not reaches(signature, position, :positional, due.slot) }
-    }
+    invariant has_distinct_slots(pending) and is_in_call_order(pending)
+    invariant moves_only_if_forced(signature, deliveries, planned)
+    invariant overtakes_only_if_forced(signature, deliveries, planned, pending)
+    invariant is_none_before(signature, pending, planned.size)
 
     invariant every delivery in deliveries {
       pending.has(delivery) or delivers(signature, planned, delivery.value, delivery.slot)
@@ -227,10 +262,19 @@ fn arrange(signature: Signature, call: [Argument], deliveries: [Delivery]) -> Li
         == times_given(deliveries, index)
     }
 
+    decreases pending.size + max(signature.parameters.size - planned.size, 0)
+
     slot = signature.slot_at(planned.size) else panic("a slot that has no keyword has a position")
+    prove every delivery in deliveries {
+      if delivery.slot == slot { pending.has(delivery) }
+    }
+
     value = if pending.find_where(delivery => delivery.slot == slot) is some(at) {
       pending.remove(at).value
     } else {
+      prove every delivery in deliveries { delivery.slot != slot }
+      prove is_forced(signature, deliveries, planned.size)
+      proof gap_is_a_parameter(signature, deliveries, planned.size, slot)
       placeholder(signature, slot)
     }
 
@@ -242,6 +286,8 @@ fn arrange(signature: Signature, call: [Argument], deliveries: [Delivery]) -> Li
     invariant has_slot_for_each(signature, passings(planned))
 
     invariant adds_only_gaps(signature, deliveries, planned)
+    invariant moves_only_if_forced(signature, deliveries, planned)
+    invariant overtakes_only_if_forced(signature, deliveries, planned, pending[at..])
     invariant every later in at..pending.size {
       every position, done in planned {
         not reaches(signature, position, done.passing, pending[later].slot)
@@ -271,21 +317,44 @@ fn wants_position(
   pending: [Delivery],
   position: Size,
 ) -> Bool {
+  proved require are_in_range(signature, call, pending),
+    is_none_before(signature, pending, position)
+  claim never panics
+  claim if result {
+    is_forced(signature, pending, position)
+      or any due in pending { reaches(signature, position, :positional, due.slot) }
+  }
+
   next = pending.first() else return false
   was_positional = next.value is :given(index) and call[index].passing == :positional
   if was_positional and signature.slot_at(position) == next.slot { return true }
+  prove every due in pending {
+    if signature.keyword_for(due.slot) is none { forces_position(signature, due.slot, position) }
+  } by {
+    lies_ahead(signature, due.slot, position)
+  }
+
   pending.any(delivery => signature.keyword_for(delivery.slot) is none)
 }
 
 // A position can't be skipped, so it's passed the default that it would have had anyway.
 fn placeholder(signature: Signature, slot: Slot) -> Value {
+  proved require any parameter in signature.parameters {
+    slot == :named(parameter.name) and parameter.default is not none
+  }
+
   :named(name) = slot else panic("*args has no gaps")
   default = signature.parameter(name)?.default else panic("required parameters are all passed")
   written_out(name, default)
 }
 
 fn keeps_order(call: [Argument], planned: [Planned]) -> Bool {
-  claim if result { is_order_kept(call, planned) }
+  proved require every done in planned {
+    if done.value is :given(index) { index < call.size }
+  }
+
+  claim never panics
+  claim result == is_order_kept(call, planned)
 
   for later, second in planned {
     for first in planned[..later] {

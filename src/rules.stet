@@ -1,8 +1,10 @@
 // The terms that the claims about a call are stated in. None of them runs, and none calls the code
 // that it judges.
 import ./change { Change, is_same_parameter, means_the_same }
-import ./plan { Argument, Planned, Value }
-import ./signature { Default, Parameter, Passing, Signature, Slot, forces_position, reaches }
+import ./plan { Argument, Planned, Refusal, Value }
+import ./signature {
+  Default, Parameter, Passing, Signature, Slot, fills, fits, forces_position, has_slot, reaches,
+}
 
 // Whether an argument of the old call belongs in this slot of the new signature.
 pub spec fn belongs(change: Change, call: [Argument], index: Int, to: Slot) -> Bool {
@@ -35,14 +37,18 @@ pub spec fn has_keywords_last(planned: [Planned]) -> Bool {
   }
 }
 
+pub spec fn order_matters(first: Argument, second: Argument) -> Bool {
+  (first.effect == :runs_code and second.effect != :constant)
+    or (second.effect == :runs_code and first.effect != :constant)
+}
+
 pub spec fn is_order_kept(call: [Argument], planned: [Planned]) -> Bool {
   every later in 0..planned.size {
     every earlier in 0..later {
       if planned[earlier].value is :given(a)
           and planned[later].value is :given(b)
           and b < a < call.size {
-        (call[a].effect != :runs_code or call[b].effect == :constant)
-          and (call[b].effect != :runs_code or call[a].effect == :constant)
+        not order_matters(call[a], call[b])
       }
     }
   }
@@ -99,5 +105,44 @@ pub spec fn is_accounted_for(
       reaches(change.after, position, planned.passing, :named(now.name))
         and needs_default(change, call, at, :literal(source))
     }
+  }
+}
+
+pub spec fn is_gone(change: Change, from: Slot) -> Bool {
+  every to: Slot {
+    not means_the_same(change, from, to) or not has_slot(change.after, to)
+  }
+}
+
+pub spec fn belongs_at(change: Change, call: [Argument], index: Int, position: Int) -> Bool {
+  any to: Slot {
+    belongs(change, call, index, to) and reaches(change.after, position, :positional, to)
+  }
+}
+
+// Whether an argument has to take a position that puts it ahead of one that it mustn't pass.
+pub spec fn must_reorder(change: Change, call: [Argument]) -> Bool {
+  any later in 0..call.size {
+    any earlier in 0..later {
+      order_matters(call[earlier], call[later]) and any position: Int {
+        needs_position(change, call, position)
+          and belongs_at(change, call, later, position)
+          and every ahead in 0..position { not belongs_at(change, call, earlier, ahead) }
+      }
+    }
+  }
+}
+
+pub spec fn is_justified(change: Change, call: [Argument], refusal: Refusal) -> Bool {
+  match refusal {
+    :misfit(_) => not fits(change.before, as_passed(call))
+    :no_place(from) => fills(change.before, as_passed(call), from) and is_gone(change, from)
+    :newly_required(name) => any now in change.after.parameters {
+      now.name == name and now.default is none and is_new(change, now)
+    }
+    :default_is_code(name, source) => any at, now in change.after.parameters {
+      now.name == name and needs_default(change, call, at, :expression(source))
+    }
+    :would_reorder => must_reorder(change, call)
   }
 }

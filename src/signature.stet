@@ -117,6 +117,7 @@ pub fn Signature.parameter(self, name: Str) -> Parameter? {
 
 pub fn Signature.slot_at(self, position: Size) -> Slot? {
   claim if result is some(slot) { reaches(self, position, :positional, slot) }
+  claim (result is none) == (position >= position_count(self) and @var_positional is none)
 
   positions = @parameters.count(parameter => parameter.kind != :keyword_only)
   if position < positions { return :named(@parameters[position].name) }
