@@ -74,18 +74,30 @@ fn Outcome.read_script(edit self, folder: io.Folder, name: Str) -> Script? {
 }
 
 fn Outcome.migrate_script(edit self, index: Index, script: Script) {
+  // Each finding gets a note, and no earlier note is lost.
+  claim every finding in migrate.migrate(index, script.outline).findings {
+    any note in @for_a_person { note.script == script.name and note.line == finding.line }
+  }
+
+  claim (old @for_a_person).is_prefix_of(@for_a_person)
+
+  // A script that has edits gets a patch, or else is listed as a whole.
+  claim migrate.migrate(index, script.outline).edits.is_empty()
+    or (any made in @patches { made.script == script.name })
+    or any note in @for_a_person { note.script == script.name and note.line is none }
+
   migration = migrate.migrate(index, script.outline)
   for finding in migration.findings {
     message = "{finding.name}: {finding.reason.message()}"
     @for_a_person.push(Note { script: script.name, line: finding.line, message })
   }
 
-  if migration.rewritten == 0 { return }
+  if migration.edits.is_empty() { return }
   edited = Python.encode(migration.text, script.outline.encoding) catch e {
     return @skip(script.name, "once rewritten in {script.outline.encoding}, {e.message}")
   }
 
-  @calls_rewritten += migration.rewritten
+  @calls_rewritten += migration.edits.size
   @patches.push(Patch {
     script: script.name,
     contents: patch.between(script.name, script.bytes, edited),

@@ -1,17 +1,82 @@
 // Migrates one script: rewrites the calls that it safely can, and lists the others for a person.
+import ./change { Change }
 import ./identify { Identity, Index }
 import ./library { Function }
-import ./outline { Outline, Role }
+import ./outline { Outline, Role, Use }
 import ./plan { Argument, Planned }
 import ./reason { Reason }
 import ./rewrite { Edit }
+import ./rules { as_passed, is_justified, is_unaffected }
+import ./signature { fits }
 
 pub data Finding { line: Int, name: Text, reason: Reason }
-pub data Migration { text: Text, rewritten: Size, findings: List<Finding> }
+pub data Migration { text: Text, edits: List<Edit>, findings: List<Finding> }
 
 type Verdict = leave | rewrite(Edit) | list(name: Text, reason: Reason)
 
+// The object that a method is called on, which Python passes as its first argument.
+const receiver = Argument { passing: :positional, effect: :reads_variable }
+
+// Whether a use needs neither a change nor a person.
+spec fn may_be_left(identity: Identity, role: Role) -> Bool {
+  match identity {
+    :certainly(function) =>
+      function.change is some(change) and is_call(role) and is_unaffected(change, passed(role))
+    :perhaps(functions) => every function in functions {
+      is_call(role)
+        and is_harmless(function, passed(role))
+        and if function.is_method() { is_harmless(function, [receiver] + passed(role)) }
+    }
+    :container(_) => role != :reference
+    :unrelated => true
+  }
+}
+
+// Whether a call that may be this function's would be unaffected, or would never have worked.
+spec fn is_harmless(function: Function, call: [Argument]) -> Bool {
+  if as_passed(call).has(:unpacked) { return false }
+  not fits(function.before, as_passed(call))
+    or (function.change is some(change) and is_unaffected(change, call))
+}
+
+spec fn is_dealt_with(identity: Identity, use: Use, edits: [Edit], findings: [Finding]) -> Bool {
+  may_be_left(identity, use.role)
+    or (use.role is :call(call) and any made in edits { made.span == call.span })
+    or any finding in findings { finding.line == use.line }
+}
+
+// Whether this is a reason to list a use that's surely the function's.
+spec fn is_true_of(function: Function, role: Role, why: Reason) -> Bool {
+  match why {
+    :refused(refusal) => function.change is some(change)
+      and is_call(role)
+      and is_justified(change, passed(role), refusal)
+    :removed => function.change is none
+    :not_called => role == :reference
+    :replaced => role == :assigned
+    :in_f_string => role is :call_in_f_string(_)
+    :comment_in_the_way => role is :call(call) and rewrite.has_comment(call)
+    :in_doubt | :container_escapes => false
+  }
+}
+
+spec fn is_call(role: Role) -> Bool { role is :call(_) | :call_in_f_string(_) }
+
+spec fn passed(role: Role) -> [Argument] {
+  match role {
+    :call(call) => call.arguments.map(written => written.argument)
+    :call_in_f_string(arguments) => arguments
+    :reference | :assigned => []
+  }
+}
+
 pub fn migrate(index: Index, script: Outline) -> Migration {
+  // **Nothing missed.** Each use is edited or listed, unless it needs neither.
+  claim every at, use in script.uses {
+    index.identify(script).get(at) is some(identity)
+      and is_dealt_with(identity, use, result.edits, result.findings)
+  }
+
   var edits = List<Edit>(), findings = List<Finding>()
   for at, identity in index.identify(script) {
     use = script.uses[at]
@@ -22,7 +87,7 @@ pub fn migrate(index: Index, script: Outline) -> Migration {
     }
   }
 
-  Migration { rewritten: edits.size, text: rewrite.apply(script.text, edits), findings }
+  Migration { text: rewrite.apply(script.text, edits), edits, findings }
 }
 
 fn judge(identity: Identity, role: Role) -> Verdict {
@@ -32,6 +97,14 @@ fn judge(identity: Identity, role: Role) -> Verdict {
     identity is :certainly(_)
       and role is :call(call)
       and every written in call.arguments { written.argument.passing != :unpacked }
+  }
+
+  // **Nothing missed.** A use is only left alone if it needs no change.
+  claim if result is :leave { may_be_left(identity, role) }
+
+  // **No needless listing.** A use that's surely the library's is only listed for a true reason.
+  claim if identity is :certainly(function) and result is :list(_, why) {
+    is_true_of(function, role, why)
   }
 
   match identity {
@@ -51,8 +124,8 @@ fn judge_known(function: Function, role: Role) -> Verdict {
   change = function.change else return :list(name, :removed)
   arguments = arguments_of(role)
     else return :list(name, if role == :assigned { :replaced } else { :not_called })
-  planned = plan.plan(change, arguments) catch refusal { return :list(name, :refused(refusal)) }
-  if is_as_written(planned, arguments) { return :leave }
+  revised = revised_plan(change, arguments) catch refusal { return :list(name, :refused(refusal)) }
+  planned = revised else return :leave
 
   :call(call) = role else return :list(name, :in_f_string)
   :rewrite(Edit.of(call, planned) else return :list(name, :comment_in_the_way))
@@ -63,23 +136,41 @@ fn might_need_change(function: Function, role: Role) -> Bool {
   arguments = arguments_of(role) else return true
 
   // A method may be called on its object, or on a class with the object as an argument.
-  receiver = Argument { passing: :positional, effect: :reads_variable }
   needs_change(function, arguments)
     or (function.is_method() and needs_change(function, [receiver] + arguments))
 }
 
 // Arguments that the old signature would refuse must be meant for some other function.
 fn needs_change(function: Function, arguments: [Argument]) -> Bool {
+  claim result or is_harmless(function, arguments)
+
   _ = function.before.bind(arguments.map(argument => argument.passing)) catch misfit {
     return misfit == :unpacks
   }
 
   change = function.change else return true
-  planned = plan.plan(change, arguments) catch _ { return true }
-  not is_as_written(planned, arguments)
+  revised = revised_plan(change, arguments) catch _ { return true }
+  revised is not none
+}
+
+// Returns none if the plan is just the call as it's written.
+fn revised_plan(change: Change, arguments: [Argument]) -> List<Planned>? {
+  claim if succeeds and result is none { is_unaffected(change, arguments) }
+  claim if fails refusal { is_justified(change, arguments, refusal) }
+
+  planned = plan.plan(change, arguments)
+  if not is_as_written(planned, arguments) { return planned }
+  prove rules.passings(planned) == as_passed(arguments)
+  none
 }
 
 fn arguments_of(role: Role) -> List<Argument>? {
+  claim if result is some(arguments) {
+    is_call(role) and arguments == passed(role)
+  } else {
+    not is_call(role)
+  }
+
   match role {
     :call(call) => call.arguments.map(written => written.argument)
     :call_in_f_string(arguments) => arguments
@@ -88,6 +179,12 @@ fn arguments_of(role: Role) -> List<Argument>? {
 }
 
 fn is_as_written(planned: [Planned], arguments: [Argument]) -> Bool {
+  claim if result {
+    planned.size == arguments.size and every at, argument in arguments {
+      planned[at] == Planned { value: :given(at), passing: argument.passing }
+    }
+  }
+
   planned == List.filled_by(arguments.size, at => Planned {
     value: :given(at),
     passing: arguments[at].passing,

@@ -6,10 +6,17 @@ import ./plan { Planned }
 type Piece = text(Text) | script(Span)
 
 // Replaces a call's parentheses and all between them.
-pub type Edit { span: Span, pieces: List<Piece> }
+pub type Edit { pub readonly span: Span, pieces: List<Piece> }
+
+pub spec fn has_comment(call: Call) -> Bool {
+  call.tail.has('#')
+    or any written in call.arguments { written.lead.has('#') or written.equals.has('#') }
+}
 
 // Returns none if a comment would be lost, or would end up beside another argument.
 pub fn Edit.of(call: Call, planned: [Planned]) -> Edit? {
+  claim if result is some(made) { made.span == call.span } else { has_comment(call) }
+
   if disturbs_comment(call, planned) { return none }
 
   // The defaults after the last of the call's own arguments are laid out with its tail.
@@ -41,8 +48,8 @@ fn disturbs_comment(call: Call, planned: [Planned]) -> Bool {
     order.push(index)
   }
 
-  has_comment = call.tail.has('#') or call.arguments.any(written => written.lead.has('#'))
-  has_comment and not order.is_sorted()
+  is_commented = call.tail.has('#') or call.arguments.any(written => written.lead.has('#'))
+  is_commented and not order.is_sorted()
 }
 
 fn spelled(call: Call, argument: Planned) -> List<Piece> {

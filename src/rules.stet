@@ -146,3 +146,22 @@ pub spec fn is_justified(change: Change, call: [Argument], refusal: Refusal) -> 
     :would_reorder => must_reorder(change, call)
   }
 }
+
+// Whether a call, just as it's written, means the same under the new signature as under the old.
+pub spec fn is_unaffected(change: Change, call: [Argument]) -> Bool {
+  keeps_meanings = every index, argument in call {
+    any to: Slot {
+      belongs(change, call, index, to) and reaches(change.after, index, argument.passing, to)
+    }
+  }
+
+  keeps_defaults = every was in change.before.parameters {
+    every now in change.after.parameters {
+      if is_left_out(change, call, was.name) and is_same_parameter(change, was.name, now.name) {
+        now.default == was.default
+      }
+    }
+  }
+
+  keeps_meanings and keeps_defaults and fits(change.after, as_passed(call))
+}
