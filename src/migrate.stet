@@ -5,7 +5,7 @@ import ./library { Function }
 import ./outline { Outline, Role, Use }
 import ./plan { Argument, Planned }
 import ./reason { Reason }
-import ./rewrite { Edit }
+import ./rewrite { Edit, carries_out }
 import ./rules { as_passed, is_justified, is_unaffected }
 import ./signature { fits }
 
@@ -77,6 +77,18 @@ pub fn migrate(index: Index, script: Outline) -> Migration {
       and is_dealt_with(identity, use, result.edits, result.findings)
   }
 
+  // **Only the library's calls.** Each edit carries out the plan for a call that's surely the
+  // library's.
+  claim every made in result.edits {
+    any at, use in script.uses {
+      index.identify(script).get(at) is some(:certainly(function))
+        and function.change is some(change)
+        and use.role is :call(call)
+        and plan.plan(change, passed(use.role)) returns planned
+        and carries_out(made, call, planned)
+    }
+  }
+
   var edits = List<Edit>(), findings = List<Finding>()
   for at, identity in index.identify(script) {
     use = script.uses[at]
@@ -97,6 +109,14 @@ fn judge(identity: Identity, role: Role) -> Verdict {
     identity is :certainly(_)
       and role is :call(call)
       and every written in call.arguments { written.argument.passing != :unpacked }
+  }
+
+  // An edit carries out the call's plan.
+  claim if result is :rewrite(made) {
+    identity is :certainly(function)
+      and function.change is some(change)
+      and role is :call(call)
+      and carries_out(made, call, plan.plan(change, passed(role)))
   }
 
   // **Nothing missed.** A use is only left alone if it needs no change.
