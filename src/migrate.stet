@@ -89,6 +89,9 @@ pub fn migrate(index: Index, script: Outline) -> Migration {
     }
   }
 
+  // The text has those edits, and no other change.
+  claim result.text == rewrite.apply(script.text, result.edits)
+
   var edits = List<Edit>(), findings = List<Finding>()
   for at, identity in index.identify(script) {
     use = script.uses[at]

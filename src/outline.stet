@@ -20,6 +20,8 @@ pub data Call {
   tail: Text,             // what's between the last argument and the closing parenthesis
   trailing_comma: Size?,  // its offset in the tail
 }
+  where arguments.all(written => span.start < written.value.start and written.value.end < span.end),
+    span.start < span.end
 
 pub type Role =
   | call(Call)

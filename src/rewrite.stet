@@ -1,4 +1,6 @@
 // Turns plans into text, keeping the script's own spacing, comments and line endings.
+part proofs/rewrite
+
 import ./outline { Call, Span }
 import ./plan { Planned }
 
@@ -8,6 +10,8 @@ type Piece = punctuation(Text) | keyword(Text) | default(Text) | script(Span)
 
 // Replaces a call's parentheses and all between them.
 pub type Edit { pub readonly span: Span, pieces: List<Piece> }
+  claim @span.start < @span.end
+  claim every piece in @pieces { is_inside(piece, @span) }
 
 // Whether an edit replaces this call's parentheses with the planned keywords and values, in order,
 // and otherwise only punctuation.
@@ -82,6 +86,7 @@ fn disturbs_comment(call: Call, planned: [Planned]) -> Bool {
 
 fn spelled(call: Call, argument: Planned) -> List<Piece> {
   claim content(result) == argument_content(call, argument)
+  claim every piece in result { is_inside(piece, call.span) }
 
   match argument.value {
     :default(source) => label(argument, "=") + [Piece.default(source)]
@@ -102,6 +107,7 @@ fn label(argument: Planned, equals: Str) -> List<Piece> {
 // one's comma is down on the line of the closing parenthesis.
 fn tail_with(call: Call, added: [Planned]) -> List<Piece> {
   claim content(result) == planned_content(call, added)
+  claim every piece in result { is_inside(piece, call.span) }
 
   var pieces = List<Piece>()
   if not added.is_empty()
@@ -136,28 +142,109 @@ fn last_indent(call: Call) -> Str? {
   if indent.is_blank() { indent } else { none }
 }
 
-pub fn apply(text: Str, take edits: List<Edit>) -> Text {
-  edits.sort_by(each_edit => each_edit.span.start)
+// What a stretch of the script becomes, given the edits in the order that they start.
+spec fn with_edits(text: [u8], edits: [Edit], start: Int, end: Int) -> [u8] {
+  decreases (max(text.size - start, 0), 1, 0)
+
+  if not 0 <= start <= end <= text.size { return [] }
+  next = edits.first_where(made => start <= made.span.start < end) else return text[start..end]
+  text[start..next.span.start]
+    + replacement(text, edits, next, next.pieces.size)
+    + with_edits(text, edits, next.span.end, end)
+}
+
+// The text of an edit's first `count` pieces.
+spec fn replacement(text: [u8], edits: [Edit], made: Edit, count: Int) -> [u8] {
+  decreases (max(text.size - made.span.start, 0), 0, count)
+
+  if made.span.start >= text.size { return [] }
+  last = made.pieces.get(count - 1) else return []
+  replacement(text, edits, made, count - 1) + match last {
+    :punctuation(added) | :keyword(added) | :default(added) => added.bytes
+    :script(inner) => with_edits(text, edits, inner.start, inner.end)
+  }
+}
+
+fn in_order(edits: [Edit]) -> List<Edit> { edits.sorted_by(made => made.span.start) }
+
+pub fn apply(text: Str, edits: [Edit]) -> Text {
+  claim result.bytes == with_edits(text, in_order(edits), 0, text.size)
+
+  // **The rest stays.** A stretch that no edit overlaps is copied byte for byte, between what comes
+  // of the text before it and after it.
+  claim every kept: Span {
+    if kept.end <= text.size
+        and every made in edits { made.span.end <= kept.start or kept.end <= made.span.start } {
+      result.bytes
+        == with_edits(text, in_order(edits), 0, kept.start)
+          + text.bytes[kept.start..kept.end]
+          + with_edits(text, in_order(edits), kept.end, text.size)
+    }
+  } by {
+    splits(text, in_order(edits), 0, kept.start, text.size)
+    splits(text, in_order(edits), kept.start, kept.end, text.size)
+  }
+
   var edited = ""
-  add_span(edit edited, text, edits, Span { start: 0, end: text.size })
+  add_span(edit edited, text, in_order(edits), Span { start: 0, end: text.size })
   edited
+}
+
+// **No edit is skipped.** Each outermost edit in a stretch takes the place of its span. The stretch
+// may be the whole script, or an argument of another edit.
+pub proof fn edit_takes_its_place(text: Str, edits: [Edit], within: Span, at: Size) {
+  require is_in_order(edits), at < edits.size
+  require within.start <= edits[at].span.start, edits[at].span.end <= within.end <= text.size
+  require every other in edits[..at] {
+    other.span.start < within.start or other.span.end <= edits[at].span.start
+  }
+
+  claim with_edits(text, edits, within.start, within.end)
+    == with_edits(text, edits, within.start, edits[at].span.start)
+      + replacement(text, edits, edits[at], edits[at].pieces.size)
+      + with_edits(text, edits, edits[at].span.end, within.end)
+
+  splits(text, edits, within.start, edits[at].span.start, within.end)
 }
 
 // This recurses as deeply as calls nest, which Python's parser limits to 200.
 fn add_span(edit edited: Text, text: Str, edits: [Edit], span: Span) {
-  var at = span.start
-  while edits.get(edits.partition_point(passed => passed.span.start < at)) is some(next)
-      and next.span.start < span.end {
-    edited.add(text[at..next.span.start])
-    for piece in next.pieces {
-      match piece {
-        :punctuation(added) | :keyword(added) | :default(added) => edited.add(added)
-        :script(inner) => add_span(edit edited, text, edits, inner)
-      }
-    }
+  require span.end <= text.size
+  proved require is_in_order(edits)
+  claim edited.bytes == (old edited).bytes + with_edits(text, edits, span.start, span.end)
 
+  var at = span.start
+  while first_edit_in(edits, at, span.end) is some(next) {
+    invariant edited.bytes + with_edits(text, edits, at, span.end)
+      == (old edited).bytes + with_edits(text, edits, span.start, span.end)
+
+    edited.add(text[at..next.span.start])
+    add_replacement(edit edited, text, edits, next)
     at = next.span.end
   }
 
   edited.add(text[at..span.end])
+}
+
+fn add_replacement(edit edited: Text, text: Str, edits: [Edit], made: Edit) {
+  require made.span.end <= text.size
+  proved require is_in_order(edits)
+  claim edited.bytes == (old edited).bytes + replacement(text, edits, made, made.pieces.size)
+
+  for done, piece in made.pieces {
+    invariant edited.bytes == (old edited).bytes + replacement(text, edits, made, done)
+
+    match piece {
+      :punctuation(added) | :keyword(added) | :default(added) => edited.add(added)
+      :script(inner) => add_span(edit edited, text, edits, inner)
+    }
+  }
+}
+
+fn first_edit_in(edits: [Edit], start: Size, end: Size) -> read Edit? {
+  proved require is_in_order(edits)
+  claim result == edits.first_where(made => start <= made.span.start < end)
+
+  next = try edits.get(edits.partition_point(passed => passed.span.start < start))
+  if next.span.start < end { next } else { none }
 }
