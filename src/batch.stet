@@ -5,6 +5,7 @@ import ./identify { Index }
 import ./migrate
 import ./outline { Outline, Python }
 import ./patch
+import ./rewrite { Edit, Sketch }
 
 // Scripts are named by their paths below the folder.
 pub data Patch { script: Text, contents: List<u8> }
@@ -86,6 +87,17 @@ fn Outcome.migrate_script(edit self, index: Index, script: Script) {
     or (any made in @patches { made.script == script.name })
     or any note in @for_a_person { note.script == script.name and note.line is none }
 
+  // A patch leads to the migrated text, and only once Python has checked that and its edits.
+  claim before patch.between(_, original, patched) {
+    original == script.bytes
+      and last migrate.migrate returned migration
+      and last all_read_back(edits) returned true
+      and edits == migration.edits
+      and last Python.encode(text, _) returned encoded
+      and text == migration.text
+      and patched == encoded
+  }
+
   migration = migrate.migrate(index, script.outline)
   for finding in migration.findings {
     message = "{finding.name}: {finding.reason.message()}"
@@ -93,6 +105,10 @@ fn Outcome.migrate_script(edit self, index: Index, script: Script) {
   }
 
   if migration.edits.is_empty() { return }
+  if not all_read_back(migration.edits) {
+    return @skip(script.name, "Python wouldn't read a rewritten call as it was planned")
+  }
+
   edited = Python.encode(migration.text, script.outline.encoding) catch e {
     return @skip(script.name, "once rewritten in {script.outline.encoding}, {e.message}")
   }
@@ -102,6 +118,16 @@ fn Outcome.migrate_script(edit self, index: Index, script: Script) {
     script: script.name,
     contents: patch.between(script.name, script.bytes, edited),
   })
+}
+
+fn all_read_back(edits: [Edit]) -> Bool {
+  Set.of(edits.map(made => made.sketch())).all(sketch => reads_back(sketch))
+}
+
+// The proofs don't cover punctuation, and a slip there may still parse, as `(x -1)` does.
+fn reads_back(sketch: Sketch) -> Bool {
+  words = Python.read_arguments(sketch.source) catch _ { return false }
+  words == sketch.words
 }
 
 pub fn Outcome.report(self) -> Text {

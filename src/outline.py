@@ -6,8 +6,8 @@ from typing import NamedTuple
 
 from arguments import describe, in_written_order, lay_out
 from bindings import Namespace, to_scopes
-from sources import Source
-from stet import Binding, Import, Origin, Outline, Role, Use
+from sources import Source, parse
+from stet import BadScript, Binding, Import, Origin, Outline, Role, Use
 
 BUILTINS = {*dir(builtins), "exit", "help", "quit"}  # The site module adds the last three.
 
@@ -21,6 +21,16 @@ def outline(script):
     walk.run()
     uses = sorted(walk.uses, key=lambda use: use.end)
     return Outline(source.text, source.encoding, to_scopes(walk.namespaces), uses)
+
+
+def read_arguments(parentheses):
+    match parse("f" + parentheses).body:
+        case [ast.Expr(ast.Call(ast.Name(), positional, named))]:
+            words = [ast.unparse(value) for value in positional]
+            for keyword in named:
+                words += [f"{keyword.arg}=", ast.unparse(keyword.value)]
+            return words
+    raise BadScript("it isn't one call")
 
 
 def encode(text, encoding):

@@ -45,6 +45,9 @@ pub data BadScript { message: Text }
 pub port Python {
   outline(script: [u8]) readonly -> Outline fails BadScript
 
+  // Returns the keywords and values in a call's parentheses, so ["a", "k=", "1"] for "(a, k=1)".
+  read_arguments(parentheses: Str) readonly -> List<Text> fails BadScript
+
   // Turns an edited text back into a script's bytes, if it's still valid Python.
   encode(text: Str, encoding: Str) readonly -> List<u8> fails BadScript
 }

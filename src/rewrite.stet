@@ -142,6 +142,29 @@ fn last_indent(call: Call) -> Str? {
   if indent.is_blank() { indent } else { none }
 }
 
+// An edit's text, with _ for each piece of the script, and the keywords and values that Python
+// should find there. Most of a script's edits have the same few sketches.
+pub data Sketch { source: Text = "", words: List<Text> = [] }
+
+pub fn Edit.sketch(self) -> Sketch {
+  var sketch = Sketch {}
+  for piece in @pieces {
+    shown: Str = match piece {
+      :punctuation(added) | :keyword(added) | :default(added) => added
+      :script(_) => "_"
+    }
+
+    sketch.source.add(shown)
+    match piece {
+      :punctuation(_) => {}
+      :keyword(_) => sketch.words.push("{shown}=")
+      :default(_) | :script(_) => sketch.words.push(shown)
+    }
+  }
+
+  sketch
+}
+
 // What a stretch of the script becomes, given the edits in the order that they start.
 spec fn with_edits(text: [u8], edits: [Edit], start: Int, end: Int) -> [u8] {
   decreases (max(text.size - start, 0), 1, 0)
