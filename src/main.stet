@@ -29,6 +29,15 @@ Options is cli.Cli {
 
 type Failure = bad_input(Text) | write_failed(Text)
 
+// **No script is written to.** The program only adds new files and folders.
+claim never uses files except [
+  files.read,
+  io.Folder.open_or_create,
+  io.Folder.lock,
+  io.Folder.make_folders,
+  io.Folder.save_new,
+]
+
 fn read_text(file: cli.File) -> Text {
   io.read_text(file.path()) catch e { fail Failure.bad_input("{e}") }
 }

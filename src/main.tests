@@ -92,6 +92,33 @@ test "an output folder that has files in it is refused" with scenarios {
   })
 }
 
+test "the scripts' own folder can't be the output" with scenarios {
+  with_tool(() => {
+    expect run_command("--old old --new new --renames renames --out lab lab").exit_code == 3
+    expect read_file("lab/lab-2/stack.py") == "import scope as s\ns.move(1, 2)\n"
+    expect read_file("lab/lab-2/stack.py.patch") is none
+  })
+}
+
+test "whatever fails, a saved report lists each script that lacks its patch" with scenarios {
+  with_tool(() => {
+    simulate(() => {
+      if run_command(command).exit_code == 0 {
+        expect read_file("out/lab-2/stack.py.patch") == stack_patch
+      }
+    })
+
+    patch = read_file("out/lab-2/stack.py.patch")
+    expect patch is none or patch == stack_patch
+    expect read_file("lab/lab-2/stack.py") == "import scope as s\ns.move(1, 2)\n"
+    if read_file("out/report.txt") is some(report) {
+      is_listed = report.starts_with("lab-2: not migrated")
+        or report.starts_with("lab-2/stack.py: not migrated")
+      expect is_listed == (patch is none)
+    }
+  })
+}
+
 test "two runs at once don't mix their patches" (is_same: Bool) with scenarios {
   other = if is_same { command } else { "--old old --new old --out out lab" }
   with_tool(() => check_concurrent(command, other))
