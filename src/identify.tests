@@ -37,6 +37,7 @@ test "a name that could be something else is in doubt" {
       "import scope\nfrom helpers import *\nscope.save()",
       "import scope\nscope.save = wrapper\nscope.save()",
       "open()\nfrom scope import save as open",
+      "keep()\nfrom scope import save as keep",
       "from helpers import save\nsave()",
       "from . import scope\nscope.save()",
       "from scope.stage import *\nsave()",
@@ -59,6 +60,9 @@ test "a builtin's name is only the library's after an import that's sure to have
     )
   ) == "perhaps scope.save"
 }
+
+expect last_use("import scope\nscope.stage = fake\nscope.stage.move()")
+  == "perhaps scope.stage.move"
 
 expect last_use("cameras[0].snap") == "perhaps scope.Camera.snap"
 expect last_use("import scope\nlib = scope.stage") == "holds scope.stage"

@@ -67,6 +67,18 @@ test "a function that other scripts hand on under new names is listed" with scen
   })
 }
 
+test ".pyw files are read, and installed packages aren't" with scenarios {
+  with_tool(() => {
+    for name in ["panel.pyw", "site-packages/tool.py"] {
+      write_file("lab/{name}", "import scope\nscope.move(1, 2)\n")
+    }
+
+    expect run_command(command).exit_code == 0
+    expect read_file("out/panel.pyw.patch") is not none
+    expect read_file("out/site-packages/tool.py.patch") is none
+  })
+}
+
 test "forgetting the renames draws a warning" with scenarios {
   with_tool(() => {
     expect run_command("--old old --new new --out out lab").stderr

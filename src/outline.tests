@@ -33,6 +33,33 @@ test "dotted names are found whole, with their lines" {
   expect uses[0].role == :assigned and uses[2].role == :reference
 }
 
+test "a call is found once, wherever it stands" {
+  script = each(
+    "@g()\nclass C(g(), metaclass=g()): g()",
+    "@g()\nasync def f(a: g() = g(), *b: g(), c=g(), **d: g()) -> g(): await g()",
+    "lambda a=g(), *, b=g(): g()",
+    "[g() for a in g() if g() for b[g()] in g() if g()]",
+    `{g(): g() for a in b}, {g() for a in b}, (g() for a in b)`,
+    "(a := g()); b[g()]: g() = g(); g().c += g(); del g().d",
+    "g().a.b(*g(), c=g(), **g())(g())",
+    "try: g()\nexcept g() as e: g()\nfinally: g()",
+    "match g():\n case a if g(): g()",
+    `f"{g():{g()}}"`,
+  )
+
+  calls = Python.outline(script).uses.filter(use => use.role is :call(_) | :call_in_f_string(_))
+  expect calls.count(use => use.root == "g") == script.count("g()")
+}
+
+expect Python.outline("(a\n  .b(\n))").uses[0].line == 2
+
+test "a script whose bytes wouldn't survive decoding is refused" {
+  // This encoding has two spellings of the same sign, and writes the other.
+  expect Python.outline(concat(["# coding: cp932\n# ", [0x87, 0x90]])) fails BadScript {
+    message: "it can't be written back unchanged in cp932",
+  }
+}
+
 test "a script is written back in its own encoding" {
   latin = concat(["# coding: latin-1\nunit = '", [0xb5], "m'\n"])
   script = each(latin, concat(["\u{feff}unit = 'µm'\r\n"]))

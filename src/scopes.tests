@@ -29,6 +29,9 @@ test "a local name hides an import" {
     each(
       "def f(m): m.probe",
       "def f(*m): m.probe",
+      "async def f(m): m.probe",
+      "def f():\n class m: pass\n m.probe",
+      "def f():\n match a:\n  case \{**m}: m.probe",
       "lambda *, m: m.probe",
       "def f():\n m.probe\n m = 1",
       "def f(m):\n def g(): m.probe",
@@ -59,6 +62,7 @@ test "a name that's bound twice may hold either" {
       "m.probe\nm = 1",
       "def f():\n global m\n m = 1\nm.probe",
       "def f():\n import m\n def g():\n  nonlocal m\n  m = 1\n m.probe",
+      "def f():\n import m\n class C:\n  m = 1\n  def g():\n   nonlocal m\n   m = 1\n m.probe",
       "[m := x for x in xs]\nm.probe",
       "class C:\n m = m.probe",
     )
