@@ -2,12 +2,21 @@
 import unicode
 import ./change { Change }
 import ./declarations { Declarations }
-import ./signature { Signature }
+import ./plan { Argument }
+import ./rules { as_passed, is_unaffected }
+import ./signature { Signature, fits }
 
 // A function of the old library. It has no change if the new library lacks it.
 pub data Function { name: Text, before: Signature, change: Change? }
 
 pub fn Function.is_changed(self) -> Bool {
+  // An unchanged function's calls are never looked at, so none of them may need a change.
+  claim if not result {
+    @change is some(same) and every call: List<Argument> {
+      if fits(same.before, as_passed(call)) { is_unaffected(same, call) }
+    }
+  }
+
   known = @change else return true
   known.before != known.after or not known.renames.is_empty()
 }
