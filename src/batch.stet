@@ -87,7 +87,7 @@ fn Outcome.migrate_script(edit self, index: Index, script: Script) {
     or (any made in @patches { made.script == script.name })
     or any note in @for_a_person { note.script == script.name and note.line is none }
 
-  // A patch leads to the migrated text, and only once Python has checked that and its edits.
+  // A patch is made from the migrated text, and only once Python has checked that and its edits.
   claim before patch.between(_, original, patched) {
     original == script.bytes
       and last migrate.migrate returned migration

@@ -183,7 +183,6 @@ fn revised_plan(change: Change, arguments: [Argument]) -> List<Planned>? {
 
   planned = plan.plan(change, arguments)
   if not is_as_written(planned, arguments) { return planned }
-  prove rules.passings(planned) == as_passed(arguments)
   none
 }
 

@@ -6,13 +6,13 @@ part proofs/plan
 
 import ./change { Change, is_same_parameter, means_the_same }
 import ./rules {
-  belongs, delivers, has_keywords_last, is_left_out, is_order_kept, passings, is_accounted_for,
-  is_justified, must_reorder, order_matters, belongs_at, is_due, is_new, must_pass, needs_default,
-  needs_position, as_passed,
+  as_passed, belongs, belongs_at, delivers, has_keywords_last, is_accounted_for, is_due, is_gone,
+  is_justified, is_left_out, is_new, is_order_kept, must_pass, must_reorder, needs_default,
+  needs_position, order_matters, passings,
 }
 import ./signature {
-  Default, Misfit, Passing, Signature, Slot, fills_none_twice, fits, has_slot_for_each, reaches,
-  forces_position, position_count, has_slot,
+  Default, Misfit, Passing, Signature, Slot, fills_none_twice, fits, forces_position, has_slot,
+  has_slot_for_each, position_count, reaches,
 }
 
 // What evaluating an argument does. Whatever isn't a literal or a plain variable may run code.
@@ -127,7 +127,7 @@ fn what_is_due(change: Change, call: [Argument]) -> List<Delivery> {
 fn given_values(change: Change, slots: [Slot]) -> List<Delivery> {
   proved require every slot in slots { has_slot(change.before, slot) }
   claim if fails refusal {
-    refusal is :no_place(from) and slots.has(from) and rules.is_gone(change, from)
+    refusal is :no_place(from) and slots.has(from) and is_gone(change, from)
   }
 
   claim if succeeds {
@@ -178,8 +178,6 @@ fn old_defaults(change: Change, slots: [Slot]) -> List<Delivery> {
 
   var deliveries = List<Delivery>()
   for at, parameter in change.before.parameters {
-    invariant has_distinct_slots(deliveries)
-    invariant every delivery in deliveries { is_old_default(change, slots, delivery) }
     invariant every delivery in deliveries {
       any earlier in 0..at {
         means_the_same(change, :named(change.before.parameters[earlier].name), delivery.slot)

@@ -254,9 +254,7 @@ fn add_replacement(edit edited: Text, text: Str, edits: [Edit], made: Edit) {
   proved require is_in_order(edits)
   claim edited.bytes == (old edited).bytes + replacement(text, edits, made, made.pieces.size)
 
-  for done, piece in made.pieces {
-    invariant edited.bytes == (old edited).bytes + replacement(text, edits, made, done)
-
+  for piece in made.pieces {
     match piece {
       :punctuation(added) | :keyword(added) | :default(added) => edited.add(added)
       :script(inner) => add_span(edit edited, text, edits, inner)

@@ -255,13 +255,6 @@ proof fn moves_are_unavoidable(
   require has_keywords_last(planned), fills_none_twice(change.after, passings(planned))
   claim is_order_kept(call, planned) or must_reorder(change, call)
 
-  prove every delivery in deliveries { must_pass(change, call, delivery.slot) }
-  prove every position, done in planned {
-    if done.value is :given(index) {
-      index < call.size and reaches(change.after, position, done.passing, deliveries[index].slot)
-    }
-  }
-
   prove every later in 0..planned.size {
     every earlier in 0..later {
       if planned[earlier].value is :given(a)
@@ -275,9 +268,6 @@ proof fn moves_are_unavoidable(
     if planned[earlier].value is :given(a) and planned[later].value is :given(b) {
       prove needs_position(change, call, earlier)
       prove belongs_at(change, call, a, earlier)
-      prove every to: Slot {
-        if belongs(change, call, b, to) { to == deliveries[b].slot }
-      }
 
       prove every ahead in 0..earlier { not belongs_at(change, call, b, ahead) } by {
         prove passings(planned)[ahead] == :positional
@@ -287,17 +277,6 @@ proof fn moves_are_unavoidable(
   }
 }
 
-proof fn positional_ones_come_first(call: [Argument], last: Int) {
-  require every at in 1..call.size {
-    call[at].passing != :positional or call[at - 1].passing == :positional
-  }
-
-  require 0 <= last < call.size, call[last].passing == :positional
-  claim every at in 0..=last { call[at].passing == :positional }
-
-  if last > 0 { positional_ones_come_first(call, last - 1) }
-}
-
 proof fn extras_have_no_gaps(change: Change, call: [Argument], deliveries: [Delivery]) {
   require every at in 1..call.size {
     call[at].passing != :positional or call[at - 1].passing == :positional
@@ -305,18 +284,6 @@ proof fn extras_have_no_gaps(change: Change, call: [Argument], deliveries: [Deli
 
   require lists_what_is_due(change, call, deliveries)
   claim has_every_extra(deliveries)
-
-  first = position_count(change.before)
-  prove every at, last in deliveries {
-    if last.slot is :extra_position(count) {
-      every index in 0..count {
-        first + index < call.size and deliveries[first + index].slot == :extra_position(index)
-      }
-    }
-  } by {
-    prove at < call.size and call[at].passing == :positional
-    positional_ones_come_first(call, at)
-  }
 }
 
 proof fn gap_is_a_parameter(
@@ -332,7 +299,6 @@ proof fn gap_is_a_parameter(
 
   if deliveries.first_where(last => forces_position(signature, last.slot, position)) is some(last)
       and slot is :extra_position(index) {
-    prove last.slot is :extra_position(count) and 0 <= index < count
     prove any delivery in deliveries { delivery.slot == :extra_position(index) }
   }
 }
@@ -345,11 +311,5 @@ proof fn lies_ahead(signature: Signature, slot: Slot, position: Size) {
 
   if slot is :extra_position(index) {
     prove reaches(signature, position_count(signature) + index, :positional, slot)
-  }
-
-  prove every at, parameter in signature.parameters {
-    if slot == :named(parameter.name) {
-      parameter.kind == :positional_only and reaches(signature, at, :positional, slot)
-    }
   }
 }

@@ -24,10 +24,6 @@ proof fn splits(text: [u8], edits: [Edit], start: Int, middle: Int, end: Int) {
   decreases middle - start
 
   if edits.first_where(made => start <= made.span.start < middle) is some(next) {
-    prove edits.first_where(made => start <= made.span.start < end) == next
     splits(text, edits, next.span.end, middle, end)
-  } else {
-    prove edits.first_where(made => start <= made.span.start < end)
-      == edits.first_where(made => middle <= made.span.start < end)
   }
 }
