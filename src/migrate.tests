@@ -7,6 +7,8 @@ const old_signatures = """
   scope.park()
   scope.Camera(port, gain=1)
   scope.Camera.snap(self, ms, dark=False)
+  scope.Camera.connect(cls, port=0, gain=1)
+  scope.main_camera.snap = scope.Camera.snap
   """
 
 const new_signatures = """
@@ -14,6 +16,8 @@ const new_signatures = """
   scope.move(y, x, /)
   scope.Camera(port, gain=4)
   scope.Camera.snap(self, ms, *, dark=False)
+  scope.Camera.connect(cls, gain=1, port=0)
+  scope.main_camera.snap = scope.Camera.snap
   """
 
 fn migrated(script: Str) -> Migration {
@@ -71,6 +75,17 @@ test "uses that can't be followed are listed" {
   expect listed("scope.move = print") == "the script replaces it"
   expect listed(each("cam.snap(5, True)", "Base.snap(self, 5, True)", "lib.move(*xy)"))
     .contains("may be the library's")
+}
+
+test "a call is listed if Python may pass its first argument" {
+  script = each(
+    "scope.Camera.connect(3, 4)",
+    "scope.Camera.connect(3)",
+    "cam.connect(3)",
+    "scope.main_camera.snap(5, True)",
+  )
+
+  expect listed(script).contains("may be the library's")
 }
 
 test "a call through a special attribute is listed" {
