@@ -1,0 +1,127 @@
+#!/usr/bin/env python3
+"""Reaches a real library by many routes, and runs each script before and after its migration.
+
+A script makes one call. Unless it's listed and left as it was, the call has to deliver the same
+values with the new library as it did with the old.
+"""
+import collections
+import itertools
+import os
+import re
+import subprocess
+import sys
+from pathlib import Path
+from typing import NamedTuple
+
+PARAMETERS = {"old": "x=1, y=2, z=3", "new": "y=2, x=1, z=3"}
+
+LIBRARY = """
+def move(@): return x, y, z
+def register(cls=None, @): return cls, x, y, z
+
+class Camera:
+    def snap(self, @): return x, y, z
+    def focus(this, @): return x, y, z
+    @classmethod
+    def connect(cls, @): return x, y, z
+    @classmethod
+    def find(cls, @): return x, y, z
+    @staticmethod
+    def probe(@): return x, y, z
+
+camera = Camera()
+shoot = camera.snap
+"""
+
+SIGNATURES = """
+scope.move(@)
+scope.register(cls=None, @)
+scope.Camera()
+scope.Camera.snap(self, @)
+scope.Camera.focus(this, @)
+scope.Camera.connect(cls, @)
+scope.Camera.find(@)
+scope.Camera.probe(@)
+scope.camera.snap = scope.Camera.snap
+scope.shoot = scope.Camera.snap
+"""
+
+
+class Case(NamedTuple):
+    script: str  # It leaves what its call returned in `received`.
+    may_be_listed: bool = True
+
+
+def kinds_of_function():
+    """Python passes a first argument to some functions, depending on what they're taken from."""
+    sure = ["move(", "Camera.find(", "Camera.probe(", "Camera.snap(None, ", "Camera.focus(None, "]
+    others = ["register(", "shoot(", "Camera.connect("] + [
+        f"{owner}.{method}("
+        for owner in ["camera", "Camera()"]
+        for method in ["snap", "focus", "connect", "find", "probe"]
+    ]
+    for start, arguments in itertools.product(sure + others, ["", "7", "7, 8", "7, 8, 9", "7, z=9", "y=8"]):
+        yield Case(f"import scope\nreceived = scope.{start}{arguments})", may_be_listed=start in others)
+
+
+def write(path, text):
+    Path(path).parent.mkdir(parents=True, exist_ok=True)
+    Path(path).write_text(text + "\n")
+
+
+def migrate(cases):
+    """Patches the scripts on disk, and returns the numbers of those that are listed."""
+    for version, parameters in PARAMETERS.items():
+        write(f"{version}/scope.py", LIBRARY.replace("@)", parameters + ")"))
+        write(f"{version}.txt", SIGNATURES.replace("@", parameters))
+    for number, case in enumerate(cases):
+        write(f"scripts/{number}/main.py", case.script)
+
+    command = [os.environ["PROGRAM"], *"--old old.txt --new new.txt --out patches scripts".split()]
+    result = subprocess.run(command, capture_output=True, encoding="utf-8")
+    assert result.returncode == 1 and "not migrated" not in result.stdout, result
+    subprocess.run("cat patches/*/*.patch | patch -s -p1 -d scripts", shell=True, check=True)
+    return {int(number) for number in re.findall(r"^(\d+)/main\.py:", result.stdout, re.MULTILINE)}
+
+
+def run(script, version):
+    path, modules = list(sys.path), set(sys.modules)
+    sys.path[:0] = [version]
+    try:
+        names = {}
+        exec(script, names)
+        return names["received"]
+    finally:
+        sys.path[:] = path
+        for name in sys.modules.keys() - modules:
+            del sys.modules[name]
+
+
+def judge(number, case, is_listed):
+    patched = Path(f"scripts/{number}/main.py").read_text().removesuffix("\n")
+    before = run(case.script, "old")
+    if is_listed and patched == case.script:
+        return "listed" if case.may_be_listed else "listed needlessly"
+
+    try:
+        is_same = run(patched, "new") == before
+    except TypeError:
+        is_same = False
+    if patched == case.script:
+        return "unchanged" if is_same else "missed"
+    return "rewritten" if is_same else "broken"
+
+
+def main():
+    cases = [*kinds_of_function()]
+    listed = migrate(cases)
+    outcomes = collections.defaultdict(list)
+    for number, case in enumerate(cases):
+        outcomes[judge(number, case, number in listed)].append(case)
+
+    print({outcome: len(found) for outcome, found in outcomes.items()})
+    for outcome, found in outcomes.items():
+        assert outcome in ("listed", "rewritten", "unchanged"), (outcome, found[:3])
+
+
+main()
