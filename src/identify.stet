@@ -97,7 +97,8 @@ fn Index.identity(self, use: Use, readings: [Import?], replaced: Set<Text>) -> I
   if readings is [some(only)] and @functions.get(only.path) is some(function) {
     if not function.is_changed() { return :unrelated }
     is_replaced = replaced.has(only.path) or containers(only.path).any(outer => replaced.has(outer))
-    if use.role == :assigned or not is_replaced { return :certainly(function) }
+    is_sure = not is_replaced and not function.may_be_bound()
+    if use.role == :assigned or is_sure { return :certainly(function) }
   }
 
   candidates = readings.flat_map(reading => @candidates(use, reading))

@@ -6,8 +6,13 @@ import ./plan { Argument }
 import ./rules { as_passed, is_unaffected }
 import ./signature { Signature, fits }
 
-// A function of the old library. It has no change if the new library lacks it.
-pub data Function { name: Text, before: Signature, change: Change? }
+// A function of the old library.
+pub data Function {
+  name: Text,
+  before: Signature,
+  change: Change?,    // none if the new library lacks it
+  is_in_class: Bool,  // A class is known by its constructor's signature.
+}
 
 pub fn Function.is_changed(self) -> Bool {
   // An unchanged function's calls are never looked at, so none of them may need a change.
@@ -21,7 +26,14 @@ pub fn Function.is_changed(self) -> Bool {
   known.before != known.after or not known.renames.is_empty()
 }
 
-pub fn Function.is_method(self) -> Bool { @before.parameters.first()?.name == "self" }
+pub fn Function.is_method(self) -> Bool { @is_in_class or @may_be_bound() }
+
+// Whether Python may pass the first argument itself, even in a call by the function's full name.
+// It does for a class method, and for a method of an object that the library exports.
+pub fn Function.may_be_bound(self) -> Bool {
+  first = @before.parameters.first() else return false
+  first.name == "cls" or (first.name == "self" and not @is_in_class)
+}
 
 // The old library's functions by their full names, such as scope.stage.move. Each alias has an
 // entry of its own.
@@ -46,7 +58,8 @@ pub fn Library.read(old_text: Str, new_text: Str, renames_text: Str) -> Library 
       renames: renames.get(was.home) else Map(),
     })
 
-    functions[name] = Function { name, before: was.signature, change: changed }
+    is_in_class = before.has(name.cut_last('.').0)
+    functions[name] = Function { name, before: was.signature, change: changed, is_in_class }
   }
 
   Library { functions }

@@ -9,6 +9,10 @@ pub fn about(listed: Library) -> List<Text> {
     for doubt in unchecked_defaults(known) + possible_renames(known) {
       warnings.push("{name}: {doubt}")
     }
+
+    if function.is_changed() and function.may_be_bound() {
+      warnings.push("{name}: calls are only listed, since Python may pass the first argument")
+    }
   }
 
   warnings
@@ -43,4 +47,10 @@ test "an unlisted rename and a default that isn't a literal are pointed out" {
   ]
 
   expect about(Library.read("m.f(a=1, g=GAIN)", "m.f(b=2, g=1, c=3)", "m.f: a -> b")).is_empty()
+}
+
+test "a method whose calls can't be rewritten is pointed out" {
+  before = "m.C()\nm.C.f(self, a=1)\nm.C.g(cls, a=1)\nm.C.h(cls)"
+  expect about(Library.read(before, before.replace("1", "2"), ""))
+    == ["m.C.g: calls are only listed, since Python may pass the first argument"]
 }
