@@ -2,7 +2,14 @@ import ./outline { Python }
 
 // Identifies a script's last dotted name. Every function here has changed, apart from home.
 fn last_use(script: Str) -> Text {
-  before = "scope.save(a)\nscope.stage.move(a)\nscope.Camera.snap(self)\nscope.home()"
+  before = """
+    scope.save(a)
+    scope._reset(a)
+    scope.stage.move(a)
+    scope.Camera.snap(self)
+    scope.home()
+    """
+
   index = Index.of(Library.read(before, "scope.home()", ""))
   match index.identify(Python.outline(script)).last() else panic("the script has a name") {
     :certainly(function) => function.name
@@ -63,6 +70,10 @@ test "a builtin's name is only the library's after an import that's sure to have
 
 expect last_use("import scope\nscope.stage = fake\nscope.stage.move()")
   == "perhaps scope.stage.move"
+
+test "a star import isn't sure to bring a private name" {
+  expect last_use("from helpers import *\nfrom scope import *\n_reset()") == "perhaps scope._reset"
+}
 
 expect last_use("cameras[0].snap") == "perhaps scope.Camera.snap"
 expect last_use("import scope\nlib = scope.stage") == "holds scope.stage"

@@ -67,6 +67,33 @@ test "a function that other scripts hand on under new names is listed" with scen
   })
 }
 
+test "a researcher's own module isn't taken for the library" with scenarios {
+  with_tool(() => {
+    own = each("lab-2/scope.py", "lab-2/scope/__init__.py", "scope.py")
+    write_file("lab/{own}", "def move(a, b): pass\n")
+    stdout = run_command(command).stdout
+    expect stdout.contains("lab-2/stack.py:2: scope.move: this may be the library's")
+    expect stdout.contains("{own}: it has the library's name")
+    expect read_file("out/lab-2/stack.py.patch") is none
+  })
+}
+
+test "a module in another researcher's folder casts no doubt" with scenarios {
+  with_tool(() => {
+    write_file(each("lab/lab/scope.py", "lab/lab-2/old/scope.py"), "")
+    _ = run_command(command)
+    expect read_file("out/lab-2/stack.py.patch") == stack_patch
+  })
+}
+
+test "a researcher's own module isn't taken for one of Python's" with scenarios {
+  with_tool(() => {
+    write_file("lab/profile.py", "from scope import move\n")
+    write_file("lab/a.py", "from profile import move\nmove(1, 2)\n")
+    expect run_command(command).stdout.starts_with("a.py:2: scope.move: this may be the library's")
+  })
+}
+
 test ".pyw files are read, and installed packages aren't" with scenarios {
   with_tool(() => {
     for name in ["panel.pyw", "site-packages/tool.py"] {
