@@ -17,6 +17,7 @@ PARAMETERS = {"old": "x=1, y=2, z=3", "new": "y=2, x=1, z=3"}
 
 LIBRARY = """
 def move(@): return x, y, z
+def _reset(@): return x, y, z
 def register(cls=None, @): return cls, x, y, z
 
 class Camera:
@@ -35,6 +36,7 @@ shoot = camera.snap
 
 SIGNATURES = """
 scope.move(@)
+scope._reset(@)
 scope.register(cls=None, @)
 scope.Camera()
 scope.Camera.snap(self, @)
@@ -50,6 +52,7 @@ scope.shoot = scope.Camera.snap
 class Case(NamedTuple):
     script: str  # It leaves what its call returned in `received`.
     may_be_listed: bool = True
+    beside: dict = {}  # the other files in its folder
 
 
 def kinds_of_function():
@@ -64,6 +67,27 @@ def kinds_of_function():
         yield Case(f"import scope\nreceived = scope.{start}{arguments})", may_be_listed=start in others)
 
 
+def own_modules():
+    """Python looks beside the script first, whatever a module is called."""
+    namesake = "def move(*args): return args\n_reset = move\n__all__ = ['move', '_reset']"
+    scripts = [
+        "import @\nreceived = @.move(7, 8)",
+        "from @ import move\nreceived = move(7, 8)",
+        "from @ import *\nreceived = move(7, 8)",
+        "def f():\n import @ as m\n return m.move(7, 8)\nreceived = f()",
+    ]
+    for name, path, script in itertools.product(
+        ["scope", "profile", "numpy", "helpers"], ["@.py", "@/__init__.py"], scripts
+    ):
+        for text in [namesake] if name == "scope" else [namesake, "from scope import move"]:
+            yield Case(script.replace("@", name), beside={path.replace("@", name): text})
+
+    for first, second in itertools.permutations(["scope", "helpers"]):
+        for name in ["move", "_reset"]:
+            script = f"from {first} import *\nfrom {second} import *\nreceived = {name}(7, 8)"
+            yield Case(script, beside={"helpers.py": namesake})
+
+
 def write(path, text):
     Path(path).parent.mkdir(parents=True, exist_ok=True)
     Path(path).write_text(text + "\n")
@@ -76,6 +100,8 @@ def migrate(cases):
         write(f"{version}.txt", SIGNATURES.replace("@", parameters))
     for number, case in enumerate(cases):
         write(f"scripts/{number}/main.py", case.script)
+        for name, text in case.beside.items():
+            write(f"scripts/{number}/{name}", text)
 
     command = [os.environ["PROGRAM"], *"--old old.txt --new new.txt --out patches scripts".split()]
     result = subprocess.run(command, capture_output=True, encoding="utf-8")
@@ -84,9 +110,9 @@ def migrate(cases):
     return {int(number) for number in re.findall(r"^(\d+)/main\.py:", result.stdout, re.MULTILINE)}
 
 
-def run(script, version):
+def run(script, folder, version):
     path, modules = list(sys.path), set(sys.modules)
-    sys.path[:0] = [version]
+    sys.path[:0] = [folder, version]
     try:
         names = {}
         exec(script, names)
@@ -98,13 +124,14 @@ def run(script, version):
 
 
 def judge(number, case, is_listed):
-    patched = Path(f"scripts/{number}/main.py").read_text().removesuffix("\n")
-    before = run(case.script, "old")
+    folder = f"scripts/{number}"
+    patched = Path(folder, "main.py").read_text().removesuffix("\n")
+    before = run(case.script, folder, "old")
     if is_listed and patched == case.script:
         return "listed" if case.may_be_listed else "listed needlessly"
 
     try:
-        is_same = run(patched, "new") == before
+        is_same = run(patched, folder, "new") == before
     except TypeError:
         is_same = False
     if patched == case.script:
@@ -113,7 +140,7 @@ def judge(number, case, is_listed):
 
 
 def main():
-    cases = [*kinds_of_function()]
+    cases = [*kinds_of_function(), *own_modules()]
     listed = migrate(cases)
     outcomes = collections.defaultdict(list)
     for number, case in enumerate(cases):
