@@ -21,8 +21,9 @@
 - A parameter counts as removed if another is renamed to its name and it has no rename of its own.
 - `*args` and `**kwargs` are matched by name too, so renaming one needs a line in the renames. A keyword that went to `**kwargs`, and that a new parameter would now catch, goes to a person.
 - A rename has to name a parameter of each signature, and holds for all of the old function's aliases. A default of `...`, a special method such as `__call__`, and a file with no old signatures are refused.
-- `from scope import *` is taken to import every name that the signatures list in `scope`. A later star import from elsewhere puts earlier names in doubt.
+- `from scope import *` is taken to import every name that the signatures list in `scope`, unless it starts with `_`. A later star import from elsewhere puts earlier names in doubt.
 - A library function that has a builtin's name, such as `open`, is in doubt unless it's imported in a function around the call, or above the call and outside any `if`, `try` or class.
+- If there's a `NAME.py` or `NAME/__init__.py` beside a script, or in a folder above it, `import NAME` may mean that one. So it's neither surely the library nor surely a package such as numpy. A module with the library's name is listed itself.
 - `scope = None`, as after a failed import, doesn't put `scope` in doubt.
 - A call that only may be the library's is listed if it fits the old signature and would need a change. A namesake in the standard library or a well-known package such as numpy isn't.
 - Unchanged functions, and classes named in type annotations, are never listed.

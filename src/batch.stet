@@ -4,6 +4,7 @@ import printf
 import ./identify { Index }
 import ./migrate
 import ./outline { Outline, Python }
+import ./own_modules { OwnModules }
 import ./patch
 import ./rewrite { Edit, Sketch }
 
@@ -24,7 +25,12 @@ pub fn migrate_folder(take index: Index, path: Path) -> Outcome {
   folder = io.Folder.open_to_read(path)
   var outcome = Outcome {}
   names = outcome.find_scripts(folder)
-  scripts = names.filter_map(name => outcome.read_script(folder, name))
+  outcome.list_namesakes(index, names)
+
+  own = OwnModules.of(names)
+  var scripts = names.filter_map(name => outcome.read_script(folder, name))
+  for edit script in scripts { own.make_imports_relative(script.name, edit script.outline) }
+
   index.learn_nicknames(scripts.flat_map(script => script.outline.scopes[0].aliases()))
   for script in scripts { outcome.migrate_script(index, script) }
   outcome
@@ -57,6 +63,15 @@ fn Outcome.find_scripts(edit self, folder: io.Folder) -> List<Text> {
   }
 
   names
+}
+
+fn Outcome.list_namesakes(edit self, index: Index, files: [Text]) {
+  for file in files {
+    if own_modules.module_name(file) is some(name) and index.has_path(name) {
+      message = "it has the library's name, so calls that may reach it are only listed"
+      @for_a_person.push(Note { script: file, message })
+    }
+  }
 }
 
 fn Outcome.read_script(edit self, folder: io.Folder, name: Str) -> Script? {

@@ -37,6 +37,8 @@ pub fn Index.of(listed: Library) -> Index {
   index
 }
 
+pub fn Index.has_path(self, path: Str) -> Bool { @paths.has(path) }
+
 // If one script says `from scope import acquire as grab`, another can import grab from it.
 pub fn Index.learn_nicknames(edit self, aliases: [Alias]) {
   var has_grown = true
@@ -159,8 +161,10 @@ fn Index.readings(self, script: Outline, use: Use) -> List<Import?> {
   readings
 }
 
-// A star import from the library is an ordinary import of each name that the signatures list.
+// A star import from the library is an ordinary import of each public name that the signatures
+// list.
 fn Index.resolve_star(self, binding: Binding, name: Str) -> Binding {
+  if name.starts_with("_") { return binding }
   if binding.origin is :star(from) and @paths.has("{from.path}.{name}") {
     return Binding { ..binding, origin: :imported(Import { ..from, path: "{from.path}.{name}" }) }
   }
