@@ -71,6 +71,8 @@ test "a builtin's name is only the library's after an import that's sure to have
 expect last_use("import scope\nscope.stage = fake\nscope.stage.move()")
   == "perhaps scope.stage.move"
 
+expect last_use("from pylab import *\nscope.save()") == "perhaps scope.save"
+
 test "a star import isn't sure to bring a private name" {
   expect last_use("from helpers import *\nfrom scope import *\n_reset()") == "perhaps scope._reset"
 }

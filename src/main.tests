@@ -67,6 +67,30 @@ test "a function that other scripts hand on under new names is listed" with scen
   })
 }
 
+test "what another script hands on is listed, however it's used" with scenarios {
+  use = each(
+    "import b; getattr(b.lib, name)(1, 2)",
+    "import b; b.Rig().step(1, 2)",
+    "def f(module): module.go(1, 2)",
+  )
+
+  with_tool(() => {
+    write_file("lab/a.py", use)
+    write_file("lab/b.py", "import scope as lib\nclass Rig: from scope import move as step\n")
+    write_file("lab/c.py", "from scope import move as go\n")
+    expect run_command(command).stdout.starts_with("a.py:1: scope")
+  })
+}
+
+test "a class with a changed method is listed as a value" with scenarios {
+  with_tool(() => {
+    write_file("old", "m.C()\nm.C.f(self, a, b)")
+    write_file("new", "m.C()\nm.C.f(self, b, a)")
+    write_file("lab/a.py", "import m\ngetattr(m.C, name)(c, 1, 2)")
+    expect run_command("--old old --new new --out out lab").stdout.starts_with("a.py:2: m.C")
+  })
+}
+
 test "a researcher's own module isn't taken for the library" with scenarios {
   with_tool(() => {
     own = each("lab-2/scope.py", "lab-2/scope/__init__.py", "scope.py")

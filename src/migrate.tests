@@ -77,6 +77,16 @@ test "uses that can't be followed are listed" {
     .contains("may be the library's")
 }
 
+test "a name that the script never binds may be the library's" {
+  expect listed(each("move(1, 2)", "def f(): move(1, 2)", "partial(move, 1)"))
+    .contains("may be the library's")
+}
+
+test "a function that's handed on in an annotation or a module's dict is listed" {
+  expect listed(each("x: Annotated[int, partial(scope.move, 1)]", "scope.__dict__['move'](1, 2)"))
+    .contains("used as a value")
+}
+
 test "a call is listed if Python may pass its first argument" {
   script = each(
     "scope.Camera.connect(3, 4)",
