@@ -88,6 +88,45 @@ def own_modules():
             yield Case(script, beside={"helpers.py": namesake})
 
 
+def indirect_routes():
+    """Gets a function, or what holds it, in each way, and then calls it in each way.
+
+    IMPORT binds NAME to the function or its holder, and @ is the expression that reaches it.
+    """
+    getting = [
+        ("IMPORT", "NAME"),
+        ("class Rig:\n IMPORT", "Rig.NAME"),
+        ("import helpers", "helpers.NAME"),
+        ("import helpers", "helpers.Rig.NAME"),
+        ("from helpers import NAME", "NAME"),
+        ("from helpers import *", "NAME"),
+        ("exec('IMPORT')", "NAME"),  # as if the script's host provided it
+    ]
+    calling = [
+        "received = @(7, 8)",
+        "received = @.__call__(7, 8)",
+        "received = @.__get__(7)(8)",
+        "import functools\nreceived = functools.partial(@, 7)(8)",
+        "def f(): return @(7, 8)\nreceived = f()",
+        "x: next(map(@, [7], [8]))\nreceived = __annotations__['x']",
+    ]
+    taking = ["@.MEMBER", "getattr(@, 'MEMBER')", "@.__dict__['MEMBER']", "vars(@)['MEMBER']"]
+    targets = [("from scope import move", "@")] + [
+        (statement, way.replace("MEMBER", member))
+        for statement, member in [("import scope", "move"), ("from scope import Camera", "snap")]
+        for way in taking
+    ]
+
+    for (statement, take), (get, reach), call in itertools.product(targets, getting, calling):
+        script = get + "\n" + call.replace("@", take.replace("@", reach))
+        own_name = statement.split()[-1]
+        for name in [own_name, f"my_{own_name}"]:
+            def fill(text):
+                return text.replace("IMPORT", f"{statement} as NAME").replace("NAME", name)
+
+            yield Case(fill(script), beside={"helpers.py": fill("IMPORT\nclass Rig:\n IMPORT")})
+
+
 def write(path, text):
     Path(path).parent.mkdir(parents=True, exist_ok=True)
     Path(path).write_text(text + "\n")
@@ -140,7 +179,7 @@ def judge(number, case, is_listed):
 
 
 def main():
-    cases = [*kinds_of_function(), *own_modules()]
+    cases = [*kinds_of_function(), *own_modules(), *indirect_routes()]
     listed = migrate(cases)
     outcomes = collections.defaultdict(list)
     for number, case in enumerate(cases):
