@@ -26,5 +26,7 @@
 - If there's a `NAME.py` or `NAME/__init__.py` beside a script, or in a folder above it, `import NAME` may mean that one. So it's neither surely the library nor surely a package such as numpy. A module with the library's name is listed itself.
 - `scope = None`, as after a failed import, doesn't put `scope` in doubt.
 - A call that only may be the library's is listed if it fits the old signature and would need a change. A namesake in the standard library or a well-known package such as numpy isn't.
-- Unchanged functions, and classes named in type annotations, are never listed.
+- A name that a script never binds may come from the program that runs it, so it may be the library's.
+- A name that any script imports a changed function or its module under is suspected in all of them, wherever it comes from another script or an object.
+- Unchanged functions, and classes named in type annotations, are never listed. A class with a changed method is listed where it's used as a value, even if its constructor is unchanged.
 - The report's line numbers are those of the script before it's patched.

@@ -31,7 +31,7 @@ pub fn migrate_folder(take index: Index, path: Path) -> Outcome {
   var scripts = names.filter_map(name => outcome.read_script(folder, name))
   for edit script in scripts { own.make_imports_relative(script.name, edit script.outline) }
 
-  index.learn_nicknames(scripts.flat_map(script => script.outline.scopes[0].aliases()))
+  index.learn_nicknames(scripts.flat_map(script => script.outline.aliases()))
   for script in scripts { outcome.migrate_script(index, script) }
   outcome
 }

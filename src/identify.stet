@@ -18,9 +18,10 @@ const well_known_packages: List<Text> = [
 pub type Index {
   functions: Map<Text, Function>,
   paths: Set<Text> = Set(),  // every function, and every module or class around one
-  changed_containers: Set<Text> = Set(),
-  suspects: Map<Text, List<Text>> = Map(),  // changed functions' names, by their last parts
-  nicknames: Map<Text, Set<Text>> = Map(),  // the same names, by the aliases that scripts use
+
+  // The paths of the changed functions and containers, by their last parts and by scripts' aliases.
+  suspects: Map<Text, Set<Text>> = Map(),
+  class_attributes: Set<Text> = Set(),  // the names that scripts' classes import suspects under
 }
 
 pub fn Index.of(listed: Library) -> Index {
@@ -29,8 +30,9 @@ pub fn Index.of(listed: Library) -> Index {
     index.paths.add(name)
     index.paths.extend(containers(name))
     if function.is_changed() {
-      index.changed_containers.extend(containers(name))
-      index.suspects.get_or_insert(last_part(name), []).push(name)
+      for path in containers(name) + [name] {
+        index.suspects.get_or_insert(last_part(path), Set()).add(path)
+      }
     }
   }
 
@@ -45,29 +47,32 @@ pub fn Index.learn_nicknames(edit self, aliases: [Alias]) {
   while has_grown {  // An alias may be of another alias.
     has_grown = false
     for alias in aliases {
-      for name in @reachable_as(alias.from) {
-        edit known = @nicknames.get_or_insert(alias.name, Set())
-        if not known.has(name) { has_grown = true }
-        known.add(name)
+      for path in @reachable_as(alias.from) {
+        if alias.is_in_class { @class_attributes.add(alias.name) }
+        edit known = @suspects.get_or_insert(alias.name, Set())
+        if not known.has(path) { has_grown = true }
+        known.add(path)
       }
     }
   }
 }
 
-// The names of the changed functions that an import may lead to. If the signatures don't list it,
-// it may be in a module that imported it from the library.
+// The suspects that an import may lead to. If the signatures don't list it, it may be in a module
+// that imported it from the library.
 fn Index.reachable_as(self, from: Import) -> List<Text> {
-  if @functions.get(from.path) is some(function) {
-    return if function.is_changed() { [function.name] } else { [] }
+  namesakes = @suspects_named(last_part(from.path))
+  if @functions.has(from.path) or is_independent(from) {
+    return namesakes.filter(path => path == from.path)
   }
 
-  if is_independent(from) { return [] }
-  name = last_part(from.path)
-  (@suspects.get(name) else []) + (@nicknames.get(name)?.keys() else [])
+  namesakes
 }
 
-fn Index.function(self, name: Str) -> Function {
-  @functions.get(name) else panic("suspects and nicknames only name listed functions")
+fn Index.suspects_named(self, name: Str) -> List<Text> { @suspects.get(name)?.keys() else [] }
+
+fn Index.changed_function(self, path: Str) -> Function? {
+  function = try @functions.get(path)
+  if function.is_changed() { function } else { none }
 }
 
 // For a.b.c, returns a and a.b.
@@ -96,37 +101,41 @@ pub fn Index.identify(self, script: Outline) -> List<Identity> {
 }
 
 fn Index.identity(self, use: Use, readings: [Import?], replaced: Set<Text>) -> Identity {
-  if readings is [some(only)] and @functions.get(only.path) is some(function) {
-    if not function.is_changed() { return :unrelated }
+  if readings is [some(only)] and @changed_function(only.path) is some(function) {
     is_replaced = replaced.has(only.path) or containers(only.path).any(outer => replaced.has(outer))
     is_sure = not is_replaced and not function.may_be_bound()
     if use.role == :assigned or is_sure { return :certainly(function) }
   }
 
   candidates = readings.flat_map(reading => @candidates(use, reading))
-  if not candidates.is_empty() { return :perhaps(candidates) }
+  functions = candidates.filter_map(path => @changed_function(path))
+  if not functions.is_empty() { return :perhaps(functions) }
 
   for reading in readings {
-    if reading is some(found) and @changed_containers.has(found.path) {
-      return :container(found.path)
-    }
+    if reading is some(found) and candidates.has(found.path) { return :container(found.path) }
   }
 
-  :unrelated
+  // A script's own variable isn't taken for a module that a star import might have handed on.
+  if use.attributes.is_empty() and readings.has(none) { return :unrelated }
+  :container(candidates.first() else return :unrelated)
 }
 
-// The changed functions that one reading of a use might be.
-fn Index.candidates(self, use: Use, reading: Import?) -> List<Function> {
+// The suspects that one reading of a use might be.
+fn Index.candidates(self, use: Use, reading: Import?) -> List<Text> {
   if reading is some(found) {
     if use.role == :assigned and not @functions.has(found.path) { return [] }
-    return @reachable_as(found).map(name => @function(name))
+    return @reachable_as(found)
   }
 
   // An unknown object may be one of the library's objects, or one of its modules.
   if use.role == :assigned { return [] }
-  attribute = use.attributes.last() else return []
-  namesakes = (@suspects.get(attribute) else return []).map(name => @function(name))
-  namesakes.filter(function => function.is_method() or use.role != :reference)
+  namesakes = @suspects_named(use.attributes.last() else return [])
+  if use.role != :reference or use.attributes.any(name => @class_attributes.has(name)) {
+    return namesakes
+  }
+
+  // An attribute that isn't called, as in options.save, is most likely data.
+  namesakes.filter(path => @changed_function(path) is some(function) and function.is_method())
 }
 
 fn is_independent(from: Import) -> Bool {
@@ -137,7 +146,8 @@ fn is_independent(from: Import) -> Bool {
 // wasn't imported.
 fn Index.readings(self, script: Outline, use: Use) -> List<Import?> {
   root = use.root else return [none]
-  written = scopes.look_up(script.scopes, use.scope, root)
+  written =
+    scopes.look_up(script.scopes, use.scope, root).filter(binding => @may_bind(binding, root))
   bindings = written.map(binding => @resolve_star(binding, root))
   suffix = use.attributes.map(attribute => ".{attribute}").join("")
 
@@ -149,7 +159,7 @@ fn Index.readings(self, script: Outline, use: Use) -> List<Import?> {
     match binding.origin {
       :imported(from) => readings.push_unique(Import { ..from, path: from.path + suffix })
       :local | :builtin => readings.push_unique(none)
-      :star(from) => if not bindings.any(other => @rules_out_star(other, from, root)) {
+      :star(from) => if not bindings.any(other => @rules_out_star(other, from)) {
         readings.push_unique(Import { ..from, path: "{from.path}.{root}{suffix}" })
       }
     }
@@ -157,8 +167,16 @@ fn Index.readings(self, script: Outline, use: Use) -> List<Import?> {
 
   // Until it's bound, a name may come from the program that runs the script.
   is_early = use.scope == 0 and bindings.all(binding => use.end < binding.end)
-  if is_early or bindings.is_empty() { readings.push_unique(none) }
+  if is_early or bindings.is_empty() {
+    readings.push_unique(Import { path: ".{root}{suffix}", is_standard_library: false })
+  }
+
   readings
+}
+
+// A package like numpy has nothing with the name of the library itself.
+fn Index.may_bind(self, binding: Binding, name: Str) -> Bool {
+  not (binding.origin is :star(from) and is_independent(from) and @paths.has(name))
 }
 
 // A star import from the library is an ordinary import of each public name that the signatures
@@ -178,8 +196,6 @@ fn overwrites(later: Binding, earlier: Binding, use: Use) -> Bool {
 }
 
 // A name that came from the library isn't replaced by a part of the library that doesn't list it.
-// Nor does a package like numpy have anything with the name of the library itself.
-fn Index.rules_out_star(self, binding: Binding, star: Import, name: Str) -> Bool {
-  :imported(from) = binding.origin else return false
-  @paths.has(from.path) and (@paths.has(star.path) or (is_independent(star) and name == from.path))
+fn Index.rules_out_star(self, binding: Binding, star: Import) -> Bool {
+  binding.origin is :imported(from) and @paths.has(from.path) and @paths.has(star.path)
 }

@@ -11,8 +11,11 @@ from stet import BadScript, Binding, Import, Origin, Outline, Role, Use
 
 BUILTINS = {*dir(builtins), "exit", "help", "quit"}  # The site module adds the last three.
 
-# Calling one of these attributes calls the function or the class that it's taken from.
-CALLING_ATTRIBUTES = {"__call__", "__func__", "__init__", "__new__", "__wrapped__"}
+# These attributes give a way to call what they're taken from, or the functions in it.
+CALLING_ATTRIBUTES = {
+    "__call__", "__dict__", "__func__", "__get__", "__getattr__", "__getattribute__",
+    "__init__", "__new__", "__wrapped__",
+}
 
 
 def outline(script):
@@ -72,7 +75,7 @@ class Walk:
         match node:
             case ast.Call(func=ast.Name() | ast.Attribute()):
                 self.use(node.func, self.role_of_call(node, place), place)
-                self.later(node.args + node.keywords, place)
+                self.later(node.args + node.keywords, place._replace(in_annotation=False))
             case ast.Name(ctx=ast.Load()) | ast.Attribute(ctx=ast.Load()):
                 self.use(node, Role.reference, place)
             case ast.Attribute():

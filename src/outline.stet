@@ -1,6 +1,6 @@
 // What Python's ast module finds in a script. outline.py answers the port, and never runs a script.
 import ./plan { Argument }
-import ./scopes { Scope }
+import ./scopes { Alias, Scope }
 
 // Byte offsets into an outline's text.
 pub data Span { start: Size, end: Size } where start <= end
@@ -39,6 +39,8 @@ pub data Outline {
   scopes: List<Scope>,
   uses: List<Use>,  // in the order they're written
 }
+
+pub fn Outline.aliases(self) -> List<Alias> { @scopes.flat_map(scope => scope.aliases()) }
 
 pub data BadScript { message: Text }
 

@@ -22,15 +22,17 @@ pub data Scope {
   bindings: Map<Text, List<Binding>>,  // Star imports are under "*".
 }
 
-pub data Alias { name: Text, from: Import }
+pub data Alias { name: Text, from: Import, is_in_class: Bool }
 
-// The imports that `as` gave another name.
+// The imports that other code can reach as attributes, which a function's aren't.
 pub fn Scope.aliases(self) -> List<Alias> {
+  if @parent is not none and not @is_class { return [] }
+
   var aliases = List<Alias>()
   for name, bindings in @bindings {
     for binding in bindings {
-      if binding.origin is :imported(from) and not ".{from.path}".ends_with(".{name}") {
-        aliases.push(Alias { name, from })
+      if binding.origin is :imported(from) {
+        aliases.push(Alias { name, from, is_in_class: @is_class })
       }
     }
   }
