@@ -125,7 +125,10 @@ test "a list or a dict that's spelled out in the call is known" {
     "scope.move(*  # corner\n [1, 2])",
     "scope.move(1, **  # corner\n \{'y': 2})",
     "scope.move(1, **\{'__debug__': 2})",
+    "scope.move(1, **\{'y': 2, 'y': 3})",
   )
 
   expect listed(script).contains("unpacks an unknown")
 }
+
+expect listed(`lib.move(1, **{'y': 2, 'y': 3})`).contains("may be the library's")
