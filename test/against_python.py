@@ -61,7 +61,8 @@ def make_call(old):
 
     if positional and rng.random() < 0.2:
         positional = [rng.choice(["*[%s]", "*(%s,)", "*list([%s])"]) % ", ".join(positional)]
-    named = [rng.choice(["%s=%s", "%s = %s", "**{%r: %s}"]) % item for item in keywords.items()]
+    forms = ["{0}={1}", "{0} = {1}", "**{{{0!r}: {1}}}"] * 10 + ["**{{{0!r}: tick('lost'), {0!r}: {1}}}"]
+    named = [rng.choice(forms).format(*item) for item in keywords.items()]
     rng.shuffle(named)
     comma = rng.choice([", ", " ,", ",\n    ", ",  # (a, b\n    "])
     arguments = comma.join(positional + named)
@@ -91,11 +92,15 @@ def run(call, signature):
     return {name: repr(value) for name, value in namespace["received"].items()}, effects
 
 
+def unpacks_unknown(call):
+    return "*list" in call or "lost" in call
+
+
 def may_be_listed(call, old, new, successors):
     """False if keywords alone are sure to be enough."""
     added = new.parameters.get("added")
     return (
-        "*list" in call
+        unpacks_unknown(call)
         or ("*" in call and "#" in call)
         or len(successors) < len(old.parameters)
         or (added and (added.default is REQUIRED or "added" in call))
@@ -110,7 +115,7 @@ def check(call, patched, is_listed, old, new, successors):
         assert patched == call and may_be_listed(call, old, new, successors)
         return "listed"
 
-    if "*list" in call:  # It only goes unlisted if its function hasn't changed at all.
+    if unpacks_unknown(call):  # It only goes unlisted if its function hasn't changed at all.
         assert patched == call and str(old) == str(new) and list(successors) == list(successors.values())
 
     (before, old_effects), (after, new_effects) = run(call, old), run(patched, new)
@@ -138,6 +143,7 @@ def main():
     command = [os.environ["PROGRAM"], *"--old old --new new --renames renames --out patches scripts".split()]
     result = subprocess.run(command, capture_output=True, encoding="utf-8")
     assert result.returncode == 1, result.stderr
+    assert "doesn't fit" not in result.stdout, "a call that Python accepts is said not to fit"
     subprocess.run("cat patches/*.patch | patch -s -p1 -d scripts", shell=True, check=True)
 
     listed = set(re.findall(r"^(\w+)\.py:(\d+):", result.stdout, re.MULTILINE))
