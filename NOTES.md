@@ -15,7 +15,7 @@
 ## Other rules
 - Arguments keep their written order, and get keywords where their positions no longer fit. They only move to reach a positional-only parameter or to make way for `*args`.
 - Anything but a literal or a plain variable might have side effects, even `stage.x`. A variable never moves past such an argument, which might assign to it.
-- A list or dict that's spelled out in the call still counts as unknown if taking it apart could lose a comment, or if one of its keys can't be a keyword.
+- A list or dict that's spelled out in the call still counts as unknown if taking it apart could lose a comment, or if one of its keys is repeated or can't be a keyword.
 - A position that can't be skipped is filled with its default.
 - Defaults are compared as Python would print their source, so `0.10` is `0.1`, but `1` isn't `1.0`. A default such as `[]` is written out as a new list in each call.
 - A parameter counts as removed if another is renamed to its name and it has no rename of its own.

@@ -123,13 +123,17 @@ def read_known_items(source, node, whole, follows_keyword):
         # In f(k=a(), *[b()]), Python calls b first, so the written order isn't the real one.
         case ast.Starred(ast.List(elements) | ast.Tuple(elements)) if not follows_keyword:
             items = [read_argument(cursor, element) for element in elements]
-        case ast.keyword(None, ast.Dict(keys, values)) if all(map(can_be_keyword, keys)):
+        case ast.keyword(None, ast.Dict(keys, values)) if can_be_keywords(keys):
             for key, value in zip(keys, values):
                 lead = cursor.separator(b",")
                 cursor.expression(key)
                 cursor.expect(b":")
                 items.append(read_value(cursor, ast.keyword(key.value, value), lead, "="))
     return items and [items[0]._replace(lead=whole.lead), *items[1:]]
+
+
+def can_be_keywords(keys):
+    return all(map(can_be_keyword, keys)) and len({key.value for key in keys}) == len(keys)
 
 
 def can_be_keyword(key):
