@@ -61,3 +61,8 @@ test "a mistake in the renames is refused" {
   expect complaint(listed, "m.f: a -> c\nm.f: a -> d") == "2: a is renamed twice"
   expect complaint(listed, "m.f: a -> c\nm.f: b -> c") == "2: two parameters are renamed to c"
 }
+
+test "a line may end in a lone CR" {
+  read_in = Library.read("m.f(a)  # first\rm.g(a)", "m.g(b)", "# renames\rm.g: a -> b\r")
+  expect read_in.functions.get("m.g")?.change?.new_slot(:named("a")) == :named("b")
+}
