@@ -66,3 +66,16 @@ test "a line may end in a lone CR" {
   read_in = Library.read("m.f(a)  # first\rm.g(a)", "m.g(b)", "# renames\rm.g: a -> b\r")
   expect read_in.functions.get("m.g")?.change?.new_slot(:named("a")) == :named("b")
 }
+
+test "line endings and comments make no difference" {
+  ending = each("\n", "\r\n", "\r")
+  between = each("", "  # a comment", "{ending}# a comment", ending) + ending
+  before = "m.f(a)\nm.g(a)\nm.h = m.g\n"
+  after = before.replace("a", "b")
+  renames = "m.f: a -> b\nm.g: a -> b\n"
+  expect Library.read(
+    before.replace("\n", between),
+    after.replace("\n", between),
+    renames.replace("\n", between),
+  ) == Library.read(before, after, renames)
+}
