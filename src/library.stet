@@ -66,9 +66,10 @@ pub fn Library.read(old_text: Str, new_text: Str, renames_text: Str) -> Library 
 }
 
 // The lines that aren't blank or comments, with their numbers.
-fn numbered_lines(text: Str) -> List<(Int, Str)> {
-  var lines = List<(Int, Str)>()
-  for index, line in text.trim_prefix("\u{feff}").lines() {
+fn numbered_lines(text: Str) -> List<(Int, Text)> {
+  plain = text.trim_prefix("\u{feff}").replace("\r\n", "\n").replace("\r", "\n")
+  var lines = List<(Int, Text)>()
+  for index, line in plain.lines() {
     if not line.is_blank() and not line.trim().starts_with("#") {
       lines.push((index + 1, line.trim()))
     }
