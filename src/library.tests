@@ -79,3 +79,11 @@ test "line endings and comments make no difference" {
     renames.replace("\n", between),
   ) == Library.read(before, after, renames)
 }
+
+test "a rename isn't forced on an alias that now has a signature of its own" {
+  expect Library.read("m.f(x=1)\nm.g = m.f", "m.f(u=1)\nm.g(x=2)", "m.f: x -> u") fails BadLine {
+    input: :renames,
+    line: 1,
+    message: "m.g no longer has the signature of m.f, so list them apart in the old signatures too",
+  }
+}
