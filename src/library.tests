@@ -87,3 +87,22 @@ test "a rename isn't forced on an alias that now has a signature of its own" {
     message: "m.g no longer has the signature of m.f, so list them apart in the old signatures too",
   }
 }
+
+test "each rename that a function gets names a parameter of both its signatures" {
+  g_before = each("m.g = m.f", "m.g(a, b)", "m.g(c)")
+  g_after = each("m.g = m.f", "m.g(a, b)", "m.g(b, c)", "m.g(c, b)", "")
+  renames = each("m.f: a -> c", "m.g: a -> c", "m.f: a -> b\nm.f: b -> c")
+  read_in = Library.read("m.f(a, b)\n{g_before}", "m.f(b, c)\n{g_after}", renames) catch _ {
+    has_parted = g_before == "m.g = m.f" and g_after is "m.g(a, b)" | "m.g(c, b)"
+    expect has_parted or renames.starts_with("m.g")
+    return
+  }
+
+  for _, listed in read_in.functions {
+    known = listed.change else continue
+    expect known.renames.all(
+      (from, to) => known.before.parameter(from) is not none
+        and known.after.parameter(to) is not none
+    )
+  }
+}
