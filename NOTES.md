@@ -20,7 +20,7 @@
 - Defaults are compared as Python would print their source, so `0.10` is `0.1`, but `1` isn't `1.0`. A default such as `[]` is written out as a new list in each call.
 - A parameter counts as removed if another is renamed to its name and it has no rename of its own.
 - `*args` and `**kwargs` are matched by name too, so renaming one needs a line in the renames. A keyword that went to `**kwargs`, and that a new parameter would now catch, goes to a person.
-- A rename has to name a parameter of each signature, and holds for all of the old function's aliases. A default of `...`, a special method such as `__call__`, and a file with no old signatures are refused.
+- A rename has to name a parameter of each signature, and holds for all of the old function's aliases. It's refused if their new signatures differ. A default of `...`, a special method such as `__call__`, and a file with no old signatures are refused.
 - `from scope import *` is taken to import every name that the signatures list in `scope`, unless it starts with `_`. A later star import from elsewhere puts earlier names in doubt.
 - A library function that has a builtin's name, such as `open`, is in doubt unless it's imported in a function around the call, or above the call and outside any `if`, `try` or class.
 - If there's a `NAME.py` or `NAME/__init__.py` beside a script, or in a folder above it, `import NAME` may mean that one. So it's neither surely the library nor surely a package such as numpy. A module with the library's name is listed itself.

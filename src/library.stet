@@ -139,6 +139,16 @@ fn read_renames(
       fail bad_rename(line, "the new {function} has no parameter {to}")
     }
 
+    // Nothing says whether the rename holds for an alias that has become another function.
+    for name, other in before {
+      if other.home == was.home
+          and after.get(name) is some(parted)
+          and parted.signature != now.signature {
+        advice = "so list them apart in the old signatures too"
+        fail bad_rename(line, "{name} no longer has the signature of {function}, {advice}")
+      }
+    }
+
     edit renames = by_function.get_or_insert(was.home, Map())
     if renames.has(from) { fail bad_rename(line, "{from} is renamed twice") }
     if renames.any((_, target) => target == to) {
