@@ -79,3 +79,8 @@ test "what Python can't read is refused" {
 
 expect Python.outline("x = " + "a+".repeat(1500) + "a").uses.size == 1501
 expect Python.outline(`f"{g(1)}"`).uses[0].role is :call_in_f_string(_)
+
+test "a character isn't written as one that reads back as another" {
+  // This encoding writes a yen sign as a backslash.
+  expect Python.encode("# coding: shift_jis\nf('¥n')", "shift_jis") fails BadScript { .. }
+}
