@@ -84,3 +84,17 @@ test "a character isn't written as one that reads back as another" {
   // This encoding writes a yen sign as a backslash.
   expect Python.encode("# coding: shift_jis\nf('¥n')", "shift_jis") fails BadScript { .. }
 }
+
+test "a string that can be written in an encoding keeps its value" {
+  encoding = each("ascii", "latin-1", "cp1252", "shift_jis", "cp932", "euc_jp", "big5", "gbk")
+  for code in 0xa0..0x400 {
+    arguments = "('{Char.of(u32(code)) else panic("it's no surrogate")}n')"
+    script = Python.encode("# coding: {encoding}\nf{arguments}", encoding) catch _ {
+      expect encoding is "shift_jis" | "cp932" | "euc_jp"
+      continue
+    }
+
+    written = Python.outline(script).text.trim_prefix("# coding: {encoding}\nf")
+    expect Python.read_arguments(written) == Python.read_arguments(arguments)
+  }
+}
