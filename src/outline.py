@@ -37,6 +37,10 @@ def read_arguments(parentheses):
 
 
 def encode(text, encoding):
+    for character in sorted(set(text)):
+        if character.encode(encoding, "ignore").decode(encoding) not in ("", character):
+            raise BadScript(f"{character} would be read as another character")
+
     # A character that the encoding lacks came from a default's string, where an escape means the
     # same, or from a keyword, where the escape won't parse.
     script = text.encode(encoding, "backslashreplace")
