@@ -106,3 +106,8 @@ test "each rename that a function gets names a parameter of both its signatures"
     )
   }
 }
+
+test "a default that Python can't print is refused" {
+  default = each("0x" + "f".repeat(5000), "1+".repeat(600) + "1")
+  expect Library.read("m.f(a={default})", "", "") fails BadLine { line: 1, .. }
+}

@@ -130,6 +130,15 @@ test ".pyw files are read, and installed packages aren't" with scenarios {
   })
 }
 
+test "an exception in Python costs only the script that caused it" with scenarios {
+  with_tool(() => {
+    write_file("lab/a.py", "# coding: idna\nfrom scope import move\nmove(1, 2)\n")
+    result = run_command(command)
+    expect result.exit_code == 1 and result.stdout.starts_with("a.py: not migrated")
+    expect read_file("out/lab-2/stack.py.patch") == stack_patch
+  })
+}
+
 test "forgetting the renames draws a warning" with scenarios {
   with_tool(() => {
     expect run_command("--old old --new new --out out lab").stderr
