@@ -81,7 +81,7 @@ fn Outcome.read_script(edit self, folder: io.Folder, name: Str) -> Script? {
   }
 
   found = Python.outline(bytes) catch e {
-    @skip(name, e.message)
+    @skip(name, "{e}")
     return none
   }
 
@@ -125,7 +125,7 @@ fn Outcome.migrate_script(edit self, index: Index, script: Script) {
   }
 
   edited = Python.encode(migration.text, script.outline.encoding) catch e {
-    return @skip(script.name, "once rewritten in {script.outline.encoding}, {e.message}")
+    return @skip(script.name, "once rewritten in {script.outline.encoding}, {e}")
   }
 
   @calls_rewritten += migration.edits.size

@@ -1,4 +1,5 @@
 // Asks Python to parse one line of a file of signatures. declarations.py answers the port.
+import glue
 import ./signature { Signature }
 
 // A line gives a function's signature, or says that the name is another for a function above it.
@@ -6,6 +7,10 @@ pub type Meaning = function(Signature) | alias(Text)
 pub data Declaration { name: Text, meaning: Meaning }
 pub data BadDeclaration { message: Text }
 
+pub BadDeclaration is Shown {
+  fn text(self) -> Text { @message }
+}
+
 pub port Declarations {
-  parse(line: Str) readonly -> Declaration fails BadDeclaration
+  parse(line: Str) readonly -> Declaration fails BadDeclaration | glue.LibraryError
 }

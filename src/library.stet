@@ -82,7 +82,7 @@ fn read_signatures(input: Input, text: Str) -> Map<Text, Declared> {
   var declared = Map<Text, Declared>()
   for (line, source) in numbered_lines(text) {
     declaration = Declarations.parse(source) catch e {
-      fail BadLine { input, line, message: e.message }
+      fail BadLine { input, line, message: "{e}" }
     }
 
     name = declaration.name

@@ -1,4 +1,5 @@
 // What Python's ast module finds in a script. outline.py answers the port, and never runs a script.
+import glue
 import ./plan { Argument }
 import ./scopes { Alias, Scope }
 
@@ -44,12 +45,17 @@ pub fn Outline.aliases(self) -> List<Alias> { @scopes.flat_map(scope => scope.al
 
 pub data BadScript { message: Text }
 
+pub BadScript is Shown {
+  fn text(self) -> Text { @message }
+}
+
+// Any other exception is a LibraryError, so that it costs one script and not the whole run.
 pub port Python {
-  outline(script: [u8]) readonly -> Outline fails BadScript
+  outline(script: [u8]) readonly -> Outline fails BadScript | glue.LibraryError
 
   // Returns the keywords and values in a call's parentheses, so ["a", "k=", "1"] for "(a, k=1)".
-  read_arguments(parentheses: Str) readonly -> List<Text> fails BadScript
+  read_arguments(parentheses: Str) readonly -> List<Text> fails BadScript | glue.LibraryError
 
   // Turns an edited text back into a script's bytes, if it's still valid Python.
-  encode(text: Str, encoding: Str) readonly -> List<u8> fails BadScript
+  encode(text: Str, encoding: Str) readonly -> List<u8> fails BadScript | glue.LibraryError
 }
