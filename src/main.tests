@@ -130,6 +130,14 @@ test ".pyw files are read, and installed packages aren't" with scenarios {
   })
 }
 
+test "a script with no extension is known by its first line" with scenarios {
+  with_tool(() => {
+    write_file("lab/timelapse", "#!/usr/bin/env python3\nimport scope\nscope.move(1, 2)\n")
+    expect run_command(command).exit_code == 0
+    expect read_file("out/timelapse.patch") is not none
+  })
+}
+
 test "an exception in Python costs only the script that caused it" with scenarios {
   with_tool(() => {
     write_file("lab/a.py", "# coding: idna\nfrom scope import move\nmove(1, 2)\n")
