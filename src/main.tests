@@ -138,6 +138,24 @@ test "a script with no extension is known by its first line" with scenarios {
   })
 }
 
+test "a file is read if its name or its first line says that it's Python" with scenarios {
+  name = each("run", "v1.2/run", "run.py", "run.txt")
+  (first_line, is_python) = each(
+    ("#!/opt/conda/bin/python3.11 -u\r", true),
+    ("#! /usr/bin/env -S ipython --", true),
+    ("#!/bin/sh", false),
+    ("# about python", false),
+    ("", false),
+  )
+
+  with_tool(() => {
+    write_file("lab/{name}", "{first_line}\nimport scope  # python\nscope.move(1, 2)\n")
+    is_script = name.ends_with(".py") or (is_python and not name.ends_with(".txt"))
+    expect run_command(command).exit_code == 0
+    expect (read_file("out/{name}.patch") is not none) == is_script
+  })
+}
+
 test "an exception in Python costs only the script that caused it" with scenarios {
   with_tool(() => {
     write_file("lab/a.py", "# coding: idna\nfrom scope import move\nmove(1, 2)\n")
