@@ -42,8 +42,20 @@ fn Outcome.skip(edit self, name: Str, why: Str) {
 
 // Hidden and installed code, such as .git or a virtual environment's, isn't a researcher's.
 fn is_searched(folder: Str) -> Bool {
-  name = folder.cut_last('/').1 else folder
+  name = base_name(folder)
   not name.starts_with(".") and name != "site-packages"
+}
+
+fn base_name(path: Str) -> Str { path.cut_last('/').1 else path }
+
+// Linux looks no further than this for a script's interpreter, and the file may be a huge image.
+const max_shebang_bytes = 256
+
+fn has_python_shebang(folder: io.Folder, name: Str) -> Bool {
+  var start = List.filled(max_shebang_bytes, u8(0))
+  size = folder.open(name).read_at(0, edit start)
+  line = start[..size].cut('\n').0
+  line.starts_with("#!") and line.contains("python")
 }
 
 fn Outcome.find_scripts(edit self, folder: io.Folder) -> List<Text> {
@@ -52,13 +64,20 @@ fn Outcome.find_scripts(edit self, folder: io.Folder) -> List<Text> {
 
   var names = List<Text>()
   for entry in entries {
-    extension = (entry.name.cut_last('.').1 else "").lower_ascii()
+    extension = (base_name(entry.name).cut_last('.').1 else "").lower_ascii()
     if entry.stat.kind == :link {
       @skip(entry.name, "links aren't followed")
     } else if entry.stat.kind == :file and extension == "ipynb" {
       @skip(entry.name, "notebooks aren't read")
     } else if entry.stat.kind == :file and extension is "py" | "pyw" {
       names.push(entry.name)
+    } else if entry.stat.kind == :file and extension == "" {
+      is_script = has_python_shebang(folder, entry.name) catch e {
+        @skip(entry.name, "{e}")
+        continue
+      }
+
+      if is_script { names.push(entry.name) }
     }
   }
 
