@@ -17,3 +17,14 @@ END
 
 "$PROGRAM" --old old --new new --out patches scripts > report
 echo 'Read 902 scripts. Rewrote 90,151 calls in 902 patches. Listed 0 for a person.' | diff - report
+
+# A recorded macro assigns and reads the same variable at every step.
+mkdir recorded
+python3 - <<'END'
+from pathlib import Path
+
+Path("recorded/macro.py").write_text("import scope\nscope.scan(1)\n" + "z = z * z + z\n" * 50_000)
+END
+
+timeout 60 "$PROGRAM" --old old --new new --out more recorded > report
+echo 'Read 1 script. Rewrote 1 call in 1 patch. Listed 0 for a person.' | diff - report
