@@ -68,3 +68,12 @@ test "a name that's bound twice may hold either" {
     )
   ) == "local m"
 }
+
+test "a look-up's work doesn't grow with the assignments to a name" {
+  statement = each("m = 1", "m += 1", "for m in a: pass", "with a as m: pass", "(m := 1)", "del m")
+  line_break = each("\n", "\n ")
+  start = if line_break == "\n" { "" } else { each("def f():", "class C:", "def f():\n global m") }
+  step = line_break + statement
+  expect origins("{start}{step.repeat(9)}{line_break}m.probe")
+    == origins("{start}{step}{line_break}m.probe")
+}
