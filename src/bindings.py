@@ -1,7 +1,7 @@
 """Collects the names that each scope of a script binds."""
 from collections import defaultdict
 
-from stet import Scope
+from stet import Origin, Scope
 
 
 class Namespace:
@@ -30,6 +30,19 @@ class Namespace:
                     return outer
         return self
 
+    def to_scope(self):
+        bindings = {name: without_reassignments(found) for name, found in self.bindings.items()}
+        return Scope(self.parent and self.parent.index, self.is_class, self.globals, bindings)
+
+
+def without_reassignments(bindings):
+    """Each use of a name looks through its bindings, and only the first assignment tells it anything."""
+    def is_assignment(binding):
+        return binding.origin == Origin.local and not binding.is_top_level
+
+    first = min(filter(is_assignment, bindings), key=lambda binding: binding.end, default=None)
+    return [binding for binding in bindings if binding is first or not is_assignment(binding)]
+
 
 def to_scopes(namespaces):
     for namespace in namespaces:
@@ -38,7 +51,4 @@ def to_scopes(namespaces):
             if owner is not namespace:
                 owner.bindings[name] += namespace.bindings.pop(name)
 
-    return [
-        Scope(each.parent and each.parent.index, each.is_class, each.globals, dict(each.bindings))
-        for each in namespaces
-    ]
+    return [namespace.to_scope() for namespace in namespaces]
