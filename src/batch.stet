@@ -155,7 +155,21 @@ fn Outcome.migrate_script(edit self, index: Index, script: Script) {
 }
 
 fn all_read_back(edits: [Edit]) -> Bool {
-  Set.of(edits.map(made => made.sketch())).all(sketch => reads_back(sketch))
+  // **No edit skips its check.**
+  claim if result {
+    every made in edits { reads_back(made.sketch()) returned true }
+  }
+
+  var checked = Set<Sketch>()
+  for made in edits {
+    invariant every sketch in checked { reads_back(sketch) returned true }
+
+    sketch = made.sketch()
+    if not checked.has(sketch) and not reads_back(sketch) { return false }
+    checked.add(sketch)
+  }
+
+  true
 }
 
 // The proofs don't cover punctuation, and a slip there may still parse, as `(x -1)` does.
