@@ -267,7 +267,7 @@ proof fn moves_are_unavoidable(
   } by {
     if planned[earlier].value is :given(a) and planned[later].value is :given(b) {
       prove needs_position(change, call, earlier)
-      prove belongs_at(change, call, a, earlier)
+      prove belongs_at(change, call, a, earlier)  // This is the argument that had to move ahead.
 
       prove every ahead in 0..earlier { not belongs_at(change, call, b, ahead) } by {
         prove passings(planned)[ahead] == :positional
