@@ -79,6 +79,7 @@ test "a star import isn't sure to bring a private name" {
 
 expect last_use("cameras[0].snap") == "perhaps scope.Camera.snap"
 expect last_use("import scope\nlib = scope.stage") == "holds scope.stage"
+expect last_use("import scope\nif dry: scope = fake\nrun(scope)") == "holds scope"
 
 test "other things of the same name are left alone" {
   expect last_use(
@@ -90,6 +91,14 @@ test "other things of the same name are left alone" {
       "from scope import *\ndef save(): pass\nsave()",
       "def f(options): options.save",
       "def f(self): self.snap = 1",
+      "save = 1\nfrom scope import *\ndef save(): pass\nsave()",
+      "save = f\nsave()\nsave = 1",
+      "from helpers import *\nfor stage in 'ab': print(stage)",
     )
   ) == "unrelated"
+}
+
+test "an unchanged function isn't taken for a changed one of the same name" {
+  index = Index.of(Library.read("m.f(a)\nm.s.f(a)", "m.f(a)", ""))
+  expect index.identify(Python.outline("import m\nm.f(1)")) == [:unrelated]
 }

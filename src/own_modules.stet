@@ -52,3 +52,6 @@ fn OwnModules.resolve(self, script: Str, from: Import) -> Import {
 
   from
 }
+
+expect module_name(each("v1.2/scope.py", "scope/__init__.py")) == "scope"
+expect module_name(each("scope.move.py", "scope.pyw", "scope")) is none

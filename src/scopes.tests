@@ -77,3 +77,8 @@ test "a look-up's work doesn't grow with the assignments to a name" {
   expect origins("{start}{step.repeat(9)}{line_break}m.probe")
     == origins("{start}{step}{line_break}m.probe")
 }
+
+test "a function's imports aren't handed on" {
+  found = Python.outline("import a\ndef f(): import b\nclass C: import c")
+  expect found.aliases().map(alias => alias.name) == ["a", "c"]
+}
