@@ -29,6 +29,17 @@ fn with_tool(scene: fn()) {
   )
 }
 
+// Runs the command on these scripts alone, and compares its whole report.
+fn expect_report(scripts: [(Str, Str)], exit_code: Int, stdout: Text) {
+  scenarios.run(main, autostart: false, () => {
+    write_file("old", "scope.move(x, y)\nscope.acquire(channel, exposure=0.1)\nscope.home()\n")
+    write_file("new", "scope.move(y, x)\nscope.acquire(channel, exposure=0.2)\nscope.home()\n")
+    for (name, text) in scripts { write_file("lab/{name}", text) }
+    expect run_command("--old old --new new --out out lab") == CommandResult { exit_code, stdout }
+    expect read_file("out/report.txt") == stdout
+  })
+}
+
 test "a script that needs changes gets a patch, and is left as it was" with scenarios {
   with_tool(() => {
     report = "Read 2 scripts. Rewrote 1 call in 1 patch. Listed 0 for a person.\n"
@@ -80,6 +91,49 @@ test "what another script hands on is listed, however it's used" with scenarios 
     write_file("lab/c.py", "from scope import move as go\n")
     expect run_command(command).stdout.starts_with("a.py:1: scope")
   })
+}
+
+const escapes = "it has changed functions, and is used as a value, so their calls can't be followed"
+
+test "the library is listed where it's fetched by name" with scenarios {
+  script = """
+    import importlib
+    from functools import partial
+    lib = importlib.import_module("scope")
+    go = partial(lib.move, 1)
+    np = importlib.import_module("numpy")
+    """
+
+  report = """
+    dyn.py:3: scope: {escapes}
+    Read 1 script. Rewrote 0 calls in 0 patches. Listed 1 for a person.
+
+    """
+
+  expect_report([("dyn.py", script)], 1, report)
+}
+
+test "each fetch by a literal name is listed, and so are later calls" with scenarios {
+  script = """
+    import sys
+    from importlib import import_module as load
+    a = load("scope")
+    b = __import__("scope")
+    c = sys.modules["scope"]
+    d = load(sys.argv[1])
+    a.move(1, 2)
+    """
+
+  report = """
+    dyn.py:3: scope: {escapes}
+    dyn.py:4: scope: {escapes}
+    dyn.py:5: scope: {escapes}
+    dyn.py:7: scope.move: this may be the library's, but the script doesn't show that for sure
+    Read 1 script. Rewrote 0 calls in 0 patches. Listed 4 for a person.
+
+    """
+
+  expect_report([("dyn.py", script)], 1, report)
 }
 
 test "a class with a changed method is listed as a value" with scenarios {
