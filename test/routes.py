@@ -5,11 +5,13 @@ A script makes one call. Unless it's listed and left as it was, the call has to 
 values with the new library as it did with the old.
 """
 import collections
+import contextlib
 import itertools
 import os
 import re
 import subprocess
 import sys
+import tempfile
 from pathlib import Path
 from typing import NamedTuple
 
@@ -37,6 +39,7 @@ shoot = camera.snap
 SIGNATURES = """
 scope.move(@)
 scope._reset(@)
+scope.stage.move(@)
 scope.register(cls=None, @)
 scope.Camera()
 scope.Camera.snap(self, @)
@@ -127,6 +130,55 @@ def indirect_routes():
             yield Case(fill(script), beside={"helpers.py": fill("IMPORT\nclass Rig:\n IMPORT")})
 
 
+def fetched_modules():
+    """Fetches each module by name in each way. Only those with changed functions may be listed."""
+    helpers = {"helpers.py": "import importlib, sys\nfrom importlib import import_module as load"}
+    loaders = [
+        ("import importlib", "importlib.import_module"),
+        ("import importlib.util", "importlib.import_module"),
+        ("import importlib as il", "il.import_module"),
+        ("from importlib import import_module as get", "get"),
+        ("from importlib import *", "import_module"),
+        ("import helpers", "helpers.load"),
+        ("from helpers import load as get", "get"),
+        ("from helpers import *", "importlib.import_module"),
+    ]
+    importers = [
+        ("", "__import__"),
+        ("import builtins", "builtins.__import__"),
+        ("from importlib import __import__ as get", "get"),
+    ]
+    tables = [
+        ("import sys", "sys.modules"),
+        ("import os", "os.sys.modules"),
+        ("from sys import modules as loaded", "loaded"),
+        ("from helpers import *", "sys.modules"),
+    ]
+
+    # Each entry ends with whether the module that Python gives has changed functions.
+    loading = [
+        ("('scope')", True), ("(name='scope.stage')", True), ("('scope.units')", False),
+        ("('.stage', 'scope')", True), ("('..', package='scope.units')", True), ("('.units', 'scope')", False),
+    ]
+    importing = [
+        ("('scope')", True), ("(name='scope.stage')", True), ("('scope.units')", True),
+        ("('scope.units', {}, {}, [])", True), ("('scope.units', fromlist=list())", True),
+        ("('scope.stage', fromlist=['move'])", True), ("('scope.units', {}, {}, ('move',), 0)", False),
+    ]
+    reading = [("['scope']", True), ("['scope.stage']", True), (".get('scope')", True), ("['scope.units']", False)]
+
+    for ways, endings in [(loaders, loading), (importers, importing), (tables, reading)]:
+        for (statement, start), (end, is_changed) in itertools.product(ways, endings):
+            for use in ["received = go(@)", "def f(): return go(@)\nreceived = f()", "[received] = map(go, [@])"]:
+                script = "\n".join([
+                    "import functools, scope.stage, scope.units",
+                    statement,
+                    "def go(lib): return functools.partial(lib.move, 7)(8)",
+                    use.replace("@", start + end),
+                ])
+                yield Case(script, may_be_listed=is_changed, beside=helpers)
+
+
 def write(path, text):
     Path(path).parent.mkdir(parents=True, exist_ok=True)
     Path(path).write_text(text + "\n")
@@ -135,7 +187,9 @@ def write(path, text):
 def migrate(cases):
     """Patches the scripts on disk, and returns the numbers of those that are listed."""
     for version, parameters in PARAMETERS.items():
-        write(f"{version}/scope.py", LIBRARY.replace("@)", parameters + ")"))
+        write(f"{version}/scope/__init__.py", LIBRARY.replace("@)", parameters + ")"))
+        write(f"{version}/scope/stage.py", f"def move({parameters}): return x, y, z")
+        write(f"{version}/scope/units.py", "def move(*args): return args")
         write(f"{version}.txt", SIGNATURES.replace("@", parameters))
     for number, case in enumerate(cases):
         write(f"scripts/{number}/main.py", case.script)
@@ -145,7 +199,8 @@ def migrate(cases):
     command = [os.environ["PROGRAM"], *"--old old.txt --new new.txt --out patches scripts".split()]
     result = subprocess.run(command, capture_output=True, encoding="utf-8")
     assert result.returncode == 1 and "not migrated" not in result.stdout, result
-    subprocess.run("cat patches/*/*.patch | patch -s -p1 -d scripts", shell=True, check=True)
+    patches = b"".join(path.read_bytes() for path in Path("patches").glob("*/*.patch"))
+    subprocess.run("patch -s -p1 -d scripts".split(), input=patches, check=True)
     return {int(number) for number in re.findall(r"^(\d+)/main\.py:", result.stdout, re.MULTILINE)}
 
 
@@ -178,8 +233,7 @@ def judge(number, case, is_listed):
     return "rewritten" if is_same else "broken"
 
 
-def main():
-    cases = [*kinds_of_function(), *own_modules(), *indirect_routes()]
+def check(cases):
     listed = migrate(cases)
     outcomes = collections.defaultdict(list)
     for number, case in enumerate(cases):
@@ -188,6 +242,14 @@ def main():
     print({outcome: len(found) for outcome, found in outcomes.items()})
     for outcome, found in outcomes.items():
         assert outcome in ("listed", "rewritten", "unchanged"), (outcome, found[:3])
+
+
+def main():
+    # The names that one script imports are suspected in all the others, which could hide a miss.
+    for cases in [[*kinds_of_function(), *own_modules(), *indirect_routes()], [*fetched_modules()]]:
+        with tempfile.TemporaryDirectory(dir=".") as folder, contextlib.chdir(folder):
+            sys.path_importer_cache.clear()
+            check(cases)
 
 
 main()
