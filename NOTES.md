@@ -4,7 +4,7 @@
 - The spec doesn't say what to do when a parameter is removed. A call that passes it is listed for a person. A call that left it out is taken to be unaffected. Is that right?
 - Is a list "unknown" when it's held in a variable, as in `move(*position)`? We say yes, even if the line above sets it. Only a list that's spelled out inside the call is known.
 - Should a script that has already been migrated be recognized? Today it's read under the old signatures again, so a second patch can swap its arguments back. A marker comment in each patch would prevent that, but would break rule 6.
-- Should `thing.move` be listed when it isn't called and nothing says what `thing` is? We only do that for methods, so that `options.save` isn't. But after `lib = importlib.import_module("scope")`, neither `partial(lib.move, 1)` nor `getattr(lib, name)` is listed, despite rule 5.
+- Should `thing.move` be listed when it isn't called and nothing says what `thing` is? We only do that for methods, so that `options.save` isn't.
 - Should hidden folders, and code in strings such as `eval("scope.move(1, 2)")` or a doctest, be listed? Today they're passed over without a word, despite rule 5.
 - If one script replaces a function, as in `scope.move = wrapper`, should other scripts' calls go to a person? Today that line is listed and the other scripts are patched, even those that import it.
 - Does the library limit `from scope import *` with `__all__`? We assume not. If it does, a namesake from an earlier star import is patched as the library's. The alternative is to list every such call.
@@ -34,5 +34,6 @@
 - A call that only may be the library's is listed if it fits the old signature and would need a change. A namesake in the standard library or a well-known package such as numpy isn't.
 - A name that a script never binds may come from the program that runs it, so it may be the library's.
 - A name that any script imports a changed function or its module under is suspected in all of them, wherever it comes from another script or an object.
+- A fetch by name is listed under the module that Python would give, so `__import__("scope.stage")` is `scope`, and `import_module(".stage", "scope")` is `scope.stage`. `sys.modules.get("scope")` counts as a read of `sys.modules`.
 - Unchanged functions, and classes named in type annotations, are never listed. A class with a changed method is listed where it's used as a value, even if its constructor is unchanged.
 - The report's line numbers are those of the script before it's patched.

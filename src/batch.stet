@@ -32,6 +32,7 @@ pub fn migrate_folder(take index: Index, path: Path) -> Outcome {
   for edit script in scripts { own.make_imports_relative(script.name, edit script.outline) }
 
   index.learn_nicknames(scripts.flat_map(script => script.outline.aliases()))
+  for script in scripts { index.learn_exports(script.name, script.outline) }
   for script in scripts { outcome.migrate_script(index, script) }
   outcome
 }

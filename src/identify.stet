@@ -1,4 +1,5 @@
 // Decides whether a dotted name in a script is one of the library's changed functions.
+import ./imports { Exports }
 import ./library { Function, Library }
 import ./outline { Outline, Use }
 import ./scopes { Alias, Binding, Import }
@@ -17,11 +18,13 @@ const well_known_packages: List<Text> = [
 
 pub type Index {
   functions: Map<Text, Function>,
-  paths: Set<Text> = Set(),  // every function, and every module or class around one
+  paths: Set<Text> = Set(),               // every function, and every module or class around one
+  changed_containers: Set<Text> = Set(),  // those around a changed function
 
   // The paths of the changed functions and containers, by their last parts and by scripts' aliases.
   suspects: Map<Text, Set<Text>> = Map(),
   class_attributes: Set<Text> = Set(),  // the names that scripts' classes import suspects under
+  exports: Exports = Exports(),
 }
 
 pub fn Index.of(listed: Library) -> Index {
@@ -30,6 +33,7 @@ pub fn Index.of(listed: Library) -> Index {
     index.paths.add(name)
     index.paths.extend(containers(name))
     if function.is_changed() {
+      index.changed_containers.extend(containers(name))
       for path in containers(name) + [name] {
         index.suspects.get_or_insert(last_part(path), Set()).add(path)
       }
@@ -40,6 +44,10 @@ pub fn Index.of(listed: Library) -> Index {
 }
 
 pub fn Index.has_path(self, path: Str) -> Bool { @paths.has(path) }
+
+pub fn Index.learn_exports(edit self, file: Str, script: Outline) {
+  @exports.add(file, script.scopes[0])
+}
 
 // If one script says `from scope import acquire as grab`, another can import grab from it.
 pub fn Index.learn_nicknames(edit self, aliases: [Alias]) {
@@ -97,7 +105,26 @@ pub fn Index.identify(self, script: Outline) -> List<Identity> {
     }
   }
 
-  script.uses.map(use => @identity(use, @readings(script, use), replaced))
+  script.uses.map(use => match use.role {
+    :fetch(modules) => @fetched(script, use, modules)
+    else => @identity(use, @readings(script, use), replaced)
+  })
+}
+
+// The identity of the module that a use fetches by name, if it's one of Python's ways to do that.
+fn Index.fetched(self, script: Outline, use: Use, modules: Map<Text, Text>) -> Identity {
+  for way, name in modules {
+    if not @changed_containers.has(name) { continue }
+
+    var paths = @readings(script, use).filter_map(reading => reading?.path)
+    if use.root == "__import__" { paths.push("__import__") }
+
+    // Any module may hand one on, as in os.sys.modules.
+    reached = paths.flat_map(path => @exports.follow(path))
+    if reached.any(path => path == way or path.ends_with(".{way}")) { return :container(name) }
+  }
+
+  :unrelated
 }
 
 fn Index.identity(self, use: Use, readings: [Import?], replaced: Set<Text>) -> Identity {

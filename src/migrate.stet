@@ -27,7 +27,7 @@ spec fn may_be_left(identity: Identity, role: Role) -> Bool {
         and is_harmless(function, passed(role))
         and if function.is_method() { is_harmless(function, [receiver] + passed(role)) }
     }
-    :container(_) => role != :reference
+    :container(_) => role is not :reference | :fetch(_)
     :unrelated => true
   }
 }
@@ -52,7 +52,7 @@ spec fn is_true_of(function: Function, role: Role, why: Reason) -> Bool {
       and is_call(role)
       and is_justified(change, passed(role), refusal)
     :removed => function.change is none
-    :not_called => role == :reference
+    :not_called => role is :reference | :fetch(_)
     :replaced => role == :assigned
     :in_f_string => role is :call_in_f_string(_)
     :comment_in_the_way => role is :call(call) and rewrite.has_comment(call)
@@ -66,7 +66,7 @@ spec fn passed(role: Role) -> [Argument] {
   match role {
     :call(call) => call.arguments.map(written => written.argument)
     :call_in_f_string(arguments) => arguments
-    :reference | :assigned => []
+    :reference | :assigned | :fetch(_) => []
   }
 }
 
@@ -137,8 +137,8 @@ fn judge(identity: Identity, role: Role) -> Verdict {
         functions.first_where(function => might_need_change(function, role)) else return :leave
       :list(affected.name, :in_doubt)
     }
-    :container(path) => if role == :reference { :list(path, :container_escapes) } else { :leave }
-    :unrelated => :leave
+    :container(path) if role is :reference | :fetch(_) => :list(path, :container_escapes)
+    :container(_) | :unrelated => :leave
   }
 }
 
@@ -196,7 +196,7 @@ fn arguments_of(role: Role) -> List<Argument>? {
   match role {
     :call(call) => call.arguments.map(written => written.argument)
     :call_in_f_string(arguments) => arguments
-    :reference | :assigned => none
+    :reference | :assigned | :fetch(_) => none
   }
 }
 

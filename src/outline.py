@@ -4,6 +4,7 @@ import builtins
 import sys
 from typing import NamedTuple
 
+import fetches
 from arguments import describe, in_written_order, lay_out
 from bindings import Namespace, to_scopes
 from sources import Source, parse
@@ -48,6 +49,21 @@ def encode(text, encoding):
     return script
 
 
+class DottedName(NamedTuple):
+    base: ast.expr
+    root: str | None
+    attributes: list[str]
+
+
+def dotted_name(node):
+    base, attributes, is_value = node, [], False
+    while isinstance(base, ast.Attribute) and not is_value:
+        attributes.insert(0, base.attr)
+        base, is_value = base.value, base.attr in CALLING_ATTRIBUTES
+
+    return DottedName(base, base.id if isinstance(base, ast.Name) and not is_value else None, attributes)
+
+
 class Place(NamedTuple):
     """What a node is inside of."""
     namespace: Namespace
@@ -79,7 +95,11 @@ class Walk:
         match node:
             case ast.Call(func=ast.Name() | ast.Attribute()):
                 self.use(node.func, self.role_of_call(node, place), place)
+                self.fetch(node.func, fetches.by_call(node), place)
                 self.later(node.args + node.keywords, place._replace(in_annotation=False))
+            case ast.Subscript(ctx=ast.Load()):
+                self.fetch(node.value, fetches.by_subscript(node), place)
+                self.later([node.value, node.slice], place)
             case ast.Name(ctx=ast.Load()) | ast.Attribute(ctx=ast.Load()):
                 self.use(node, Role.reference, place)
             case ast.Attribute():
@@ -165,13 +185,12 @@ class Walk:
             return Role.call_in_f_string([describe(node) for node in in_written_order(call)])
         return Role.call(lay_out(self.source, call))
 
-    def use(self, node, role, place):
-        base, attributes, is_value = node, [], False
-        while isinstance(base, ast.Attribute) and not is_value:
-            attributes.insert(0, base.attr)
-            base, is_value = base.value, base.attr in CALLING_ATTRIBUTES
+    def fetch(self, node, modules, place):
+        if modules and dotted_name(node).root:
+            self.use(node, Role.fetch(modules), place)
 
-        root = base.id if isinstance(base, ast.Name) and not is_value else None
+    def use(self, node, role, place):
+        base, root, attributes = dotted_name(node)
         if root is None:
             self.later([base], place)
 

@@ -30,6 +30,10 @@ pub type Role =
   | reference                         // read without being called
   | assigned                          // an attribute that's set or deleted
 
+  // Given a literal name, as in `load("scope")`, so it may be a way to fetch a module, such as
+  // importlib.import_module. This has the module that each way would give.
+  | fetch(Map<Text, Text>)
+
 // A dotted name such as scope.stage.move. It has no root if it starts with another kind of
 // expression, as `stages[0].move` does.
 pub data Use { root: Text?, attributes: List<Text>, role: Role, scope: Size, line: Int, end: Size }

@@ -12,7 +12,7 @@ pub fn OwnModules.of(files: [Text]) -> OwnModules {
 }
 
 // For lab/helpers.py or lab/helpers/__init__.py, returns lab/helpers.
-fn module_path(file: Str) -> Str? {
+pub fn module_path(file: Str) -> Str? {
   file.strip_suffix("/__init__.py") else file.strip_suffix(".py")
 }
 
