@@ -136,6 +136,49 @@ test "each fetch by a literal name is listed, and so are later calls" with scena
   expect_report([("dyn.py", script)], 1, report)
 }
 
+test "a string that may call a changed function is listed, and other calls are patched"
+    with scenarios {
+  script = """
+    import scope
+    eval("scope.move(1, 2)")
+    from scope import acquire as grab
+    def tile(x):
+        \"""Takes one tile.
+
+        >>> grab("DAPI")
+        >>> scope.move(1, 2)
+        >>> scope.move(3, 4)
+        \"""
+        exec(f"scope.move(\{x}, 0)")
+    scope.move(5, 6)
+    """
+
+  report = """
+    run.py:2: scope.move: it may be called from a string
+    run.py:5: scope.acquire: it may be called from a string
+    run.py:5: scope.move: it may be called from a string
+    run.py:11: scope.move: it may be called from a string
+    Read 1 script. Rewrote 1 call in 1 patch. Listed 4 for a person.
+
+    """
+
+  expect_report([("run.py", script)], 1, report)
+}
+
+test "comments, namesakes and unchanged functions in strings aren't listed" with scenarios {
+  script = """
+    import scope
+    # scope.move(1, 2)
+    print("telescope.move(1, 2), shutil.move(a, b), move(3, 4)")
+    print("scope.move failed")
+    eval("scope.home()")
+    scope.move(5, 6)
+    """
+
+  report = "Read 1 script. Rewrote 1 call in 1 patch. Listed 0 for a person.\n"
+  expect_report([("quiet.py", script)], 0, report)
+}
+
 test "a class with a changed method is listed as a value" with scenarios {
   with_tool(() => {
     write_file("old", "m.C()\nm.C.f(self, a, b)")
