@@ -179,6 +179,47 @@ def fetched_modules():
                 yield Case(script, may_be_listed=is_changed, beside=helpers)
 
 
+def code_in_strings():
+    """Runs a call from each kind of string, under each name that an import gives a function."""
+    helpers = {"helpers.py": "import scope as lib\nfrom scope import move as relay\ndef move(*args): return args"}
+    changed = [
+        ("import scope", "scope.move"),
+        ("import scope.stage", "scope.stage.move"),
+        ("import scope as s", "s.Camera.probe"),
+        ("import scope.stage as s", "s.move"),
+        ("from scope import stage", "stage.move"),
+        ("from scope import move", "move"),
+        ("from scope import move as µ", "µ"),
+        ("from scope import *", "move"),
+        ("def setup():\n global go\n from scope import move as go\nsetup()", "go"),
+        ("exec('import scope')", "scope.move"),
+        ("import helpers", "helpers.lib.move"),
+        ("from helpers import relay as go", "go"),
+        ("from helpers import *", "relay"),
+    ]
+    namesakes = [
+        ("import scope.units", "scope.units.move"),
+        ("import helpers as telescope\nfrom scope import move", "telescope.move"),
+        ("from helpers import move", "move"),
+        ("from helpers import move as remove\nfrom scope import *", "remove"),
+    ]
+    running = [
+        "received = eval('@(7, 8)')",
+        "received = eval(b'@(7, 8)')",
+        "received = eval('@' \"(7, 8)\")",
+        "exec('pass\\nreceived=\\t@(7, 8)')",
+        "received = eval(f'{\"\"}@({7}, {8})')",
+        "received = eval('@(%d, {})'.format(8) % 7)",
+        "received = eval(f'{eval(\"@(7, 8)\")}')",
+        "def f():\n '>>> @(7, 8)'\nreceived = eval(f.__doc__[4:])",
+        "def f(code='[@(7, 8)]'): return eval(code)\nreceived = f()",
+    ]
+    for (statement, name), run_it in itertools.product(changed + namesakes, running):
+        spelled = ascii(name.encode())[2:-1] if "b'@" in run_it else name
+        script = statement + "\n" + run_it.replace("@", spelled)
+        yield Case(script, may_be_listed=(statement, name) in changed, beside=helpers)
+
+
 def write(path, text):
     Path(path).parent.mkdir(parents=True, exist_ok=True)
     Path(path).write_text(text + "\n")
@@ -246,7 +287,8 @@ def check(cases):
 
 def main():
     # The names that one script imports are suspected in all the others, which could hide a miss.
-    for cases in [[*kinds_of_function(), *own_modules(), *indirect_routes()], [*fetched_modules()]]:
+    together = [*kinds_of_function(), *own_modules(), *indirect_routes()]
+    for cases in [together, [*fetched_modules()], [*code_in_strings()]]:
         with tempfile.TemporaryDirectory(dir=".") as folder, contextlib.chdir(folder):
             sys.path_importer_cache.clear()
             check(cases)
