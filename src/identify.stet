@@ -1,5 +1,5 @@
 // Decides whether a dotted name in a script is one of the library's changed functions.
-import ./imports { Exports }
+import ./imports { Exports, Imports }
 import ./library { Function, Library }
 import ./outline { Outline, Use }
 import ./scopes { Alias, Binding, Import }
@@ -125,6 +125,24 @@ fn Index.fetched(self, script: Outline, use: Use, modules: Map<Text, Text>) -> I
   }
 
   :unrelated
+}
+
+// Returns the changed functions that each of a script's strings may call, in order of mention.
+pub fn Index.called_from_strings(self, script: Outline) -> List<List<Text>> {
+  // Nothing says where a string is run, so the imports of every scope count.
+  var imported = Imports()
+  for scope in script.scopes { imported.add(scope) }
+
+  script.strings.map(string => {
+    var functions = List<Text>()
+    for name in string.called {
+      for path in [name] + imported.expand(name).flat_map(path => @exports.follow(path)) {
+        if @changed_function(path) is not none { functions.push_unique(path) }
+      }
+    }
+
+    functions
+  })
 }
 
 fn Index.identity(self, use: Use, readings: [Import?], replaced: Set<Text>) -> Identity {

@@ -9,7 +9,8 @@ import ./rewrite { Edit, carries_out }
 import ./rules { as_passed, is_justified, is_unaffected }
 import ./signature { fits }
 
-pub data Finding { line: Int, name: Text, reason: Reason }
+// `at` is an offset into the script, which orders the findings.
+pub data Finding { line: Int, at: Size, name: Text, reason: Reason }
 pub data Migration { text: Text, edits: List<Edit>, findings: List<Finding> }
 
 type Verdict = leave | rewrite(Edit) | list(name: Text, reason: Reason)
@@ -56,7 +57,7 @@ spec fn is_true_of(function: Function, role: Role, why: Reason) -> Bool {
     :replaced => role == :assigned
     :in_f_string => role is :call_in_f_string(_)
     :comment_in_the_way => role is :call(call) and rewrite.has_comment(call)
-    :in_doubt | :container_escapes => false
+    :in_doubt | :container_escapes | :in_string => false
   }
 }
 
@@ -75,6 +76,13 @@ pub fn migrate(index: Index, script: Outline) -> Migration {
   claim every at, use in script.uses {
     index.identify(script).get(at) is some(identity)
       and is_dealt_with(identity, use, result.edits, result.findings)
+  }
+
+  // Each function that a string may call is listed, at the string's line.
+  claim every at, string in script.strings {
+    index.called_from_strings(script).get(at) is some(names) and every name in names {
+      any finding in result.findings { finding.line == string.line and finding.name == name }
+    }
   }
 
   // **Only the library's calls.** Each edit carries out the plan for a call that's surely the
@@ -98,10 +106,18 @@ pub fn migrate(index: Index, script: Outline) -> Migration {
     match judge(identity, use.role) {
       :leave => {}
       :rewrite(made) => edits.push(made)
-      :list(name, why) => findings.push(Finding { line: use.line, name, reason: why })
+      :list(name, why) => findings.push(Finding { line: use.line, at: use.end, name, reason: why })
     }
   }
 
+  for at, names in index.called_from_strings(script) {
+    string = script.strings[at]
+    for name in names {
+      findings.push(Finding { line: string.line, at: string.start, name, reason: :in_string })
+    }
+  }
+
+  findings.sort_by(finding => finding.at)
   Migration { text: rewrite.apply(script.text, edits), edits, findings }
 }
 

@@ -50,7 +50,7 @@ test "reordered and renamed parameters and changed defaults are migrated" {
 test "what needs no change is neither touched nor listed" {
   script = each(
     "scope.acquire( 'a',binning = 1 )",
-    "'scope.move(1, 2)'  # scope.move(1, 2)",
+    "'scope.move'  # scope.move(1, 2)",
     "lock.acquire()",
     "print(scope.move.__doc__)",
     "cam.snap(5)",
@@ -75,6 +75,52 @@ test "uses that can't be followed are listed" {
   expect listed("scope.move = print") == "the script replaces it"
   expect listed(each("cam.snap(5, True)", "Base.snap(self, 5, True)", "lib.move(*xy)"))
     .contains("may be the library's")
+}
+
+// Shows the line and the name of each finding.
+fn findings_of(script: Str) -> Text {
+  migrated(script).findings.map(finding => "{finding.line} {finding.name}").join(", ")
+}
+
+test "a string is listed if it has a whole name and a parenthesis" {
+  script = each(
+    "'scope.move(1, 2)'  # scope.move(1, 2)",
+    "'scope.acquire(\"a\", binning=1)'",
+    "'scope.park('",
+    "x: 'scope.Camera(0)'",
+    "'wait...scope.move(1, 2)'",
+    "from . import scope as s\n's.move('",
+    `'\ud800 scope.move(', b'\xff'`,
+    "def f():\n from scope import move as go\ndef g(go): return 'go(1, 2)'",
+  )
+
+  expect listed(script) == "it may be called from a string"
+}
+
+test "a string is left if it has only part of a name" {
+  script = each(
+    "'scope.move (1, 2), scope.moved(), scope.move.x(), 2scope.move(), µscope.move()'",
+    "'self.scope.move(), rig().scope.move(), cam.snap(5, True)'",
+    `from scope import move; f"{rig}.move(1, 2) scope.{a}.move() move{b}(1, 2)"`,
+    "from shutil import move\n'move(a, b)'",
+  )
+
+  becomes(script, script)
+}
+
+test "each function is listed once for each string, in the script's order" {
+  expect findings_of("from scope import move as go\n'go() scope.park() scope.move()'")
+    == "3 scope.move, 3 scope.park"
+  expect findings_of(`'scope.move(', scope.park(), f'scope.move({a}) scope.move({b})'`)
+    == "2 scope.move, 2 scope.park, 2 scope.move"
+  expect findings_of("scope.park()\n(f'''\n\{a}'''\n 'scope.move(')\nscope.park()")
+    == "2 scope.park, 3 scope.move, 6 scope.park"
+}
+
+test "a string in a rewritten call stays as it is" {
+  migration = migrated("scope.move('scope.move(1, 2)', 3)")
+  expect migration.text == "import scope\nscope.move(3, 'scope.move(1, 2)')"
+  expect migration.findings.map(finding => finding.reason) == [:in_string]
 }
 
 test "a name that the script never binds may be the library's" {

@@ -8,7 +8,8 @@ import fetches
 from arguments import describe, in_written_order, lay_out
 from bindings import Namespace, to_scopes
 from sources import Source, parse
-from stet import BadScript, Binding, Import, Origin, Outline, Role, Use
+from stet import BadScript, Binding, Import, Origin, Outline, Quoted, Role, Use
+from strings import called_names
 
 BUILTINS = {*dir(builtins), "exit", "help", "quit"}  # The site module adds the last three.
 
@@ -24,7 +25,7 @@ def outline(script):
     walk = Walk(source)
     walk.run()
     uses = sorted(walk.uses, key=lambda use: use.end)
-    return Outline(source.text, source.encoding, to_scopes(walk.namespaces), uses)
+    return Outline(source.text, source.encoding, to_scopes(walk.namespaces), uses, walk.strings)
 
 
 def read_arguments(parentheses):
@@ -77,6 +78,7 @@ class Walk:
     def __init__(self, source):
         self.source = source
         self.uses = []
+        self.strings = []
         self.namespaces = [Namespace(0, None)]
         self.top_level = set(source.tree.body)
         self.pending = [(source.tree, Place(self.namespaces[0]))]
@@ -104,8 +106,12 @@ class Walk:
                 self.use(node, Role.reference, place)
             case ast.Attribute():
                 self.use(node, Role.assigned, place)
+            case ast.Constant(str() | bytes()):
+                self.string(node)
             case ast.JoinedStr():
-                self.later(node.values, place._replace(in_f_string=True))
+                self.string(node)
+                fields = [piece for piece in node.values if isinstance(piece, ast.FormattedValue)]
+                self.later(fields, place._replace(in_f_string=True))
             case ast.AnnAssign():
                 self.later([node.annotation], place._replace(in_annotation=True))
                 self.later([node.target, node.value], place)
@@ -184,6 +190,10 @@ class Walk:
         if place.in_f_string:
             return Role.call_in_f_string([describe(node) for node in in_written_order(call)])
         return Role.call(lay_out(self.source, call))
+
+    def string(self, node):
+        if names := called_names(node):
+            self.strings.append(Quoted(names, node.lineno, self.source.start(node)))
 
     def fetch(self, node, modules, place):
         if modules and dotted_name(node).root:

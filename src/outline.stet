@@ -38,11 +38,15 @@ pub type Role =
 // expression, as `stages[0].move` does.
 pub data Use { root: Text?, attributes: List<Text>, role: Role, scope: Size, line: Int, end: Size }
 
+// A string that has dotted names directly followed by a parenthesis, and where it starts.
+pub data Quoted { called: List<Text>, line: Int, start: Size }
+
 pub data Outline {
   text: Text,  // the script, decoded, with its own line endings
   encoding: Text,
   scopes: List<Scope>,
   uses: List<Use>,  // in the order they're written
+  strings: List<Quoted>,
 }
 
 pub fn Outline.aliases(self) -> List<Alias> { @scopes.flat_map(scope => scope.aliases()) }

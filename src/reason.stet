@@ -9,6 +9,7 @@ pub type Reason =
   | replaced
   | container_escapes
   | in_f_string
+  | in_string
   | comment_in_the_way
 
 pub fn Reason.message(self) -> Text {
@@ -21,6 +22,7 @@ pub fn Reason.message(self) -> Text {
     :container_escapes =>
       "it has changed functions, and is used as a value, so their calls can't be followed"
     :in_f_string => "the call needs a change, but it's inside an f-string"
+    :in_string => "it may be called from a string"
     :comment_in_the_way => "the change would part a comment from its argument"
   }
 }
