@@ -227,6 +227,30 @@ test ".pyw files are read, and installed packages aren't" with scenarios {
   })
 }
 
+const one_move = "import scope\nscope.move(1, 2)\n"
+
+test "a hidden folder that has scripts is listed once" with scenarios {
+  scripts: List<(Str, Str)> = [
+    (".old/tiles.py", one_move),
+    (".old/.older/tiles.py", one_move),
+    ("ann/.backup/2025/z.pyw", one_move),
+    ("ann/.ipynb_checkpoints/z-checkpoint.py", one_move),
+    ("ann/.venv/pyvenv.cfg", "version = 3.11.7\n"),
+    ("ann/.venv/bin/activate_this.py", "x = 1\n"),
+    ("ann/.vscode/settings.json", "\{}\n"),
+    ("ann/z.py", one_move),
+  ]
+
+  report = """
+    .old: not migrated: hidden folders aren't read
+    ann/.backup: not migrated: hidden folders aren't read
+    Read 1 script. Rewrote 1 call in 1 patch. Listed 2 for a person.
+
+    """
+
+  expect_report(scripts, 1, report)
+}
+
 test "a script with no extension is known by its first line" with scenarios {
   with_tool(() => {
     write_file("lab/timelapse", "#!/usr/bin/env python3\nimport scope\nscope.move(1, 2)\n")
