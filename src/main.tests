@@ -251,6 +251,51 @@ test "a hidden folder that has scripts is listed once" with scenarios {
   expect_report(scripts, 1, report)
 }
 
+table Subfolder | spelling: Str        | is_hidden: Bool | is_quiet: Bool {
+  plain         | "ann"                | false           | false
+  hidden        | ".old"               | true            | false
+  git           | ".git"               | true            | true
+  checkpoints   | ".ipynb_checkpoints" | true            | true
+  environment   | ".env"               | true            | true
+  packages      | "site-packages"      | false           | true
+}
+
+table Leaf | spelling: Str | is_script: Bool {
+  script   | "a.py"        | true
+  windowed | "A.PYW"       | true
+  compiled | "a.pyc"       | false
+  in_py    | "b.py/a.txt"  | false
+}
+
+type Nesting = List<Subfolder> where it.size <= 4
+
+test "each script is patched or its hidden folder is listed, unless it's no researcher's" (
+  files: [(Nesting, Leaf); 4],
+) with scenarios {
+  var tree = Map<Text, Str>(), patched = Set<Text>(), listed = Set<Text>()
+  for (folders, leaf) in files {
+    names = folders.map(folder => folder.spelling)
+    path = (names + [leaf.spelling]).join("/")
+    tree[path] = one_move
+    for at, folder in folders {
+      if folder == :environment { tree[names[..at + 1].join("/") + "/pyvenv.cfg"] = "" }
+    }
+
+    if not leaf.is_script { continue }
+    match folders.find_where(folder => folder.is_hidden or folder.is_quiet) {
+      none => patched.add(path)
+      some(at) => if not folders[at].is_quiet { listed.add(names[..at + 1].join("/")) }
+    }
+  }
+
+  count = patched.size
+  lines = listed.keys().sorted().map(name => "{name}: not migrated: hidden folders aren't read\n")
+  report = lines.join("")
+    + "Read {count.with_noun("script", "scripts")}. Rewrote {count.with_noun("call", "calls")} "
+    + "in {count.with_noun("patch", "patches")}. Listed {listed.size} for a person.\n"
+  expect_report(tree.map((path, text) => (path[..], text)), min(listed.size, 1), report)
+}
+
 test "a script with no extension is known by its first line" with scenarios {
   with_tool(() => {
     write_file("lab/timelapse", "#!/usr/bin/env python3\nimport scope\nscope.move(1, 2)\n")
