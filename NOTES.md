@@ -5,7 +5,6 @@
 - Is a list "unknown" when it's held in a variable, as in `move(*position)`? We say yes, even if the line above sets it. Only a list that's spelled out inside the call is known.
 - Should a script that has already been migrated be recognized? Today it's read under the old signatures again, so a second patch can swap its arguments back. A marker comment in each patch would prevent that, but would break rule 6.
 - Should `thing.move` be listed when it isn't called and nothing says what `thing` is? We only do that for methods, so that `options.save` isn't.
-- Should hidden folders be listed? Today they're passed over without a word, despite rule 5.
 - If one script replaces a function, as in `scope.move = wrapper`, should other scripts' calls go to a person? Today that line is listed and the other scripts are patched, even those that import it.
 - Does the library limit `from scope import *` with `__all__`? We assume not. If it does, a namesake from an earlier star import is patched as the library's. The alternative is to list every such call.
 - Does the library rely on a default such as `[]` being shared between calls, or change the value behind a default such as `GAIN`? We assume not. The alternative is to list each call that leaves one out.
@@ -37,4 +36,5 @@
 - A fetch by name is listed under the module that Python would give, so `__import__("scope.stage")` is `scope`, and `import_module(".stage", "scope")` is `scope.stage`. `sys.modules.get("scope")` counts as a read of `sys.modules`.
 - A string is listed once for each changed function that it may call, in order of first mention, at the line where it starts. Each alias in the signatures counts as a function. Bytes count as strings, and so does the fixed text of an f-string. The imports of all the script's scopes count, and are followed through the researchers' own modules. A name has to be whole, so neither `telescope.move(` nor `self.scope.move(` counts.
 - Unchanged functions, and classes named in type annotations, are never listed. A class with a changed method is listed where it's used as a value, even if its constructor is unchanged.
+- Only the outermost hidden folder is listed. Any .py or .pyw file below it counts, even one in a .git or a site-packages of its own. It's listed too if a part of it can't be searched.
 - The report's line numbers are those of the script before it's patched.

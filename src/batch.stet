@@ -41,13 +41,35 @@ fn Outcome.skip(edit self, name: Str, why: Str) {
   @for_a_person.push(Note { script: name, message: "not migrated: {why}" })
 }
 
-// Hidden and installed code, such as .git or a virtual environment's, isn't a researcher's.
-fn is_searched(folder: Str) -> Bool {
-  name = base_name(folder)
-  not name.starts_with(".") and name != "site-packages"
-}
+fn is_searched(path: Str) -> Bool { not is_hidden(path) and base_name(path) != "site-packages" }
+
+fn is_hidden(path: Str) -> Bool { base_name(path).starts_with(".") }
 
 fn base_name(path: Str) -> Str { path.cut_last('/').1 else path }
+
+fn extension(path: Str) -> Text { (base_name(path).cut_last('.').1 else "").lower_ascii() }
+
+fn has_python_extension(path: Str) -> Bool { extension(path) is "py" | "pyw" }
+
+// Whether a hidden folder has scripts, and isn't git's, Jupyter's or a virtual environment.
+fn hides_scripts(folder: io.Folder, hidden: Str) -> Bool {
+  if base_name(hidden) is ".git" | ".ipynb_checkpoints" { return false }
+  if folder.list_names(hidden).has("pyvenv.cfg") { return false }
+
+  // Unlike a walk, this stops at the first script, since the folder may hold years of backups.
+  var pending: List<Text> = [hidden]
+  while pending.pop() is some(below) {
+    for entry in folder.list(below) {
+      if entry.stat.kind == :folder {
+        pending.push("{below}/{entry.name}")
+      } else if has_python_extension(entry.name) {
+        return true
+      }
+    }
+  }
+
+  false
+}
 
 // Linux looks no further than this for a script's interpreter, and the file may be a huge image.
 const max_shebang_bytes = 256
@@ -65,14 +87,17 @@ fn Outcome.find_scripts(edit self, folder: io.Folder) -> List<Text> {
 
   var names = List<Text>()
   for entry in entries {
-    extension = (base_name(entry.name).cut_last('.').1 else "").lower_ascii()
     if entry.stat.kind == :link {
       @skip(entry.name, "links aren't followed")
-    } else if entry.stat.kind == :file and extension == "ipynb" {
+    } else if entry.stat.kind == :folder and is_hidden(entry.name) {
+      // One that can't be searched may have scripts too.
+      is_listed = hides_scripts(folder, entry.name) catch _ { true }
+      if is_listed { @skip(entry.name, "hidden folders aren't read") }
+    } else if entry.stat.kind == :file and extension(entry.name) == "ipynb" {
       @skip(entry.name, "notebooks aren't read")
-    } else if entry.stat.kind == :file and extension is "py" | "pyw" {
+    } else if entry.stat.kind == :file and has_python_extension(entry.name) {
       names.push(entry.name)
-    } else if entry.stat.kind == :file and extension == "" {
+    } else if entry.stat.kind == :file and extension(entry.name) == "" {
       is_script = has_python_shebang(folder, entry.name) catch e {
         @skip(entry.name, "{e}")
         continue

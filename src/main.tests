@@ -23,6 +23,7 @@ fn with_tool(scene: fn()) {
       ("renames", "scope.move: x -> x_um\n"),
       ("lab/lab-2/stack.py", "import scope as s\ns.move(1, 2)\n"),
       ("lab/plot.py", "print(1)\n"),
+      ("lab/.venv/pyvenv.cfg", ""),
       ("lab/.venv/hidden.py", "import scope\nscope.move(1, 2)\n"),
     ],
     scene,
@@ -251,6 +252,19 @@ test "a hidden folder that has scripts is listed once" with scenarios {
   expect_report(scripts, 1, report)
 }
 
+test "a hidden folder that can't be searched is listed" with scenarios {
+  with_tool(() => {
+    write_file("lab/.old/locked/notes.txt", "")
+
+    // On the fake disk, a denied path fails the listing of the folder that it's in.
+    denied = each("lab/.old/locked", "lab/.old/locked/notes.txt")
+    scenarios.main_host().edit_disk(disk => disk.denied.push(denied))
+    result = run_command(command)
+    expect result.exit_code == 1
+    expect result.stdout.starts_with(".old: not migrated: hidden folders aren't read\nRead 2 ")
+  })
+}
+
 table Subfolder | spelling: Str        | is_hidden: Bool | is_quiet: Bool {
   plain         | "ann"                | false           | false
   hidden        | ".old"               | true            | false
@@ -376,8 +390,8 @@ test "whatever fails, a saved report lists each script that lacks its patch" wit
     expect patch is none or patch == stack_patch
     expect read_file("lab/lab-2/stack.py") == "import scope as s\ns.move(1, 2)\n"
     if read_file("out/report.txt") is some(report) {
-      is_listed = report.starts_with("lab-2: not migrated")
-        or report.starts_with("lab-2/stack.py: not migrated")
+      is_listed =
+        report.lines().any(line => line.cut_text(": not migrated").0 is "lab-2" | "lab-2/stack.py")
       expect is_listed == (patch is none)
     }
   })
