@@ -345,6 +345,36 @@ test "an exception in Python costs only the script that caused it" with scenario
   })
 }
 
+const unsaved = "not migrated: its patch can't be saved under that name"
+
+test "a folder with the report's name costs only the patches in it" with scenarios {
+  scripts: List<(Str, Str)> = [
+    ("report.txt/a.py", one_move),
+    ("report.txt/b.py", "import scope\nscope.home()\n"),
+    ("z.py", one_move),
+  ]
+
+  report = """
+    report.txt/a.py: {unsaved}
+    Read 3 scripts. Rewrote 1 call in 1 patch. Listed 1 for a person.
+
+    """
+
+  expect_report(scripts, 1, report)
+}
+
+test "a name of 250 bytes costs only its own patch" with scenarios {
+  too_long = "a".repeat(247) + ".py"
+  longest = "b".repeat(246) + ".py"
+  report = """
+    {too_long}: {unsaved}
+    Read 2 scripts. Rewrote 1 call in 1 patch. Listed 1 for a person.
+
+    """
+
+  expect_report([(too_long, one_move), (longest, one_move)], 1, report)
+}
+
 test "forgetting the renames draws a warning" with scenarios {
   with_tool(() => {
     expect run_command("--old old --new new --out out lab").stderr
