@@ -41,6 +41,11 @@ fn expect_report(scripts: [(Str, Str)], exit_code: Int, stdout: Text) {
   })
 }
 
+fn summary(scripts: Int, calls: Int, patches: Int, listed: Int) -> Text {
+  "Read {scripts.with_noun("script", "scripts")}. Rewrote {calls.with_noun("call", "calls")} "
+    + "in {patches.with_noun("patch", "patches")}. Listed {listed} for a person.\n"
+}
+
 test "a script that needs changes gets a patch, and is left as it was" with scenarios {
   with_tool(() => {
     report = "Read 2 scripts. Rewrote 1 call in 1 patch. Listed 0 for a person.\n"
@@ -304,9 +309,7 @@ test "each script is patched or its hidden folder is listed, unless it's no rese
 
   count = patched.size
   lines = listed.keys().sorted().map(name => "{name}: not migrated: hidden folders aren't read\n")
-  report = lines.join("")
-    + "Read {count.with_noun("script", "scripts")}. Rewrote {count.with_noun("call", "calls")} "
-    + "in {count.with_noun("patch", "patches")}. Listed {listed.size} for a person.\n"
+  report = lines.join("") + summary(count, count, count, listed.size)
   expect_report(tree.map((path, text) => (path[..], text)), min(listed.size, 1), report)
 }
 
@@ -373,6 +376,61 @@ test "a name of 250 bytes costs only its own patch" with scenarios {
     """
 
   expect_report([(too_long, one_move), (longest, one_move)], 1, report)
+}
+
+table Parent     | prefix: Str {
+  top            | ""
+  report         | "report.txt/"
+  below_report   | "report.txt/ann/"
+  nested_report  | "ann/report.txt/"
+  capital_report | "Report.txt/"
+  patch          | "a.py.patch/"
+  below_patch    | "a.py.patch/ann/"
+}
+
+table Stem | letter: Str | count: Size {
+  short    | "a"         | 1
+  longest  | "b"         | 246
+  too_long | "c"         | 247
+  accented | "é"         | 126
+}
+
+type Calls = Int where 0 <= it <= 2
+
+test "whatever scripts are called, each patch is saved and counted, or else listed" (
+  files: [(Parent, Stem, Calls); 5],
+) with scenarios {
+  var tree = Map<Text, Int>()
+  for (parent, stem, calls) in files {
+    tree["{parent.prefix}{stem.letter.repeat(stem.count)}.py"] = calls
+  }
+
+  with_tool(() => {
+    for path, calls in tree {
+      write_file("odd/{path}", "import scope\n" + "scope.move(1, 2)\n".repeat(calls))
+    }
+
+    result = run_command("--old old --new new --renames renames --out out odd")
+    var lines = List<Text>(), patches = 0, rewritten = 0
+    for path in tree.keys().sorted() {
+      clashes = path.starts_with("report.txt/")
+        or (path.starts_with("a.py.patch/") and (tree.get("a.py") else 0) > 0)
+      if tree[path] == 0 { continue }
+
+      if clashes or path.split('/').any(name => name.size >= 250) {
+        lines.push("{path}: {unsaved}\n")
+      } else {
+        saved = read_file("out/{path}.patch") else ""
+        expect saved.count("+scope.move(x_um=1, y=2, speed=5)") == tree[path]
+        patches += 1
+        rewritten += tree[path]
+      }
+    }
+
+    stdout = lines.join("") + summary(tree.size, rewritten, patches, lines.size)
+    expect result == CommandResult { exit_code: min(lines.size, 1), stdout }
+    expect read_file("out/report.txt") == stdout
+  })
 }
 
 test "forgetting the renames draws a warning" with scenarios {
