@@ -16,6 +16,7 @@
 4. A call that unpacks an unknown list or dict is left untouched.
 5. A call that may need a change and doesn't get one is listed for a person.
 6. Only calls of the library change. The rest of my script stays byte for byte, and the script itself is never written to.
+7. The report counts just the patches that were saved.
 
 ## Other rules
 - Arguments keep their written order, and get keywords where their positions no longer fit. They only move to reach a positional-only parameter or to make way for `*args`.
@@ -37,4 +38,5 @@
 - A string is listed once for each changed function that it may call, in order of first mention, at the line where it starts. Each alias in the signatures counts as a function. Bytes count as strings, and so does the fixed text of an f-string. The imports of all the script's scopes count, and are followed through the researchers' own modules. A name has to be whole, so neither `telescope.move(` nor `self.scope.move(` counts.
 - Unchanged functions, and classes named in type annotations, are never listed. A class with a changed method is listed where it's used as a value, even if its constructor is unchanged.
 - Only the outermost hidden folder is listed. Any .py or .pyw file below it counts, even one in a .git or a site-packages of its own. It's listed too if a part of it can't be searched.
+- If two patches' names clash, as for `a.py` and `a.py.patch/b.py`, the first in order of name is saved. The other script is listed as a whole, after any lines of its own.
 - The report's line numbers are those of the script before it's patched.

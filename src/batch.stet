@@ -8,16 +8,13 @@ import ./own_modules { OwnModules }
 import ./patch
 import ./rewrite { Edit, Sketch }
 
+pub const report_name = "report.txt"
+
 // Scripts are named by their paths below the folder.
-pub data Patch { script: Text, contents: List<u8> }
+pub data Patch { script: Text, contents: List<u8>, calls_rewritten: Int }
 pub data Note { script: Text, line: Int? = none, message: Text }
 
-pub data Outcome {
-  scripts_read: Int = 0,
-  calls_rewritten: Int = 0,
-  patches: List<Patch> = [],
-  for_a_person: List<Note> = [],
-}
+pub data Outcome { scripts_read: Int = 0, patches: List<Patch> = [], for_a_person: List<Note> = [] }
 
 data Script { name: Text, bytes: List<u8>, outline: Outline }
 
@@ -173,10 +170,10 @@ fn Outcome.migrate_script(edit self, index: Index, script: Script) {
     return @skip(script.name, "once rewritten in {script.outline.encoding}, {e}")
   }
 
-  @calls_rewritten += migration.edits.size
   @patches.push(Patch {
     script: script.name,
     contents: patch.between(script.name, script.bytes, edited),
+    calls_rewritten: migration.edits.size,
   })
 }
 
@@ -204,6 +201,49 @@ fn reads_back(sketch: Sketch) -> Bool {
   words == sketch.words
 }
 
+// Lists the scripts whose patches can't have their names, and drops those patches.
+pub fn Outcome.save_patches(edit self, out: io.Folder) {
+  // **Only saved patches are counted.**
+  claim if succeeds {
+    every made in @patches { save_patch(out, made) returned true }
+  }
+
+  // A patch is only dropped if its script is listed as a whole, and no earlier note is lost.
+  claim if succeeds {
+    every made in old @patches {
+      @patches.has(made)
+        or any note in @for_a_person { note.script == made.script and note.line is none }
+    }
+  }
+
+  claim (old @for_a_person).is_prefix_of(@for_a_person)
+
+  for made in replace(edit @patches, []) {
+    if save_patch(out, made) {
+      @patches.push(made)
+    } else {
+      @skip(made.script, "its patch can't be saved under that name")
+    }
+  }
+}
+
+// Returns false if the name is too long for the disk, or clashes with something else in the output.
+fn save_patch(out: io.Folder, made: Patch) -> Bool {
+  claim if succeeds and result { io.Folder.save_new(data: made.contents) returned _ }
+
+  // The report is saved last, so the disk can't tell that its name is taken.
+  if made.script.starts_with("{report_name}/") { return false }
+
+  {
+    if made.script.cut_last('/') is (parent, some(_)) { out.make_folders(parent) }
+    out.save_new("{made.script}.patch", made.contents)
+  } catch io.Error { reason: :invalid | :exists | :not_folder | :is_folder, .. } {
+    return false
+  }
+
+  true
+}
+
 pub fn Outcome.report(self) -> Text {
   var report = ""
   for note in @for_a_person.sorted_by(note => note.script[..]) {
@@ -211,8 +251,9 @@ pub fn Outcome.report(self) -> Text {
     report.add(printf.replace_control_chars("{place}: {note.message}") + "\n")
   }
 
+  calls = @patches.sum(made => made.calls_rewritten)
   report.add("Read {@scripts_read.with_noun("script", "scripts")}. ")
-  report.add("Rewrote {@calls_rewritten.with_noun("call", "calls")} ")
+  report.add("Rewrote {calls.with_noun("call", "calls")} ")
   report.add("in {@patches.size.with_noun("patch", "patches")}. ")
   report + "Listed {@for_a_person.size} for a person.\n"
 }

@@ -46,12 +46,12 @@ test "every kind of literal reads back" {
 test "a script whose edit doesn't read back is listed, and gets no patch" {
   Python.read_arguments.answer_next(["a=", "2"])
   outcome = dropping_default("a", "1")
-  expect outcome.patches.is_empty() and outcome.calls_rewritten == 0
+  expect outcome.patches.is_empty() and outcome.report().contains("Rewrote 0 calls")
   expect outcome.report().starts_with("a.py: not migrated: Python wouldn't read")
 }
 
 test "a script whose encoding can't spell a keyword is listed, and gets no patch" {
   outcome = dropping_default("é", "1")
-  expect outcome.patches.is_empty() and outcome.calls_rewritten == 0
+  expect outcome.patches.is_empty() and outcome.report().contains("Rewrote 0 calls")
   expect outcome.report().starts_with("a.py: not migrated: once rewritten in ascii")
 }

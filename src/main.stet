@@ -54,20 +54,16 @@ fn read_library(options: Options) -> Library {
   listed
 }
 
-// The report is saved last, so a folder that has one has every patch.
-fn save(out: Path, outcome: batch.Outcome) {
+// The report is saved last, so a folder that has one has every patch that it counts.
+fn save(out: Path, edit outcome: batch.Outcome) {
   folder = io.Folder.open_or_create(out)
   _lock = folder.lock()
 
   // A patch left by an earlier run could be applied by mistake, and any other file isn't ours.
   if not folder.list_names().is_empty() { fail io.error(out, :not_empty) }
 
-  for made in outcome.patches {
-    if made.script.cut_last('/') is (parent, some(_)) { folder.make_folders(parent) }
-    folder.save_new("{made.script}.patch", made.contents)
-  }
-
-  folder.save_new("report.txt", outcome.report())
+  outcome.save_patches(folder)
+  folder.save_new(batch.report_name, outcome.report())
 }
 
 // Returns whether anything needs a person.
@@ -75,11 +71,11 @@ fn run(options: Options) -> Bool {
   listed = read_library(options)
   for warning in warnings.about(listed) { io.print_error("migrate: warning: {warning}") }
 
-  outcome = batch.migrate_folder(Index.of(listed), options.scripts.path()) catch e {
+  var outcome = batch.migrate_folder(Index.of(listed), options.scripts.path()) catch e {
     fail Failure.bad_input("{e}")
   }
 
-  save(options.out.path(), outcome) catch e { fail Failure.write_failed("{e}") }
+  save(options.out.path(), edit outcome) catch e { fail Failure.write_failed("{e}") }
   io.write_stdout(outcome.report()) catch e { fail Failure.write_failed("{e}") }
   not outcome.for_a_person.is_empty()
 }

@@ -433,6 +433,27 @@ test "whatever scripts are called, each patch is saved and counted, or else list
   })
 }
 
+test "on a disk that ignores case, the second of two like names is listed" with scenarios {
+  with_tool(() => {
+    write_file("odd/A", "#!/usr/bin/python\n{one_move}")
+    write_file("odd/a.PATCH/b.py", one_move)
+    scenarios.main_host().edit_disk(disk => { disk.ignores_case = true })
+    stdout = "a.PATCH/b.py: {unsaved}\n" + summary(2, 1, 1, 1)
+    expect run_command("--old old --new new --renames renames --out out odd")
+      == CommandResult { exit_code: 1, stdout }
+  })
+}
+
+test "a full disk isn't blamed on a patch's name" with scenarios {
+  with_tool(() => {
+    // There's room for a report, but not for this patch.
+    write_file("lab/a.py", "import scope\n" + "scope.move(1, 2)\n".repeat(2000))
+    scenarios.main_host().edit_disk(disk => { disk.free_bytes = 50_000 })
+    expect run_command(command).exit_code == 3
+    expect read_file("out/report.txt") is none
+  })
+}
+
 test "forgetting the renames draws a warning" with scenarios {
   with_tool(() => {
     expect run_command("--old old --new new --out out lab").stderr
