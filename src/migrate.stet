@@ -2,7 +2,7 @@
 import ./change { Change }
 import ./identify { Identity, Index }
 import ./library { Function }
-import ./outline { Outline, Role, Use }
+import ./outline { Outline, Quoted, Role, Use }
 import ./plan { Argument, Planned }
 import ./reason { Reason }
 import ./rewrite { Edit, carries_out }
@@ -46,6 +46,14 @@ spec fn is_dealt_with(identity: Identity, use: Use, edits: [Edit], findings: [Fi
     or any finding in findings { finding.line == use.line }
 }
 
+spec fn lists_strings(called: [List<Text>], strings: [Quoted], findings: [Finding]) -> Bool {
+  every at, string in strings {
+    called.get(at) is some(names) and every name in names {
+      any finding in findings { finding.line == string.line and finding.name == name }
+    }
+  }
+}
+
 // Whether this is a reason to list a use that's surely the function's.
 spec fn is_true_of(function: Function, role: Role, why: Reason) -> Bool {
   match why {
@@ -79,11 +87,7 @@ pub fn migrate(index: Index, script: Outline) -> Migration {
   }
 
   // Each function that a string may call is listed, at the string's line.
-  claim every at, string in script.strings {
-    index.called_from_strings(script).get(at) is some(names) and every name in names {
-      any finding in result.findings { finding.line == string.line and finding.name == name }
-    }
-  }
+  claim lists_strings(index.called_from_strings(script), script.strings, result.findings)
 
   // **Only the library's calls.** Each edit carries out the plan for a call that's surely the
   // library's.
@@ -110,6 +114,19 @@ pub fn migrate(index: Index, script: Outline) -> Migration {
     }
   }
 
+  prove every at, use in script.uses {
+    index.identify(script).get(at) is some(identity)
+      and is_dealt_with(identity, use, edits, findings)
+  }
+
+  merged = merge(findings, findings_in_strings(index, script))
+  Migration { text: rewrite.apply(script.text, edits), edits, findings: merged }
+}
+
+fn findings_in_strings(index: Index, script: Outline) -> List<Finding> {
+  claim lists_strings(index.called_from_strings(script), script.strings, result)
+
+  var findings = List<Finding>()
   for at, names in index.called_from_strings(script) {
     string = script.strings[at]
     for name in names {
@@ -117,8 +134,14 @@ pub fn migrate(index: Index, script: Outline) -> Migration {
     }
   }
 
-  findings.sort_by(finding => finding.at)
-  Migration { text: rewrite.apply(script.text, edits), edits, findings }
+  findings
+}
+
+fn merge(first: [Finding], second: [Finding]) -> List<Finding> {
+  claim every finding in first { result.has(finding) }
+  claim every finding in second { result.has(finding) }
+
+  (first + second).sorted_by(finding => finding.at)
 }
 
 fn judge(identity: Identity, role: Role) -> Verdict {
