@@ -38,6 +38,9 @@ claim never uses files except [
   io.Folder.save_new,
 ]
 
+// A report is only made once each patch has been saved or dropped.
+claim before batch.Outcome.report(_) { batch.Outcome.save_patches returned _ }
+
 fn read_text(file: cli.File) -> Text {
   io.read_text(file.path()) catch e { fail Failure.bad_input("{e}") }
 }
