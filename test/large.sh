@@ -28,3 +28,17 @@ END
 
 timeout 60 "$PROGRAM" --old old --new new --out more recorded > report
 echo 'Read 1 script. Rewrote 1 call in 1 patch. Listed 0 for a person.' | diff - report
+
+# A string may be a long macro, or a picture that looks like one long name.
+mkdir quoted
+python3 - <<'END'
+from pathlib import Path
+
+Path("quoted/steps.py").write_text("eval('scope.scan(1)')\n" * 900 + repr("scope.scan(1)\n" * 100_000))
+Path("quoted/logo.py").write_text(repr("A" * 5_000_000 + " ("))
+END
+
+code=0
+timeout 60 "$PROGRAM" --old old --new new --out strings quoted > report || code=$?
+test "$code" = 1
+test "$(tail -n 1 report)" = 'Read 2 scripts. Rewrote 0 calls in 0 patches. Listed 901 for a person.'
