@@ -1,42 +1,37 @@
 # Notes
 
-## Open questions
-- The spec doesn't say what to do when a parameter is removed. A call that passes it is listed for a person. A call that left it out is taken to be unaffected. Is that right?
-- Is a list "unknown" when it's held in a variable, as in `move(*position)`? We say yes, even if the line above sets it. Only a list that's spelled out inside the call is known.
-- Should a script that has already been migrated be recognized? Today it's read under the old signatures again, so a second patch can swap its arguments back. A marker comment in each patch would prevent that, but would break rule 6.
-- Should `thing.move` be listed when it isn't called and nothing says what `thing` is? We only do that for methods, so that `options.save` isn't.
-- If one script replaces a function, as in `scope.move = wrapper`, should other scripts' calls go to a person? Today that line is listed and the other scripts are patched, even those that import it.
-- Does the library limit `from scope import *` with `__all__`? We assume not. If it does, a namesake from an earlier star import is patched as the library's. The alternative is to list every such call.
-- Does the library rely on a default such as `[]` being shared between calls, or change the value behind a default such as `GAIN`? We assume not. The alternative is to list each call that leaves one out.
-
 ## Rules that must always hold
 1. Every argument reaches the parameter with the same meaning as before. None is lost or passed twice.
 2. If my call relied on a default that has changed, the old value is written out.
 3. Arguments that might have side effects keep their order.
 4. A call that unpacks an unknown list or dict is left untouched.
-5. A call that may need a change and doesn't get one is listed for a person.
+5. A call that may need a change and doesn't get one is listed for a person, apart from the limits that README.md gives.
 6. Only calls of the library change. The rest of my script stays byte for byte, and the script itself is never written to.
 7. The report counts just the patches that were saved.
 
 ## Other rules
 - Arguments keep their written order, and get keywords where their positions no longer fit. They only move to reach a positional-only parameter or to make way for `*args`.
 - Anything but a literal or a plain variable might have side effects, even `stage.x`. A variable never moves past such an argument, which might assign to it.
-- A list or dict that's spelled out in the call still counts as unknown if taking it apart could lose a comment, or if one of its keys is repeated or can't be a keyword.
+- A call that passes a removed parameter is listed. One that left it out is unaffected.
+- A list or dict that's held in a variable is unknown, even if the line above sets it. One that's spelled out in the call still counts as unknown if taking it apart could lose a comment, or if one of its keys is repeated or can't be a keyword.
+- A script that has already been migrated isn't recognized, and is read under the old signatures again.
 - A position that can't be skipped is filled with its default.
-- Defaults are compared as Python would print their source, so `0.10` is `0.1`, but `1` isn't `1.0`. A default such as `[]` is written out as a new list in each call.
+- Defaults are compared as Python would print their source, so `0.10` is `0.1`, but `1` isn't `1.0`. A default such as `[]` is written out as a new list in each call. The library is assumed not to rely on its being shared, and not to change the value behind a default such as `GAIN`.
 - A parameter counts as removed if another is renamed to its name and it has no rename of its own.
 - `*args` and `**kwargs` are matched by name too, so renaming one needs a line in the renames. A keyword that went to `**kwargs`, and that a new parameter would now catch, goes to a person.
 - A rename has to name a parameter of each signature, and holds for all of the old function's aliases. It's refused if their new signatures differ. A default of `...`, a special method such as `__call__`, and a file with no old signatures are refused.
-- `from scope import *` is taken to import every name that the signatures list in `scope`, unless it starts with `_`. A later star import from elsewhere puts earlier names in doubt.
+- The library is assumed to have no `__all__`, so `from scope import *` is taken to import every name that the signatures list in `scope`, unless it starts with `_`. A later star import from elsewhere puts earlier names in doubt.
 - A library function that has a builtin's name, such as `open`, is in doubt unless it's imported in a function around the call, or above the call and outside any `if`, `try` or class.
 - If there's a `NAME.py` or `NAME/__init__.py` beside a script, or in a folder above it, `import NAME` may mean that one. So it's neither surely the library nor surely a package such as numpy. A module with the library's name is listed itself.
 - `scope = None`, as after a failed import, doesn't put `scope` in doubt.
 - A call that only may be the library's is listed if it fits the old signature and would need a change. A namesake in the standard library or a well-known package such as numpy isn't.
+- `thing.move`, uncalled and on an unknown object, isn't listed unless `move` is a method, or a name that some script's class imports.
+- When one script replaces a function, that line is listed, and the other scripts are still patched, even those that import it.
 - A name that a script never binds may come from the program that runs it, so it may be the library's.
 - A name that any script imports a changed function or its module under is suspected in all of them, wherever it comes from another script or an object.
 - A fetch by name is listed under the module that Python would give, so `__import__("scope.stage")` is `scope`, and `import_module(".stage", "scope")` is `scope.stage`. `sys.modules.get("scope")` counts as a read of `sys.modules`.
-- A string is listed once for each changed function that it may call, in order of first mention, at the line where it starts. Each alias in the signatures counts as a function. Bytes count as strings, and so does the fixed text of an f-string. The imports of all the script's scopes count, and are followed through the researchers' own modules. A name has to be whole, so neither `telescope.move(` nor `self.scope.move(` counts.
+- A string is listed once for each changed function that it may call, in order of first mention, at the line where it starts. Each alias in the signatures counts as a function. Bytes count as strings, and so does the fixed text of an f-string, with what `{x=}` prints. The imports of all the script's scopes count, and are followed through the researchers' own modules. A name has to be whole, so neither `telescope.move(` nor `self.scope.move(` counts.
 - Unchanged functions, and classes named in type annotations, are never listed. A class with a changed method is listed where it's used as a value, even if its constructor is unchanged.
 - Only the outermost hidden folder is listed. Any .py or .pyw file below it counts, even one in a .git or a site-packages of its own. It's listed too if a part of it can't be searched.
-- If two patches' names clash, as for `a.py` and `a.py.patch/b.py`, the first in order of name is saved. The other script is listed as a whole, after any lines of its own.
+- If two patches' names clash, as for `a.py` and `a.py.patch/b.py`, the first in order of name is saved. The other script is listed as a whole, after any lines of its own. Only a top-level folder that's spelled exactly `report.txt` is known to clash with the report, so on a disk that ignores case, `Report.txt` still gives exit 3.
 - The report's line numbers are those of the script before it's patched.

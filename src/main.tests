@@ -185,6 +185,33 @@ test "comments, namesakes and unchanged functions in strings aren't listed" with
   expect_report([("quiet.py", script)], 0, report)
 }
 
+test "a replaced function and a list in a variable are listed, and the rest is patched"
+    with scenarios {
+  with_tool(() => {
+    write_file("old", "scope.move(x, y)\nscope.acquire(channel, exposure=0.1)\nscope.home()\n")
+    write_file("new", "scope.move(y, x)\nscope.acquire(channel)\nscope.home()\n")
+    write_file("ann/wrap.py", "import scope\ndef safe(x, y):\n    print(x, y)\nscope.move = safe\n")
+    script = """
+      import scope, wrap
+      scope.move(1, 2)
+      scope.acquire("DAPI")
+      home = [0, 0]
+      scope.move(*home)
+      """
+
+    write_file("ann/user.py", script)
+    stdout = """
+      user.py:5: scope.move: the call unpacks an unknown list or dict
+      wrap.py:4: scope.move: the script replaces it
+      Read 2 scripts. Rewrote 1 call in 1 patch. Listed 2 for a person.
+
+      """
+
+    expect run_command("--old old --new new --out out ann")
+      == CommandResult { exit_code: 1, stdout }
+  })
+}
+
 test "a class with a changed method is listed as a value" with scenarios {
   with_tool(() => {
     write_file("old", "m.C()\nm.C.f(self, a, b)")
