@@ -1,5 +1,9 @@
 # Notes
 
+## Open questions
+- Should `self.cam` be sure where the ticket's conditions are met, but Python could still find another `cam`? Rule 8 wins for now, so it's in doubt if the class has a metaclass, `__getattr__`, `__getattribute__` or `__setattr__`. It's also in doubt if another class in the script has `cam` or one of those methods in its body, and the script does more with the first class than call it, as a subclass does.
+- Does unpacking, as in `cam, stage = scope.Camera(1), scope.Stage(2)`, count as `=`? For now those are items of a list, and aren't followed.
+
 ## Rules that must always hold
 1. Every argument reaches the parameter with the same meaning as before. None is lost or passed twice.
 2. If my call relied on a default that has changed, the old value is written out.
@@ -8,6 +12,9 @@
 5. A call that may need a change and doesn't get one is listed for a person, apart from the limits that README.md gives.
 6. Only calls of the library change. The rest of my script stays byte for byte, and the script itself is never written to.
 7. The report counts just the patches that were saved.
+8. A method call is only rewritten if its object can be nothing but that class's, within the limits that README.md gives. A namesake on any other object gets just the arguments that it did.
+9. A method call on a sure object follows rules 1 to 7, with the object as `self`. Only the text in its parentheses changes.
+10. Following objects never costs a function call its rewrite. A call that would be listed on an unknown object is rewritten, listed, or sure to need no change.
 
 ## Other rules
 - Arguments keep their written order, and get keywords where their positions no longer fit. They only move to reach a positional-only parameter or to make way for `*args`.
@@ -32,6 +39,15 @@
 - A fetch by name is listed under the module that Python would give, so `__import__("scope.stage")` is `scope`, and `import_module(".stage", "scope")` is `scope.stage`. `sys.modules.get("scope")` counts as a read of `sys.modules`.
 - A string is listed once for each changed function that it may call, in order of first mention, at the line where it starts. Each alias in the signatures counts as a function. Bytes count as strings, and so does the fixed text of an f-string, with what `{x=}` prints. The imports of all the script's scopes count, and are followed through the researchers' own modules. A name has to be whole, so neither `telescope.move(` nor `self.scope.move(` counts.
 - Unchanged functions, and classes named in type annotations, are never listed. A class with a changed method is listed where it's used as a value, even if its constructor is unchanged.
+- A class's aliases are one class, in a declared result too, and a method may be listed under any of them. An alias that the new signatures list apart is a class of its own. A method isn't followed if its entries under two aliases disagree.
+- The result of a function whose calls are only listed, because Python may pass its `cls` or `self`, isn't sure.
+- If a method's `self` is no longer first in the new signature, its calls on objects are listed.
+- `a = b = ...` and `async with` bind as `=` and `with` do, and `(cam := ...)` gives what it binds. An annotation with no value binds nothing. `del cam` casts doubt, as Python counts it as a binding, but `del self.cam` doesn't. `del thing.snap` counts as assigning to `.snap`. What `if ... else`, `or` and `await` give isn't sure, and nor is a variable that's only ever `None`.
+- A star import or a builtin of the same name casts doubt on a module's variable, unless an `=` or a `with` at the top level comes between it and the call. A star import from the library only does if the signatures list the name. Outside a function, a variable is in doubt above its first binding.
+- `self` is a method's first parameter, if that's never bound again and the method isn't a static or class method. It may have another name, unless that's `cls` or the method has a decorator.
+- Python respells a private name inside a class, so `._Rig__cam` counts as `.__cam`, and a variable with either name isn't followed.
+- No object is sure in a script that assigns to `.__class__`.
+- If a script could be patched but for its method calls, as when its encoding lacks a letter of a new keyword, it's patched with all its objects taken as unknown.
 - Only the outermost hidden folder is listed. Any .py or .pyw file below it counts, even one in a .git or a site-packages of its own. It's listed too if a part of it can't be searched.
 - If two patches' names clash, as for `a.py` and `a.py.patch/b.py`, the first in order of name is saved. The other script is listed as a whole, after any lines of its own. Only a top-level folder that's spelled exactly `report.txt` is known to clash with the report, so on a disk that ignores case, `Report.txt` still gives exit 3.
 - The report's line numbers are those of the script before it's patched.
