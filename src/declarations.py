@@ -17,7 +17,9 @@ def parse(line):
     if found := ALIAS.fullmatch(line):
         return Declaration(normalized(found[1]), Meaning.alias(normalized(found[2])))
     if found := FUNCTION.fullmatch(line):
-        return Declaration(normalized(found[1]), Meaning.function(signature(parse_parameters(found[2]))))
+        definition = parse_definition(found[2])
+        meaning = Meaning.function(signature(definition.args), dotted_name(definition.returns))
+        return Declaration(normalized(found[1]), meaning)
     raise BadDeclaration("expected module.function(parameters) or module.alias = module.function")
 
 
@@ -26,7 +28,7 @@ def normalized(name):
     return unicodedata.normalize("NFKC", name)
 
 
-def parse_parameters(text):
+def parse_definition(text):
     try:
         for token in tokenize.generate_tokens(io.StringIO(text).readline):
             if token.type == tokenize.COMMENT:
@@ -35,7 +37,15 @@ def parse_parameters(text):
         compile(tree, "<signature>", "exec")  # This finds a repeated parameter. Nothing is run.
     except (SyntaxError, tokenize.TokenError, ValueError) as error:
         raise BadDeclaration(f"the signature isn't valid Python: {error.args[0]}")
-    return tree.body[0].args
+    return tree.body[0]
+
+
+def dotted_name(node):
+    attributes = []
+    while isinstance(node, ast.Attribute):
+        attributes.insert(0, node.attr)
+        node = node.value
+    return ".".join([node.id, *attributes]) if isinstance(node, ast.Name) else None
 
 
 def signature(node):

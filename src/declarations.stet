@@ -3,7 +3,8 @@ import glue
 import ./signature { Signature }
 
 // A line gives a function's signature, or says that the name is another for a function above it.
-pub type Meaning = function(Signature) | alias(Text)
+// `result` is what follows `->`, if that's a dotted name.
+pub type Meaning = function(signature: Signature, result: Text?) | alias(Text)
 pub data Declaration { name: Text, meaning: Meaning }
 pub data BadDeclaration { message: Text }
 

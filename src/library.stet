@@ -6,12 +6,16 @@ import ./plan { Argument }
 import ./rules { as_passed, is_unaffected }
 import ./signature { Signature, fits }
 
+// A class, by the name that its aliases stand for in each file.
+pub data Class { old_name: Text, new_name: Text? }
+
 // A function of the old library.
 pub data Function {
   name: Text,
   before: Signature,
   change: Change?,    // none if the new library lacks it
   is_in_class: Bool,  // A class is known by its constructor's signature.
+  gives: Class?,      // its declared result, or else the class that it constructs
 }
 
 pub fn Function.is_changed(self) -> Bool {
@@ -35,20 +39,26 @@ pub fn Function.may_be_bound(self) -> Bool {
   first.name == "cls" or (first.name == "self" and not @is_in_class)
 }
 
+// The methods that take their object as `self`, by their class and their own name.
+pub type Methods = Map<(Class, Text), Function>
+
 // The old library's functions by their full names, such as scope.stage.move. Each alias has an
 // entry of its own.
-pub data Library { functions: Map<Text, Function> }
+pub data Library { functions: Map<Text, Function>, methods: Methods }
 
 pub type Input = old_signatures | new_signatures | renames
 pub data BadLine { input: Input, line: Int, message: Text }
 
 // `home` is the name that an alias stands for, or else the function's own.
-data Declared { home: Text, signature: Signature }
+data Declared { home: Text, signature: Signature, result: Text? }
 
 pub fn Library.read(old_text: Str, new_text: Str, renames_text: Str) -> Library {
   before = read_signatures(:old_signatures, old_text)
   after = read_signatures(:new_signatures, new_text)
   renames = read_renames(renames_text, before, after)
+
+  owners = before.map((name, _) => name.cut_last('.').0).filter(owner => before.has(owner))
+  classes = Set.of(owners.map(owner => class_named(owner, before, after)))
 
   var functions = Map<Text, Function>()
   for name, was in before {
@@ -59,10 +69,53 @@ pub fn Library.read(old_text: Str, new_text: Str, renames_text: Str) -> Library 
     })
 
     is_in_class = before.has(name.cut_last('.').0)
-    functions[name] = Function { name, before: was.signature, change: changed, is_in_class }
+    own = class_named(name, before, after)
+    constructed: Class? = if classes.has(own) { own } else { none }
+    gives = declared_result(name, before, after) else constructed
+    functions[name] = Function { name, before: was.signature, change: changed, is_in_class, gives }
   }
 
-  Library { functions }
+  Library { functions, methods: methods_among(functions, before, after) }
+}
+
+fn class_named(name: Str, before: Map<Text, Declared>, after: Map<Text, Declared>) -> Class {
+  home = before.get(name)?.home else panic("the old signatures list its constructor")
+  Class { old_name: home, new_name: after.get(name)?.home else after.get(home)?.home }
+}
+
+// Returns none unless both files name the same class, and the old one lists its constructor.
+fn declared_result(name: Str, before: Map<Text, Declared>, after: Map<Text, Declared>) -> Class? {
+  was = try before.get(name)?.result
+  now = try after.get(name)?.result
+  if not before.has(was) { return none }
+
+  class = class_named(was, before, after)
+  if now == was or class.new_name == (try after.get(now)).home { class } else { none }
+}
+
+fn methods_among(
+  functions: Map<Text, Function>,
+  before: Map<Text, Declared>,
+  after: Map<Text, Declared>,
+) -> Methods {
+  // A method may be listed under several of its class's aliases.
+  var entries = Map<(Class, Text), List<Function>>()
+  for path, function in functions {
+    first = function.before.parameters.first() else continue
+    if function.is_in_class and first.name == "self" and first.kind != :keyword_only {
+      (owner, some(name)) = path.cut_last('.') else panic("a full name has a dot")
+      entries.get_or_insert((class_named(owner, before, after), name), []).push(function)
+    }
+  }
+
+  var methods: Methods = Map()
+  for key, listed in entries {
+    kept = listed.filter(function => function.change is not none)
+    chosen = kept.first() else listed[0]
+    if kept.all(other => other.change == chosen.change) { methods[key] = chosen }
+  }
+
+  methods
 }
 
 // The lines that aren't blank or comments, with their numbers.
@@ -97,7 +150,7 @@ fn read_signatures(input: Input, text: Str) -> Map<Text, Declared> {
     }
 
     entry: Declared = match declaration.meaning {
-      :function(parsed) => Declared { home: name, signature: parsed }
+      :function(parsed, returned) => Declared { home: name, signature: parsed, result: returned }
       :alias(home) => declared.get(home)
         else fail BadLine { input, line, message: "{home} isn't listed above" }
     }
