@@ -1,11 +1,13 @@
 // Decides whether a dotted name in a script is one of the library's changed functions.
 import ./imports { Exports, Imports }
-import ./library { Function, Library }
+import ./library { Class, Function, Library, Methods }
+import ./objects
 import ./outline { Outline, Use }
 import ./scopes { Alias, Binding, Import }
 
 pub type Identity =
   | certainly(Function)
+  | on_object(Function)  // surely this method, and Python passes its object as `self`
   | perhaps(List<Function>)
   | container(Text)  // a module or a class that has changed functions in it
   | unrelated
@@ -18,6 +20,7 @@ const well_known_packages: List<Text> = [
 
 pub type Index {
   functions: Map<Text, Function>,
+  methods: Methods,
   paths: Set<Text> = Set(),               // every function, and every module or class around one
   changed_containers: Set<Text> = Set(),  // those around a changed function
 
@@ -28,7 +31,7 @@ pub type Index {
 }
 
 pub fn Index.of(listed: Library) -> Index {
-  var index = Index { functions: listed.functions }
+  var index = Index { functions: listed.functions, methods: listed.methods }
   for name, function in listed.functions {
     index.paths.add(name)
     index.paths.extend(containers(name))
@@ -105,10 +108,31 @@ pub fn Index.identify(self, script: Outline) -> List<Identity> {
     }
   }
 
-  script.uses.map(use => match use.role {
-    :fetch(modules) => @fetched(script, use, modules)
-    else => @identity(use, @readings(script, use), replaced)
+  made = script.uses.map(use => @class_made(script, use, replaced))
+  followed = objects.follow(script, made, @methods)
+  List.filled_by(script.uses.size, at => {
+    use = script.uses[at]
+    if use.role is :fetch(modules) { return @fetched(script, use, modules) }
+    match followed[at] {
+      :sure_method(method) => if method.is_changed() { :on_object(method) } else { :unrelated }
+      :not_followed => @identity(use, @readings(script, use), replaced)
+    }
   })
+}
+
+// The class of a use's result, if it's a sure call by a function's name.
+fn Index.class_made(self, script: Outline, use: Use, replaced: Set<Text>) -> Class? {
+  if not use.is_call() { return none }
+  [some(only)] = @readings(script, use) else return none
+  function = try @functions.get(only.path)
+  if is_sure(function, replaced) { function.gives } else { none }
+}
+
+// Whether a call by a function's full name surely follows its signature.
+fn is_sure(function: Function, replaced: Set<Text>) -> Bool {
+  name = function.name
+  is_replaced = replaced.has(name) or containers(name).any(outer => replaced.has(outer))
+  not is_replaced and not function.may_be_bound()
 }
 
 // The identity of the module that a use fetches by name, if it's one of Python's ways to do that.
@@ -147,9 +171,7 @@ pub fn Index.called_from_strings(self, script: Outline) -> List<List<Text>> {
 
 fn Index.identity(self, use: Use, readings: [Import?], replaced: Set<Text>) -> Identity {
   if readings is [some(only)] and @changed_function(only.path) is some(function) {
-    is_replaced = replaced.has(only.path) or containers(only.path).any(outer => replaced.has(outer))
-    is_sure = not is_replaced and not function.may_be_bound()
-    if use.role == :assigned or is_sure { return :certainly(function) }
+    if use.role == :assigned or is_sure(function, replaced) { return :certainly(function) }
   }
 
   candidates = readings.flat_map(reading => @candidates(use, reading))

@@ -13,6 +13,7 @@ fn last_use(script: Str) -> Text {
   index = Index.of(Library.read(before, "scope.home()", ""))
   match index.identify(Python.outline(script)).last() else panic("the script has a name") {
     :certainly(function) => function.name
+    :on_object(method) => "{method.name} of an object"
     :perhaps(functions) => "perhaps {functions[0].name}"
     :container(path) => "holds {path}"
     :unrelated => "unrelated"

@@ -1,5 +1,6 @@
 // These tests run the real main on a simulated machine.
 import server/scenarios { CommandResult, check_concurrent, read_file, run_command, write_file }
+import ./sample_library
 
 const command = "--old old --new new --renames renames --out out lab"
 
@@ -536,4 +537,16 @@ test "whatever fails, a saved report lists each script that lacks its patch" wit
 test "two runs at once don't mix their patches" (is_same: Bool) with scenarios {
   other = if is_same { command } else { "--old old --new old --out out lab" }
   with_tool(() => check_concurrent(command, other))
+}
+
+const in_doubt = "this may be the library's, but the script doesn't show that for sure"
+
+fn expect_report_on_objects(scripts: [(Str, Str)], exit_code: Int, stdout: Text) {
+  scenarios.run(main, autostart: false, () => {
+    write_file("old", sample_library.old_signatures)
+    write_file("new", sample_library.new_signatures)
+    write_file("renames", sample_library.renames)
+    for (name, text) in scripts { write_file("lab/{name}", text) }
+    expect run_command(command) == CommandResult { exit_code, stdout }
+  })
 }

@@ -23,6 +23,9 @@ spec fn may_be_left(identity: Identity, role: Role) -> Bool {
   match identity {
     :certainly(function) =>
       function.change is some(change) and is_call(role) and is_unaffected(change, passed(role))
+    :on_object(method) => method.change is some(change)
+      and is_call(role)
+      and is_unaffected(change, [receiver] + passed(role))
     :perhaps(functions) => every function in functions {
       is_call(role)
         and is_harmless(function, passed(role))
@@ -55,11 +58,10 @@ spec fn lists_strings(called: [List<Text>], strings: [Quoted], findings: [Findin
 }
 
 // Whether this is a reason to list a use that's surely the function's.
-spec fn is_true_of(function: Function, role: Role, why: Reason) -> Bool {
+spec fn is_true_of(function: Function, role: Role, received: [Argument], why: Reason) -> Bool {
   match why {
-    :refused(refusal) => function.change is some(change)
-      and is_call(role)
-      and is_justified(change, passed(role), refusal)
+    :refused(refusal) =>
+      function.change is some(change) and is_call(role) and is_justified(change, received, refusal)
     :removed => function.change is none
     :not_called => role is :reference | :fetch(_)
     :replaced => role == :assigned
@@ -67,6 +69,23 @@ spec fn is_true_of(function: Function, role: Role, why: Reason) -> Bool {
     :comment_in_the_way => role is :call(call) and rewrite.has_comment(call)
     :in_doubt | :container_escapes | :in_string => false
   }
+}
+
+// Whether a plan passes the object first, where Python puts it.
+spec fn starts_with_receiver(planned: [Planned]) -> Bool {
+  planned.first() == Planned { value: :given(0), passing: :positional }
+}
+
+// Whether a method gets just what's planned, if it's called with `inside` in its parentheses.
+spec fn is_after_receiver(inside: [Planned], planned: [Planned]) -> Bool {
+  starts_with_receiver(planned)
+    and planned.size == inside.size + 1
+    and every at, argument in inside {
+      planned[at + 1].passing == argument.passing and match argument.value {
+        :given(index) => planned[at + 1].value is :given(counted) and counted == index + 1
+        :default(_) => planned[at + 1].value == argument.value
+      }
+    }
 }
 
 spec fn is_call(role: Role) -> Bool { role is :call(_) | :call_in_f_string(_) }
@@ -93,11 +112,16 @@ pub fn migrate(index: Index, script: Outline) -> Migration {
   // library's.
   claim every made in result.edits {
     any at, use in script.uses {
-      index.identify(script).get(at) is some(:certainly(function))
-        and function.change is some(change)
-        and use.role is :call(call)
-        and plan.plan(change, passed(use.role)) returns planned
-        and carries_out(made, call, planned)
+      use.role is :call(call) and match index.identify(script).get(at) {
+        some(:certainly(function)) => function.change is some(change)
+          and plan.plan(change, passed(use.role)) returns planned
+          and carries_out(made, call, planned)
+        some(:on_object(method)) => method.change is some(change)
+          and plan.plan(change, [receiver] + passed(use.role)) returns planned
+          and without_receiver(planned) is some(inside)
+          and carries_out(made, call, inside)
+        else => false
+      }
     }
   }
 
@@ -148,17 +172,24 @@ fn judge(identity: Identity, role: Role) -> Verdict {
   // **Left untouched.** A call is only edited if it's surely the library's, and unpacks nothing
   // unknown.
   claim if result is :rewrite(_) {
-    identity is :certainly(_)
+    identity is :certainly(_) | :on_object(_)
       and role is :call(call)
       and every written in call.arguments { written.argument.passing != :unpacked }
   }
 
   // An edit carries out the call's plan.
-  claim if result is :rewrite(made) {
-    identity is :certainly(function)
-      and function.change is some(change)
+  claim if result is :rewrite(made) and identity is :certainly(function) {
+    function.change is some(change)
       and role is :call(call)
       and carries_out(made, call, plan.plan(change, passed(role)))
+  }
+
+  // A method's plan is made with the object as its first argument.
+  claim if result is :rewrite(made) and identity is :on_object(method) {
+    method.change is some(change)
+      and role is :call(call)
+      and without_receiver(plan.plan(change, [receiver] + passed(role))) is some(inside)
+      and carries_out(made, call, inside)
   }
 
   // **Nothing missed.** A use is only left alone if it needs no change.
@@ -166,11 +197,21 @@ fn judge(identity: Identity, role: Role) -> Verdict {
 
   // **No needless listing.** A use that's surely the library's is only listed for a true reason.
   claim if identity is :certainly(function) and result is :list(_, why) {
-    is_true_of(function, role, why)
+    is_true_of(function, role, passed(role), why)
+  }
+
+  claim if identity is :on_object(method) and result is :list(_, why) {
+    if why == :in_doubt {
+      method.change is some(change)
+        and not starts_with_receiver(plan.plan(change, [receiver] + passed(role)))
+    } else {
+      is_true_of(method, role, [receiver] + passed(role), why)
+    }
   }
 
   match identity {
-    :certainly(function) => judge_known(function, role)
+    :certainly(function) => judge_known(function, role, has_receiver: false)
+    :on_object(method) => judge_known(method, role, has_receiver: true)
     :perhaps(functions) => {
       affected =
         functions.first_where(function => might_need_change(function, role)) else return :leave
@@ -181,16 +222,36 @@ fn judge(identity: Identity, role: Role) -> Verdict {
   }
 }
 
-fn judge_known(function: Function, role: Role) -> Verdict {
+fn judge_known(function: Function, role: Role, has_receiver: Bool) -> Verdict {
   name = function.name
   change = function.change else return :list(name, :removed)
   arguments = arguments_of(role)
     else return :list(name, if role == :assigned { :replaced } else { :not_called })
-  revised = revised_plan(change, arguments) catch refusal { return :list(name, :refused(refusal)) }
-  planned = revised else return :leave
+  received = if has_receiver { [receiver] + arguments } else { arguments }
+  revised = revised_plan(change, received) catch refusal { return :list(name, :refused(refusal)) }
+  var planned = revised else return :leave
+  if has_receiver {
+    planned = without_receiver(planned) else return :list(name, :in_doubt)
+  }
 
   :call(call) = role else return :list(name, :in_f_string)
   :rewrite(Edit.of(call, planned) else return :list(name, :comment_in_the_way))
+}
+
+// Returns the part of a method's plan that goes in the parentheses, or none if the object would
+// have to go there too.
+fn without_receiver(planned: [Planned]) -> List<Planned>? {
+  claim if result is some(inside) {
+    is_after_receiver(inside, planned)
+  } else {
+    not starts_with_receiver(planned)
+  }
+
+  if planned.first() != Planned { value: :given(0), passing: :positional } { return none }
+  planned[1..].map(argument => match argument.value {
+    :given(index) => Planned { ..argument, value: :given(index - 1) }
+    :default(_) => argument
+  })
 }
 
 // Whether a use would be affected, if it did turn out to be this function.

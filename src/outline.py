@@ -10,6 +10,7 @@ from bindings import Namespace, to_scopes
 from sources import Source, parse
 from stet import BadScript, Binding, Import, Origin, Outline, Quoted, Role, Use
 from strings import called_names
+from values import Values
 
 BUILTINS = {*dir(builtins), "exit", "help", "quit"}  # The site module adds the last three.
 
@@ -24,7 +25,9 @@ def outline(script):
     source = Source(script)
     walk = Walk(source)
     walk.run()
-    uses = sorted(walk.uses, key=lambda use: use.end)
+    found = sorted(walk.found, key=lambda each: each.use.end)
+    values = Values([each.node for each in found])
+    uses = [use if use.root else use._replace(base=values.use_of(base)) for use, _, base in found]
     return Outline(source.text, source.encoding, to_scopes(walk.namespaces), uses, walk.strings)
 
 
@@ -65,6 +68,12 @@ def dotted_name(node):
     return DottedName(base, base.id if isinstance(base, ast.Name) and not is_value else None, attributes)
 
 
+class Found(NamedTuple):
+    use: Use
+    node: ast.expr | None  # the name, or the call of it, whose value the use gives
+    base: ast.expr
+
+
 class Place(NamedTuple):
     """What a node is inside of."""
     namespace: Namespace
@@ -77,7 +86,7 @@ class Walk:
 
     def __init__(self, source):
         self.source = source
-        self.uses = []
+        self.found = []
         self.strings = []
         self.namespaces = [Namespace(0, None)]
         self.top_level = set(source.tree.body)
@@ -87,7 +96,7 @@ class Walk:
         while self.pending:
             self.visit(*self.pending.pop())
 
-        for name in sorted(BUILTINS.intersection(use.root for use in self.uses)):
+        for name in sorted(BUILTINS.intersection(each.use.root for each in self.found)):
             self.namespaces[0].bindings[name].append(Binding(Origin.builtin, 0, False))
 
     def later(self, nodes, place):
@@ -96,14 +105,14 @@ class Walk:
     def visit(self, node, place):
         match node:
             case ast.Call(func=ast.Name() | ast.Attribute()):
-                self.use(node.func, self.role_of_call(node, place), place)
+                self.use(node.func, self.role_of_call(node, place), place, gives=node)
                 self.fetch(node.func, fetches.by_call(node), place)
                 self.later(node.args + node.keywords, place._replace(in_annotation=False))
             case ast.Subscript(ctx=ast.Load()):
                 self.fetch(node.value, fetches.by_subscript(node), place)
                 self.later([node.value, node.slice], place)
             case ast.Name(ctx=ast.Load()) | ast.Attribute(ctx=ast.Load()):
-                self.use(node, Role.reference, place)
+                self.use(node, Role.reference, place, gives=node)
             case ast.Attribute():
                 self.use(node, Role.assigned, place)
             case ast.Constant(str() | bytes()):
@@ -199,12 +208,12 @@ class Walk:
         if modules and dotted_name(node).root:
             self.use(node, Role.fetch(modules), place)
 
-    def use(self, node, role, place):
+    def use(self, node, role, place, gives=None):
         base, root, attributes = dotted_name(node)
         if root is None:
             self.later([base], place)
 
         # Naming a class as a type doesn't hand it to anything that would call it.
         if not (place.in_annotation and role == Role.reference):
-            scope = place.namespace.index
-            self.uses.append(Use(root, attributes, role, scope, node.end_lineno, self.source.end(node)))
+            use = Use(root, None, attributes, role, place.namespace.index, node.end_lineno, self.source.end(node))
+            self.found.append(Found(use, gives, base))

@@ -36,7 +36,17 @@ pub type Role =
 
 // A dotted name such as scope.stage.move. It has no root if it starts with another kind of
 // expression, as `stages[0].move` does.
-pub data Use { root: Text?, attributes: List<Text>, role: Role, scope: Size, line: Int, end: Size }
+pub data Use {
+  root: Text?,
+  base: Size?,  // the use that gives that expression's value, such as the call in `open().snap`
+  attributes: List<Text>,
+  role: Role,
+  scope: Size,
+  line: Int,
+  end: Size,
+}
+
+pub fn Use.is_call(self) -> Bool { @role is :call(_) | :call_in_f_string(_) }
 
 // A string that has dotted names directly followed by a parenthesis, and where it starts.
 pub data Quoted { called: List<Text>, line: Int, start: Size }

@@ -1,0 +1,106 @@
+import ./identify { Index }
+import ./library { Library }
+import ./migrate { Migration }
+import ./outline { Python }
+import ./sample_library { new_signatures, old_signatures, renames }
+
+fn migrated(script: Str, more_old: Str = "", more_new: Str = "") -> Migration {
+  listed = Library.read("{old_signatures}\n{more_old}", "{new_signatures}\n{more_new}", renames)
+  migrate.migrate(Index.of(listed), Python.outline("import scope\n{script}"))
+}
+
+fn becomes(script: Str, expected: Str) {
+  migration = migrated(script)
+  expect migration.text == "import scope\n{expected}" and migration.findings.is_empty()
+}
+
+// These two are for scripts with one move(1, 2), which is rewritten if its object is a sure Stage.
+fn expect_sure(script: Str) {
+  becomes(script, script.replace("move(1, 2)", "move(x=1, y=2)"))
+}
+
+fn expect_doubt(script: Str) {
+  migration = migrated(script)
+  moves = migration.findings.filter(finding => finding.name == "scope.Stage.move")
+  expect migration.text.contains("move(1, 2)")
+  expect moves.count(finding => finding.reason == :in_doubt) == 1
+}
+
+test "only the parentheses of a method call change" {
+  becomes(
+    `scope.Camera("COM6").snap(3)`,
+    `scope.Camera("COM6", gain=1).snap(exposure_ms=3, binning=1)`,
+  )
+  becomes(
+    "(scope.open_camera() . snap)(\n  scope.Stage(0).move(a(), b()),  # ms\n)",
+    "(scope.open_camera() . snap)(\n  exposure_ms=scope.Stage(0).move(x=a(), y=b()),  # ms\n"
+      + "  binning=1,\n)",
+  )
+}
+
+test "a constructor's result and a declared result are sure" {
+  expect_sure(
+    each(
+      "scope.Stage('COM4').move(1, 2)",
+      "from scope import Stage as S\nS(*ports).move(1, 2)",
+      "from scope import *\nStage(0).move(1, 2)",
+      "(s := scope.Stage(0)).move(1, 2)",
+      "scope.connect().stage().move(1, 2)",
+      "scope.Rig.stage(rig).move(1, 2)",
+    )
+  )
+}
+
+test "the result of any other call is in doubt" {
+  expect_doubt(
+    each(
+      "Stage(0).move(1, 2)",
+      "if dry: scope = fake\nscope.Stage(0).move(1, 2)",
+      "scope.Stage = Fake\nscope.Stage(0).move(1, 2)",
+      "scope.Stage(0)().move(1, 2)",
+      "scope.Stage(0).axis.move(1, 2)",
+      "[scope.Stage(0)][0].move(1, 2)",
+      "rig.stage().move(1, 2)",
+      "scope.connect().stage.move(1, 2)",
+      "scope.connect().move(1, 2)",
+      "thing.stage = f\nscope.connect().stage().move(1, 2)",
+    )
+  )
+}
+
+test "a method that may have been replaced is in doubt" {
+  change = each("a.move = f", "scope.Stage.move = f", "for a[0].move in b: pass", "a.__class__ = C")
+  expect_doubt("scope.Stage(0).move(1, 2)\n{change}")
+}
+
+test "a method call that needs no change is neither touched nor listed" {
+  script =
+    each("scope.Focus(0).move(1, 2)", "f(scope.Focus(0).move)", "scope.Stage(0).move(x=1, y=2)")
+  becomes(script, script)
+}
+
+test "a call with no arguments gets its old defaults" {
+  migration =
+    migrated("scope.Rig(0).park()", "scope.Rig.park(self, z=1)", "scope.Rig.park(self, z, /)")
+  expect migration.text.ends_with(".park(1)")
+}
+
+test "a call is listed if its object would no longer be self" {
+  (parameters, words) = each(
+    ("z, self", "may be the library's"),
+    ("z, self, /", "may be the library's"),
+    ("a=0, self=0, /, z=0", "may be the library's"),
+    ("*, self, z", "may be the library's"),
+    ("z", "self is gone"),
+  )
+
+  migration =
+    migrated("scope.Rig(0).park(1)", "scope.Rig.park(self, z)", "scope.Rig.park({parameters})")
+  expect migration.edits.is_empty() and migration.findings[0].reason.message().contains(words)
+}
+
+test "a result is in doubt if Python may pass its function's first argument" {
+  listed = "scope.Stage.first(cls) -> scope.Stage"
+  migration = migrated("scope.Stage.first().move(1, 2)", listed, listed)
+  expect migration.edits.is_empty() and migration.findings.size == 1
+}
