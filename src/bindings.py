@@ -13,6 +13,7 @@ class Namespace:
         self.globals = []
         self.nonlocals = []
         self.bindings = defaultdict(list)
+        self.assignments = defaultdict(list)  # with None for each other kind of binding
 
     def outward(self):
         namespace = self
@@ -30,9 +31,10 @@ class Namespace:
                     return outer
         return self
 
-    def to_scope(self):
+    def to_scope(self, values):
         bindings = {name: without_reassignments(found) for name, found in self.bindings.items()}
-        return Scope(self.parent and self.parent.index, self.is_class, self.globals, bindings)
+        variables = {name: variable for name, made in self.assignments.items() if (variable := values.variable(made))}
+        return Scope(self.parent and self.parent.index, self.is_class, self.globals, bindings, variables)
 
 
 def without_reassignments(bindings):
@@ -44,11 +46,12 @@ def without_reassignments(bindings):
     return [binding for binding in bindings if binding is first or not is_assignment(binding)]
 
 
-def to_scopes(namespaces):
+def to_scopes(namespaces, values):
     for namespace in namespaces:
         for name in list(namespace.bindings):
             owner = namespace.owner(name)
             if owner is not namespace:
                 owner.bindings[name] += namespace.bindings.pop(name)
+                owner.assignments[name] += namespace.assignments.pop(name)
 
-    return [namespace.to_scope() for namespace in namespaces]
+    return [namespace.to_scope(values) for namespace in namespaces]

@@ -109,12 +109,13 @@ pub fn Index.identify(self, script: Outline) -> List<Identity> {
   }
 
   made = script.uses.map(use => @class_made(script, use, replaced))
-  followed = objects.follow(script, made, @methods)
+  followed = objects.follow(script, made, @methods, name => @is_implicit(script, name))
   List.filled_by(script.uses.size, at => {
     use = script.uses[at]
     if use.role is :fetch(modules) { return @fetched(script, use, modules) }
     match followed[at] {
       :sure_method(method) => if method.is_changed() { :on_object(method) } else { :unrelated }
+      :sure_object => :unrelated
       :not_followed => @identity(use, @readings(script, use), replaced)
     }
   })
@@ -126,6 +127,16 @@ fn Index.class_made(self, script: Outline, use: Use, replaced: Set<Text>) -> Cla
   [some(only)] = @readings(script, use) else return none
   function = try @functions.get(only.path)
   if is_sure(function, replaced) { function.gives } else { none }
+}
+
+// Whether the builtins or a star import may give a script's module this name. The library's own
+// modules only give the names that the signatures list.
+fn Index.is_implicit(self, script: Outline, name: Str) -> Bool {
+  scopes.look_up(script.scopes, 0, name).any(binding => match binding.origin {
+    :builtin => true
+    :star(from) => not @paths.has(from.path) or @paths.has("{from.path}.{name}")
+    :imported(_) | :local => false
+  })
 }
 
 // Whether a call by a function's full name surely follows its signature.

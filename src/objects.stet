@@ -1,38 +1,105 @@
 // Follows the library's objects through a script, from the calls that make them.
 import ./flow { Source }
 import ./library { Class, Function, Methods }
-import ./outline { Outline }
+import ./outline { Outline, Use }
+import ./scopes { Variable }
 
 // What a use is, as far as objects go.
-pub type Followed = sure_method(Function) | not_followed
+pub type Followed = sure_object | sure_method(Function) | not_followed
+
+// What a use is of the value that it starts from.
+type Access = itself(Size) | method(object: Size, name: Text) | other
+
+// The first sources are those of the script's uses. Each variable has one after them, which its
+// uses share, so that the work doesn't grow with its assignments times its uses.
+type Graph { sources: List<Source>, variables: Map<(Size, Text), Size> = Map() }
 
 // `made` has the class that each use gives, if it's a sure call of one of the library's functions.
-pub fn follow(script: Outline, made: [Class?], methods: Methods) -> List<Followed> {
+// `is_implicit` says whether a star import or the builtins may give the module a name.
+pub fn follow(
+  script: Outline,
+  made: [Class?],
+  methods: Methods,
+  is_implicit: fn(Str) -> Bool,
+) -> List<Followed> {
   assigned = Set.of(
     script.uses.filter(use => use.role == :assigned).filter_map(use => use.attributes.last())
   )
 
-  // That can give any object another class.
-  if assigned.has("__class__") { return List.filled(script.uses.size, :not_followed) }
-
-  var sources = List<Source>(), receivers = List<(Size, Text)?>()
-  for at, use in script.uses {
-    var source = Source.unknown, receiver: (Size, Text)? = none
-    if made[at] is some(class) {
-      source = :made(class)
-    } else if use.base is some(object) and use.attributes is [name] and not assigned.has(name) {
-      receiver = (object, name)
-      if use.is_call() { source = :method_result(object, name) }
-    }
-
-    sources.push(source)
-    receivers.push(receiver)
+  // Assigning to __class__ can give any object another class.
+  if made.all(class => class is none) or assigned.has("__class__") {
+    return List.filled(script.uses.size, :not_followed)
   }
 
-  classes = flow.sure_classes(sources, methods)
-  receivers.map(receiver => {
-    (object, name) = receiver else return Followed.not_followed
-    class = classes[object] else return :not_followed
-    :sure_method(methods.get((class, name)) else return :not_followed)
+  var graph = Graph { sources: made.map(class => class.map(it => Source.made(it)) else :unknown) }
+  var accesses = List<Access>()
+  for at, use in script.uses {
+    var access = graph.access(script, use, is_implicit)
+    match access {
+      :itself(object) => graph.sources[at] = :one_of([object])
+      :method(_, name) if assigned.has(name) and use.role != :assigned => access = :other
+      :method(object, name) if use.is_call() => graph.sources[at] = :method_result(object, name)
+      :method(_, _) | :other => {}
+    }
+
+    accesses.push(access)
+  }
+
+  classes = flow.sure_classes(graph.sources, methods)
+  accesses.map(access => match access {
+    :itself(object) if classes[object] is not none => Followed.sure_object
+    :method(object, name)
+      if classes[object] is some(class) and methods.get((class, name)) is some(method) =>
+        :sure_method(method)
+    else => :not_followed
   })
 }
+
+fn Graph.access(edit self, script: Outline, use: Use, is_implicit: fn(Str) -> Bool) -> Access {
+  start = if use.root is some(root) { @variable(script, use, root, is_implicit) } else { use.base }
+  object = start else return :other
+  match use.attributes {
+    [] if use.role == :reference => :itself(object)
+    [name] => :method(object, name)
+    else => :other
+  }
+}
+
+// Returns none if the use might see any other kind of binding.
+fn Graph.variable(
+  edit self,
+  script: Outline,
+  use: Use,
+  name: Str,
+  is_implicit: fn(Str) -> Bool,
+) -> Size? {
+  if is_private(name) { return none }
+
+  owners = scopes.owners(script.scopes, use.scope, name)
+  var variables = List<read Variable>()
+  for owner in owners {
+    if script.scopes[owner].variables.get(name) is some(variable) {
+      variables.push(variable)
+    } else if script.scopes[owner].binds(name) {
+      return none
+    }
+  }
+
+  if owners.has(0) and not variables.any(variable => variable.is_settled_at(use.end)) {
+    // Until it's bound, a name may come from the program that runs the script.
+    is_early = (use.scope == 0 or script.scopes[use.scope].is_class)
+      and not variables.any(variable => variable.first_end is some(end) and end < use.end)
+    if is_early or is_implicit(name) { return none }
+  }
+
+  key = (owners[0], copy name)
+  if not @variables.has(key) {
+    @variables[key] = @sources.size
+    @sources.push(:one_of(variables.flat_map(variable => variable.values)))
+  }
+
+  @variables[key]
+}
+
+// Inside a class Rig, Python spells __cam as _Rig__cam.
+fn is_private(name: Str) -> Bool { name.starts_with("_") and name.contains("__") }

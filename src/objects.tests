@@ -104,3 +104,102 @@ test "a result is in doubt if Python may pass its function's first argument" {
   migration = migrated("scope.Stage.first().move(1, 2)", listed, listed)
   expect migration.edits.is_empty() and migration.findings.size == 1
 }
+
+test "a variable is sure if each of its bindings is" {
+  expect_sure(
+    each(
+      "s: scope.Stage = scope.Stage(0)\ns.move(1, 2)",
+      "s: scope.Stage\ns: T = None\na = s = None\n(s := None)\na = s = scope.Stage(0)\ns.move(1, 2)",
+      "if s := scope.Stage(0): s.move(1, 2)",
+      "[(s := scope.Stage(p)) for p in ports]\ns.move(1, 2)",
+      "with lock, scope.Stage(0) as a, a as s: s.move(1, 2)",
+      "async def f():\n async with scope.Stage(0) as s: s.move(1, 2)",
+      "s = None\nfor p in ports:\n if s: s.move(1, 2)\n s = scope.Stage(p)",
+      "def f(): s.move(1, 2)\ns = scope.Stage(0)",
+      "def f():\n s = None\n def g():\n  nonlocal s\n  s = scope.Stage(0)\n s.move(1, 2)",
+      "s = scope.Stage(0)\nsaved = s\ns = scope.connect().stage()\ns = saved\ns.move(1, 2)",
+      "s = scope.Stage(0)\ndef f(s): pass\nclass C: s = 1\n[s for s in a]\nf(s)\ns.move(1, 2)",
+      "class C:\n s = scope.Stage(0)\n s.move(1, 2)",
+      "f'\{(s := scope.Stage(0))}'\ns.move(1, 2)",
+    )
+  )
+}
+
+test "any other binding puts a variable in doubt" {
+  other = each(
+    "s = fake",
+    "s = 0",
+    "s = scope.Focus(0)",
+    "s = scope.Stage(0) if a else b",
+    "s = s.axis",
+    "n = None\ns = n",
+    "s += 1",
+    "del s",
+    "s, t = scope.Stage(0)",
+    "[*s] = scope.Stage(0)",
+    "for s in scope.Stage(0): pass",
+    "with a as s: pass",
+    "with scope.Stage(0) as (s, t): pass",
+    "import s",
+    "from a import s",
+    "def s(): pass",
+    "class s: pass",
+    "[s := a for a in b]",
+    "try: pass\nexcept E as s: pass",
+    "match a:\n case s: pass",
+    "def f():\n global s\n s = a",
+    "x: (s := a)",
+    "t = s\nt = a\ns = t",
+  )
+
+  expect_doubt(
+    each(
+      "s = scope.Stage(0)\ns.move(1, 2)\n{other}",
+      "{other}\ns = scope.Stage(0)\ndef g(): s.move(1, 2)",
+      "{other}\nclass C:\n if a: s = scope.Stage(0)\n s.move(1, 2)",
+    )
+  )
+}
+
+test "a variable is in doubt where it may still hold what the script didn't give it" {
+  expect_doubt(
+    each(
+      "s.move(1, 2)\ns = scope.Stage(0)",
+      "s: T\ns = scope.Stage(s.move(1, 2))",
+      "class C: s.move(1, 2)\ns = scope.Stage(0)",
+      "if a: filter = scope.Stage(0)\nfilter.move(1, 2)",
+      "s = scope.Stage(0)\nfrom numpy import *\ns.move(1, 2)",
+      "from numpy import *\nif a: s = scope.Stage(0)\nelse: s.move(1, 2)",
+      "from numpy import *\na and (s := scope.Stage(0))\ns.move(1, 2)",
+      "from numpy import *\nwith a, scope.Stage(0) as s: pass\ns.move(1, 2)",
+      "from numpy import *\ndef f(): s.move(1, 2)\nf()\ns = scope.Stage(0)",
+      "for a in b:\n from numpy import *\n f()\n s = scope.Stage(0)\n def f(): s.move(1, 2)",
+      "from scope import *\nif a: spare = Stage(0)\nspare.move(1, 2)",
+      "__s = scope.Stage(0)\n_C__s = fake\nclass C:\n def f(self): __s.move(1, 2)",
+    )
+  )
+}
+
+test "a star import or a builtin casts no doubt where it can't be seen" {
+  expect_sure(
+    each(
+      "filter = scope.Stage(0)\nfilter.move(1, 2)",
+      "from helpers import *\nfrom scope import Stage\ns = Stage(0)\ndef f(): s.move(1, 2)",
+      "from numpy import *\nif a:\n s = scope.Stage(0)\n for b in c: s.move(1, 2)",
+      "from numpy import *\nwith a, scope.Stage(0) as s: s.move(1, 2)",
+      "from numpy import *\ndef f():\n if a: s = scope.Stage(0)\n s.move(1, 2)",
+      "from scope import *\ndef f(): s.move(1, 2)\nif a: s = Stage(0)",
+    )
+  )
+}
+
+test "a sure object's changed method is listed where it's a value or is replaced" {
+  (use, words) = each(
+    ("f(s.move)", "used as a value"),
+    ("s.move.__call__(1, 2)", "used as a value"),
+    ("s.move = f", "replaces it"),
+  )
+
+  findings = migrated("s = scope.Stage(0)\n{use}").findings
+  expect findings is [only] and only.reason.message().contains(words)
+}

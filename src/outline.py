@@ -10,7 +10,7 @@ from bindings import Namespace, to_scopes
 from sources import Source, parse
 from stet import BadScript, Binding, Import, Origin, Outline, Quoted, Role, Use
 from strings import called_names
-from values import Values
+from values import Assignment, Values, assignments_in
 
 BUILTINS = {*dir(builtins), "exit", "help", "quit"}  # The site module adds the last three.
 
@@ -26,9 +26,9 @@ def outline(script):
     walk = Walk(source)
     walk.run()
     found = sorted(walk.found, key=lambda each: each.use.end)
-    values = Values([each.node for each in found])
+    values = Values([each.node for each in found], walk.end_of_star_imports())
     uses = [use if use.root else use._replace(base=values.use_of(base)) for use, _, base in found]
-    return Outline(source.text, source.encoding, to_scopes(walk.namespaces), uses, walk.strings)
+    return Outline(source.text, source.encoding, to_scopes(walk.namespaces, values), uses, walk.strings)
 
 
 def read_arguments(parentheses):
@@ -88,6 +88,7 @@ class Walk:
         self.source = source
         self.found = []
         self.strings = []
+        self.assignments = {}  # by their targets
         self.namespaces = [Namespace(0, None)]
         self.top_level = set(source.tree.body)
         self.pending = [(source.tree, Place(self.namespaces[0]))]
@@ -99,10 +100,18 @@ class Walk:
         for name in sorted(BUILTINS.intersection(each.use.root for each in self.found)):
             self.namespaces[0].bindings[name].append(Binding(Origin.builtin, 0, False))
 
+    def end_of_star_imports(self):
+        """The end of the last top-level statement that has one in it."""
+        last = max((star.end for star in self.namespaces[0].bindings.get("*", [])), default=0)
+        return last and next(end for end in map(self.source.end, self.source.tree.body) if end >= last)
+
     def later(self, nodes, place):
         self.pending += [(node, place) for node in nodes if node is not None]
 
     def visit(self, node, place):
+        if isinstance(getattr(node, "body", None), list):
+            self.assignments.update(assignments_in(self.source, node))
+
         match node:
             case ast.Call(func=ast.Name() | ast.Attribute()):
                 self.use(node.func, self.role_of_call(node, place), place, gives=node)
@@ -124,9 +133,10 @@ class Walk:
             case ast.AnnAssign():
                 self.later([node.annotation], place._replace(in_annotation=True))
                 self.later([node.target, node.value], place)
-            case ast.Assign(targets=[ast.Name(id=name)], value=ast.Constant(value=None)):
+            case ast.Assign(targets=[ast.Name(id=name) as target], value=ast.Constant(value=None)):
                 # None can't be called, so `except ImportError: scope = None` casts no doubt on calls.
                 place.namespace.bindings.setdefault(name, [])
+                place.namespace.assignments[name].append(self.assignments[target])
             case ast.Import() | ast.ImportFrom():
                 self.visit_import(node, place)
             case ast.FunctionDef() | ast.AsyncFunctionDef():
@@ -146,6 +156,7 @@ class Walk:
                 self.later([node.key, node.value], self.enter_comprehension(node.generators, place))
             case ast.NamedExpr():
                 owner = next(each for each in place.namespace.outward() if not each.is_comprehension)
+                self.assignments[node] = Assignment(node.value, self.source.end(node), self.source.end(node))
                 self.bind(owner, node.target.id, node)
                 self.later([node.value], place)
             case ast.Global():
@@ -161,6 +172,7 @@ class Walk:
 
     def bind(self, namespace, name, node, origin=Origin.local):
         namespace.bindings[name].append(Binding(origin, self.source.end(node), node in self.top_level))
+        namespace.assignments[name].append(self.assignments.get(node))
 
     def visit_import(self, node, place):
         for alias in node.names:

@@ -1,5 +1,6 @@
 // Python's rules for looking up a name. They ignore which branch runs, so a name may hold whatever
 // any of its bindings gave it.
+import ./outline { Span }
 
 // The path of a relative import starts with a dot.
 pub data Import { path: Text, is_standard_library: Bool }
@@ -13,6 +14,18 @@ pub type Origin =
 // `end` is where the name has been bound. A top-level statement is in no `if`, `try` or loop.
 pub data Binding { origin: Origin, end: Size, is_top_level: Bool }
 
+// A name that's only bound by `=`, `:=` or `with ... as`, and only to None or to the value of one
+// of the outline's uses.
+pub data Variable {
+  values: List<Size>,   // those uses
+  first_end: Size?,     // none if it's only annotated
+  settled: List<Span>,  // where it has surely been assigned since any star import, in order
+}
+
+pub fn Variable.is_settled_at(self, at: Size) -> Bool {
+  @settled.get(@settled.partition_point(span => span.end < at)) is some(next) and next.start < at
+}
+
 // An outline's first scope is the module's. A binding of a `global` or `nonlocal` name is listed in
 // the scope that owns the name.
 pub data Scope {
@@ -20,6 +33,7 @@ pub data Scope {
   is_class: Bool,
   globals: List<Text>,
   bindings: Map<Text, List<Binding>>,  // Star imports are under "*".
+  variables: Map<Text, Variable>,
 }
 
 pub data Alias { name: Text, from: Import, is_in_class: Bool }
@@ -42,26 +56,37 @@ pub fn Scope.aliases(self) -> List<Alias> {
 
 fn Scope.bindings_of(self, name: Str) -> List<Binding> { @bindings.get(name) else [] }
 
+// Whether the scope's own code gives a name a value.
+pub fn Scope.binds(self, name: Str) -> Bool {
+  if @variables.get(name) is some(variable) { return variable.first_end is not none }
+  @bindings.get(name) is some(bindings) and bindings.any(binding => binding.origin != :builtin)
+}
+
 // Returns every binding that code in the scope `start` might see under this name.
 pub fn look_up(scopes: [Scope], start: Size, name: Str) -> List<Binding> {
-  var in_class = List<Binding>(), at = start
+  searched = owners(scopes, start, name)
+  named = searched.flat_map(at => scopes[at].bindings_of(name))
+  if searched.has(0) { named + scopes[0].bindings_of("*") } else { named }
+}
+
+// Returns the scopes that those bindings are in, innermost first.
+pub fn owners(scopes: [Scope], start: Size, name: Str) -> List<Size> {
+  var at = start
   while scopes[at].parent is some(parent) {
     scope = scopes[at]
 
     // A method can't see its class's names.
     if at == start or not scope.is_class {
       if scope.globals.has(name) { break }
-      if scope.bindings.get(name) is some(bindings) {
-        if not scope.is_class { return bindings }
 
-        // Until a class's body has bound a name, it sees the module's.
-        in_class = bindings
-        break
+      // Until a class's body has bound a name, it sees the module's.
+      if scope.bindings.has(name) {
+        return if scope.is_class { [at, 0] } else { [at] }
       }
     }
 
     at = parent
   }
 
-  in_class + scopes[0].bindings_of(name) + scopes[0].bindings_of("*")
+  [0]
 }
