@@ -1,14 +1,17 @@
 """Collects the names that each scope of a script binds."""
+import ast
 from collections import defaultdict
 
+from methods import instance_in
 from stet import Origin, Scope
 
 
 class Namespace:
-    def __init__(self, index, parent, is_class=False, is_comprehension=False):
+    def __init__(self, index, parent, definition=None, is_comprehension=False):
         self.index = index
         self.parent = parent
-        self.is_class = is_class
+        self.definition = definition
+        self.is_class = isinstance(definition, ast.ClassDef)
         self.is_comprehension = is_comprehension
         self.globals = []
         self.nonlocals = []
@@ -34,7 +37,8 @@ class Namespace:
     def to_scope(self, values):
         bindings = {name: without_reassignments(found) for name, found in self.bindings.items()}
         variables = {name: variable for name, made in self.assignments.items() if (variable := values.variable(made))}
-        return Scope(self.parent and self.parent.index, self.is_class, self.globals, bindings, variables)
+        parent = self.parent and self.parent.index
+        return Scope(parent, self.is_class, self.globals, bindings, variables, instance_in(self))
 
 
 def without_reassignments(bindings):

@@ -742,3 +742,38 @@ test "an object from a doubtful import or another script isn't followed" with sc
     report,
   )
 }
+
+test "an attribute is followed if all that the script assigns to it is sure" with scenarios {
+  lapse_script = """
+    import scope
+    class Timelapse:
+        def __init__(self, stage):
+            self.cam = scope.open_camera()
+            self.stage = stage
+        def step(self):
+            self.stage.move(1, 2)
+            return self.cam.snap(100, 2)
+        def close(self):
+            self.cam = None
+    """
+
+  swap_script = """
+    import scope
+    class Preview:
+        def __init__(self):
+            self.cam = scope.open_camera()
+        def show(self):
+            return self.cam.snap(5)
+    def simulate(preview, fake):
+        preview.cam = fake
+    """
+
+  report = """
+    lapse.py:7: scope.Stage.move: {in_doubt}
+    swap.py:6: scope.Camera.snap: {in_doubt}
+    Read 2 scripts. Rewrote 1 call in 1 patch. Listed 2 for a person.
+
+    """
+
+  expect_report_on_objects([("lapse.py", lapse_script), ("swap.py", swap_script)], 1, report)
+}

@@ -1,4 +1,5 @@
 // Follows the library's objects through a script, from the calls that make them.
+import ./attributes { Attributes }
 import ./flow { Source }
 import ./library { Class, Function, Methods }
 import ./outline { Outline, Use }
@@ -10,9 +11,14 @@ pub type Followed = sure_object | sure_method(Function) | not_followed
 // What a use is of the value that it starts from.
 type Access = itself(Size) | method(object: Size, name: Text) | other
 
-// The first sources are those of the script's uses. Each variable has one after them, which its
-// uses share, so that the work doesn't grow with its assignments times its uses.
-type Graph { sources: List<Source>, variables: Map<(Size, Text), Size> = Map() }
+// The first sources are those of the script's uses. Each variable and attribute has one after them,
+// which its uses share, so that the work doesn't grow with its assignments times its uses.
+type Graph {
+  sources: List<Source>,
+  variables: Map<(Size, Text), Size> = Map(),
+  attributes: Map<Text, Size> = Map(),
+  assigned: Attributes,
+}
 
 // `made` has the class that each use gives, if it's a sure call of one of the library's functions.
 // `is_implicit` says whether a star import or the builtins may give the module a name.
@@ -31,7 +37,11 @@ pub fn follow(
     return List.filled(script.uses.size, :not_followed)
   }
 
-  var graph = Graph { sources: made.map(class => class.map(it => Source.made(it)) else :unknown) }
+  var graph = Graph {
+    sources: made.map(class => class.map(it => Source.made(it)) else :unknown),
+    assigned: Attributes.of(script),
+  }
+
   var accesses = List<Access>()
   for at, use in script.uses {
     var access = graph.access(script, use, is_implicit)
@@ -56,9 +66,16 @@ pub fn follow(
 }
 
 fn Graph.access(edit self, script: Outline, use: Use, is_implicit: fn(Str) -> Bool) -> Access {
-  start = if use.root is some(root) { @variable(script, use, root, is_implicit) } else { use.base }
+  var start = use.base, rest = use.attributes[..]
+  if @assigned.is_followed(script, use) {
+    start = @attribute(rest[0])
+    rest = rest[1..]
+  } else if use.root is some(root) {
+    start = @variable(script, use, root, is_implicit)
+  }
+
   object = start else return :other
-  match use.attributes {
+  match rest {
     [] if use.role == :reference => :itself(object)
     [name] => :method(object, name)
     else => :other
@@ -73,7 +90,7 @@ fn Graph.variable(
   name: Str,
   is_implicit: fn(Str) -> Bool,
 ) -> Size? {
-  if is_private(name) { return none }
+  if scopes.is_private(name) { return none }
 
   owners = scopes.owners(script.scopes, use.scope, name)
   var variables = List<read Variable>()
@@ -101,5 +118,11 @@ fn Graph.variable(
   @variables[key]
 }
 
-// Inside a class Rig, Python spells __cam as _Rig__cam.
-fn is_private(name: Str) -> Bool { name.starts_with("_") and name.contains("__") }
+fn Graph.attribute(edit self, name: Str) -> Size {
+  if not @attributes.has(name) {
+    @attributes[name] = @sources.size
+    @sources.push(:one_of(@assigned.values_of(name)))
+  }
+
+  @attributes[name]
+}

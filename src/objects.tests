@@ -203,3 +203,91 @@ test "a sure object's changed method is listed where it's a value or is replaced
   findings = migrated("s = scope.Stage(0)\n{use}").findings
   expect findings is [only] and only.reason.message().contains(words)
 }
+
+const rig = """
+  class Rig:
+   def __init__(self): self.s = scope.Stage(0)
+   def step(self): self.s.move(1, 2)
+  """
+
+test "an attribute is sure in the methods of a class that sets it" {
+  expect_sure(
+    each(
+      rig.replace("self", "this"),
+      rig.replace("self.s", "self.__s"),
+      rig.replace("Rig:", "Rig():\n s: scope.Stage\n __slots__ = ['s']"),
+      rig.replace("self.s = scope.Stage(0)", "\n  with scope.Stage(0) as self.s: pass"),
+      rig.replace(
+        "self.s = scope.Stage(0)",
+        "self.r: T = scope.connect(); self.s = self.r.stage()",
+      ),
+      rig.replace("scope.Stage(0)", "None") + "\nRig().s = scope.Stage(0)",
+      rig.replace("self.s.move", "s = self.s; s.move"),
+      rig.replace("self.s.move", "lambda: self.s.move"),
+      rig.replace("def step", "@retry(3)\n async def step"),
+      "{rig}\n def close(self): self.s = None; del self.s; self.s: T",
+      "{rig}\nclass Other: s = fake\nRig('scope').step()",
+      "{rig}\nclass Sub(Rig): pass",
+    )
+  )
+}
+
+test "anything else that's assigned to its name puts an attribute in doubt" {
+  other = each(
+    "a.s = fake",
+    "a[0].b.s = scope.Focus(0)",
+    "a.s += 1",
+    "a.s, b = scope.Stage(0)",
+    "for a.s in scope.Stage(0): pass",
+    "[0 for a.s in b]",
+    "with a as b.s: pass",
+    "Rig.s = property(f)",
+    "class Other:\n def f(self, s): self.s = s",
+  )
+
+  expect_doubt(each("{rig}\n{other}", "{other}\n{rig}"))
+  expect_doubt(rig.replace("self.s", "self.__s") + "\n" + other.replace(".s", "._Rig__s"))
+}
+
+test "an attribute is in doubt if a class could have another" {
+  expect_doubt(
+    each(
+      rig.replace("Rig", "Rig(object)"),
+      rig.replace("Rig", "Rig(metaclass=M)"),
+      "@dataclass\n{rig}",
+      "{rig}\n s = None",
+      "{rig}\n @property\n def s(self): pass",
+      "{rig}\n def __getattr__(self, name): pass",
+      "{rig}\nclass Sub(Rig): s = fake",
+      "{rig}\nBase = Rig\nclass Mixin:\n def __getattribute__(a, b): pass\nclass Sub(Mixin, Base): pass",
+      "{rig}\nclass Other: s = fake\nRig.step(Other())",
+      rig.replace("self.s", "self.__s") + "\n _Rig__s = fake",
+    )
+  )
+}
+
+test "an attribute is in doubt on anything but the self of a class that sets it" {
+  expect_doubt(
+    each(
+      rig.replace("scope.Stage(0)", "None; scope.Stage(0)"),
+      rig.replace(" def step", "class Other:\n def step"),
+      rig.replace(" def step", "def step"),
+      rig.replace("self.s =", "self.t.s ="),
+      rig.replace("self.s.move", "self.t.s.move"),
+      rig.replace("self.s.move", "Rig().s.move"),
+      rig.replace("self.s.move", "self = a; self.s.move"),
+      rig.replace("self.s.move", "\n  def f():\n   nonlocal self\n   self = a\n  self.s.move"),
+      rig.replace("self.s.move", "lambda self: self.s.move"),
+      rig.replace("step(self)", "step(this, self)"),
+      rig.replace("step(self)", "step(*self)"),
+      rig.replace("def step", "@staticmethod\n def step"),
+      rig.replace("def step", "@builtins.classmethod\n def step"),
+      "{rig}\n step = staticmethod(step)",
+    )
+  )
+}
+
+test "a sure object isn't listed for having a changed method's name" {
+  script = rig.replace("self.s.move(1, 2)", "f(self.s)").replace("self.s", "self.cool")
+  becomes(script, script)
+}

@@ -28,7 +28,8 @@ def outline(script):
     found = sorted(walk.found, key=lambda each: each.use.end)
     values = Values([each.node for each in found], walk.end_of_star_imports())
     uses = [use if use.root else use._replace(base=values.use_of(base)) for use, _, base in found]
-    return Outline(source.text, source.encoding, to_scopes(walk.namespaces, values), uses, walk.strings)
+    assigned = list(values.attribute_assignments(walk.assignments))
+    return Outline(source.text, source.encoding, to_scopes(walk.namespaces, values), uses, assigned, walk.strings)
 
 
 def read_arguments(parentheses):
@@ -70,7 +71,7 @@ def dotted_name(node):
 
 class Found(NamedTuple):
     use: Use
-    node: ast.expr | None  # the name, or the call of it, whose value the use gives
+    node: ast.expr | None  # the name or its call, or None for a fetch
     base: ast.expr
 
 
@@ -123,7 +124,7 @@ class Walk:
             case ast.Name(ctx=ast.Load()) | ast.Attribute(ctx=ast.Load()):
                 self.use(node, Role.reference, place, gives=node)
             case ast.Attribute():
-                self.use(node, Role.assigned, place)
+                self.use(node, Role.assigned, place, gives=node)
             case ast.Constant(str() | bytes()):
                 self.string(node)
             case ast.JoinedStr():
@@ -143,13 +144,13 @@ class Walk:
                 self.bind(place.namespace, node.name, node)
                 self.later(node.decorator_list, place)
                 self.later([node.returns], place._replace(in_annotation=True))
-                self.later(node.body, self.enter_function(node.args, place))
+                self.later(node.body, self.enter_function(node, place))
             case ast.Lambda():
-                self.later([node.body], self.enter_function(node.args, place))
+                self.later([node.body], self.enter_function(node, place))
             case ast.ClassDef():
                 self.bind(place.namespace, node.name, node)
                 self.later(node.decorator_list + node.bases + node.keywords, place)
-                self.later(node.body, self.enter(place, is_class=True))
+                self.later(node.body, self.enter(place, definition=node))
             case ast.ListComp() | ast.SetComp() | ast.GeneratorExp():
                 self.later([node.elt], self.enter_comprehension(node.generators, place))
             case ast.DictComp():
@@ -190,9 +191,9 @@ class Walk:
         self.namespaces.append(Namespace(len(self.namespaces), place.namespace, **kind))
         return place._replace(namespace=self.namespaces[-1])
 
-    def enter_function(self, parameters, place):
-        inside = self.enter(place)
-        for node in ast.iter_child_nodes(parameters):
+    def enter_function(self, function, place):
+        inside = self.enter(place, definition=function)
+        for node in ast.iter_child_nodes(function.args):
             if isinstance(node, ast.arg):
                 self.bind(inside.namespace, node.arg, node)
                 self.later([node.annotation], place._replace(in_annotation=True))

@@ -48,6 +48,11 @@ pub data Use {
 
 pub fn Use.is_call(self) -> Bool { @role is :call(_) | :call_in_f_string(_) }
 
+pub type Assigned = python_none | of_use(Size) | other
+
+// `target` is the use that names the attribute.
+pub data AttributeAssignment { target: Size, value: Assigned }
+
 // A string that has dotted names directly followed by a parenthesis, and where it starts.
 pub data Quoted { called: List<Text>, line: Int, start: Size }
 
@@ -56,6 +61,7 @@ pub data Outline {
   encoding: Text,
   scopes: List<Scope>,
   uses: List<Use>,  // in the order they're written
+  attribute_assignments: List<AttributeAssignment>,
   strings: List<Quoted>,
 }
 

@@ -26,6 +26,14 @@ pub fn Variable.is_settled_at(self, at: Size) -> Bool {
   @settled.get(@settled.partition_point(span => span.end < at)) is some(next) and next.start < at
 }
 
+// A method's `self`, if that's never bound again, and its class has no base or decorator.
+pub data Instance { parameter: Text, class_name: Text }
+
+// Inside a class Rig, Python spells __cam as _Rig__cam.
+pub fn is_private(name: Str) -> Bool {
+  name.starts_with("_") and name.contains("__") and not name.ends_with("__")
+}
+
 // An outline's first scope is the module's. A binding of a `global` or `nonlocal` name is listed in
 // the scope that owns the name.
 pub data Scope {
@@ -34,6 +42,7 @@ pub data Scope {
   globals: List<Text>,
   bindings: Map<Text, List<Binding>>,  // Star imports are under "*".
   variables: Map<Text, Variable>,
+  instance: Instance?,
 }
 
 pub data Alias { name: Text, from: Import, is_in_class: Bool }

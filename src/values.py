@@ -1,8 +1,8 @@
-"""Says which of a script's uses gives an expression or a variable its value."""
+"""Says which of a script's uses gives an expression, a variable or an attribute its value."""
 import ast
 from typing import NamedTuple
 
-from stet import Span, Variable
+from stet import Assigned, AttributeAssignment, Span, Variable
 
 
 class Assignment(NamedTuple):
@@ -37,7 +37,8 @@ def unwrapped(node):
 
 
 def is_none(node):
-    return isinstance(node, ast.Constant) and node.value is None
+    value = unwrapped(node)
+    return isinstance(value, ast.Constant) and value.value is None
 
 
 class Values:
@@ -53,7 +54,7 @@ class Values:
         if None in assignments:
             return None
         made = sorted((each for each in assignments if each.value), key=lambda each: each.end)
-        uses = [self.use_of(each.value) for each in made if not is_none(unwrapped(each.value))]
+        uses = [self.use_of(each.value) for each in made if not is_none(each.value)]
         if None in uses:
             return None
 
@@ -62,3 +63,17 @@ class Values:
             if (settled[-1].end if settled else self.stars_end) < each.end < each.holds_until:
                 settled.append(Span(each.end, each.holds_until))
         return Variable(uses, made[0].end if made else None, settled)
+
+    def attribute_assignments(self, assignments):
+        for node, position in self.positions.items():
+            if isinstance(node, ast.Attribute) and isinstance(node.ctx, ast.Store):
+                if node not in assignments:
+                    yield AttributeAssignment(position, Assigned.other)
+                elif value := assignments[node].value:
+                    yield AttributeAssignment(position, self.assigned(value))
+
+    def assigned(self, value):
+        if is_none(value):
+            return Assigned.python_none
+        use = self.use_of(value)
+        return Assigned.other if use is None else Assigned.of_use(use)
