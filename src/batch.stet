@@ -30,8 +30,24 @@ pub fn migrate_folder(take index: Index, path: Path) -> Outcome {
 
   index.learn_nicknames(scripts.flat_map(script => script.outline.aliases()))
   for script in scripts { index.learn_exports(script.name, script.outline) }
-  for script in scripts { outcome.migrate_script(index, script) }
+  for script in scripts {
+    Outcome { patches, for_a_person, .. } = outcome_for(index, script)
+    outcome.patches.append(patches)
+    outcome.for_a_person.append(for_a_person)
+  }
+
   outcome
+}
+
+// A method call that can't be written in this script mustn't cost the other calls their patch.
+fn outcome_for(index: Index, script: Script) -> Outcome {
+  var whole = Outcome {}
+  whole.migrate_script(index, script)
+  if whole.for_a_person.all(note => note.line is not none) { return whole }
+
+  var functions_only = Outcome {}
+  functions_only.migrate_script(index.without_methods(), script)
+  if functions_only.patches.is_empty() { whole } else { functions_only }
 }
 
 fn Outcome.skip(edit self, name: Str, why: Str) {

@@ -46,6 +46,9 @@ pub fn Index.of(listed: Library) -> Index {
   index
 }
 
+// With this one, each method call is treated as if its object were unknown.
+pub fn Index.without_methods(self) -> Index { Index { ..self, methods: Map() } }
+
 pub fn Index.has_path(self, path: Str) -> Bool { @paths.has(path) }
 
 pub fn Index.learn_exports(edit self, file: Str, script: Outline) {

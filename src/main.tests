@@ -777,3 +777,17 @@ test "an attribute is followed if all that the script assigns to it is sure" wit
 
   expect_report_on_objects([("lapse.py", lapse_script), ("swap.py", swap_script)], 1, report)
 }
+
+test "a method's keyword that a script can't spell doesn't cost a function its patch"
+    with scenarios {
+  with_tool(() => {
+    write_file("old", "m.C(gain=1)\nm.C.move(self, x)")
+    write_file("new", "m.C(gain=2)\nm.C.move(self, *, x_µm)")
+    write_file("renames", "m.C.move: x -> x_µm")
+    write_file("odd/a.py", "# coding: ascii\nimport m\nm.C().move(1)\n")
+    stdout = "a.py:3: m.C.move: {in_doubt}\n" + summary(1, 1, 1, 1)
+    expect run_command("--old old --new new --renames renames --out out odd")
+      == CommandResult { exit_code: 1, stdout }
+    expect (read_file("out/a.py.patch") else "").contains("+m.C(gain=1).move(1)")
+  })
+}
