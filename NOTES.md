@@ -1,7 +1,7 @@
 # Notes
 
 ## Open questions
-- Should `self.cam` be sure where the ticket's conditions are met, but Python could still find another `cam`? Rule 8 wins for now, so it's in doubt if the class has a metaclass, `__getattr__`, `__getattribute__` or `__setattr__`. It's also in doubt if another class in the script has `cam` or one of those methods in its body, and the script does more with the first class than call it, as a subclass does.
+- Should `self.cam` be sure where the ticket's conditions are met, but Python could still find another `cam`? Rule 8 wins for now, so it's in doubt if the class has a metaclass, `__getattr__`, `__getattribute__` or `__setattr__`. It's also in doubt if another class in the script has `cam` or one of those methods in its body, and the script does more with the first class than call it, as a subclass does. And it's in doubt in a method that the script takes from its class by name, as `Rig.step(thing)` does, or as a bare `step` in the class's body does.
 - Does unpacking, as in `cam, stage = scope.Camera(1), scope.Stage(2)`, count as `=`? For now those are items of a list, and aren't followed.
 
 ## Rules that must always hold

@@ -12,7 +12,11 @@ pub type Attributes {
 
   set_by_class: Set<(Size, Text)> = Set(),         // A class is named by its scope.
   in_class_bodies: Map<Text, List<Size>> = Map(),  // the classes that have each name
-  not_just_called: Set<Text> = Set(),              // the parts of dotted names
+  read_in_body: Set<(Size, Text)> = Set(),         // the bare names that each class's body uses
+
+  // These two are of the parts of dotted names.
+  neighbors: Set<(Text, Text)> = Set(),
+  not_just_called: Set<Text> = Set(),
 }
 
 pub fn Attributes.of(script: Outline) -> Attributes {
@@ -26,8 +30,8 @@ pub fn Attributes.of(script: Outline) -> Attributes {
       :other => found.unknown.add(unmangled(name))
     }
 
-    if target.attributes.size == 1 and class_of_root(script, target) is some(class) {
-      found.set_by_class.add((class.scope, name))
+    if target.attributes.size == 1 and method_of_root(script, target) is some(method) {
+      found.set_by_class.add((method.class, name))
     }
   }
 
@@ -41,6 +45,11 @@ pub fn Attributes.of(script: Outline) -> Attributes {
   for use in script.uses {
     if use.role is :fetch(_) { continue }  // It has another use, as a call or a reference.
     var parts = if use.root is some(root) { [root] + use.attributes } else { copy use.attributes }
+    if parts is [bare] and script.scopes[use.scope].is_class {
+      found.read_in_body.add((use.scope, bare))
+    }
+
+    for at in 1..parts.size { found.neighbors.add((parts[at - 1], parts[at])) }
     if use.is_call() { _ = parts.pop() }
     found.not_just_called.extend(parts)
   }
@@ -51,35 +60,38 @@ pub fn Attributes.of(script: Outline) -> Attributes {
 // Whether a use starts with an attribute of `self` that can hold nothing but its `values`, or None.
 pub fn Attributes.is_followed(self, script: Outline, use: Use) -> Bool {
   name = use.attributes.first() else return false
-  class = class_of_root(script, use) else return false
-  @set_by_class.has((class.scope, name))
+  method = method_of_root(script, use) else return false
+  @set_by_class.has((method.class, name))
+    and not @is_taken(method)
     and not @unknown.has(unmangled(name))
-    and not ([name] + hooks).any(member => @may_have_in_body(script, class, member))
+    and not ([name] + hooks).any(member => @may_have_in_body(script, method, member))
 }
 
 pub fn Attributes.values_of(self, name: Str) -> List<Size> { @values.get(unmangled(name)) else [] }
 
-fn Attributes.may_have_in_body(self, script: Outline, class: OwnClass, name: Str) -> Bool {
-  classes = @in_class_bodies.get(unmangled(name)) else return false
-  own = script.scopes[class.scope]
-  is_only_annotated = own.variables.has(name) and not own.binds(name)
-
-  // If the class is a base, or a method is taken from it, `self` may belong to another class.
-  classes.any(at => if at == class.scope {
-    not is_only_annotated
-  } else {
-    @not_just_called.has(class.name)
-  })
+// A method that's taken from its class, as in `Rig.step(thing)`, can be passed any object.
+fn Attributes.is_taken(self, method: OwnMethod) -> Bool {
+  @neighbors.has((method.class_name, method.name)) or @read_in_body.has((method.class, method.name))
 }
 
-data OwnClass { scope: Size, name: Text }
+fn Attributes.may_have_in_body(self, script: Outline, method: OwnMethod, name: Str) -> Bool {
+  classes = @in_class_bodies.get(unmangled(name)) else return false
+  own = script.scopes[method.class]
+  is_only_annotated = own.variables.has(name) and not own.binds(name)
 
-// Returns none unless the use starts with a method's `self`.
-fn class_of_root(script: Outline, use: Use) -> OwnClass? {
-  method = script.scopes[scopes.owners(script.scopes, use.scope, try use.root)[0]]
-  instance = try method.instance
+  // If the class is a base, `self` may belong to any of the script's other classes too.
+  may_be_base = @not_just_called.has(method.class_name)
+  classes.any(class => if class == method.class { not is_only_annotated } else { may_be_base })
+}
+
+data OwnMethod { name: Text, class: Size, class_name: Text }
+
+// Returns the method whose `self` a use starts with.
+fn method_of_root(script: Outline, use: Use) -> OwnMethod? {
+  scope = script.scopes[scopes.owners(script.scopes, use.scope, try use.root)[0]]
+  instance = try scope.instance
   if use.root != instance.parameter { return none }
-  OwnClass { scope: try method.parent, name: instance.class_name }
+  OwnMethod { name: instance.method_name, class: try scope.parent, class_name: instance.class_name }
 }
 
 // Gives __cam and _Rig__cam one spelling.

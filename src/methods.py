@@ -11,10 +11,9 @@ def instance_in(namespace):
     if not isinstance(function, (ast.FunctionDef, ast.AsyncFunctionDef)) or not is_plain_class(outer.definition):
         return None
 
-    # The body may wrap it later, as in `f = staticmethod(f)`.
     name = instance_parameter(function)
-    if name and len(namespace.assignments[name]) == 1 and not any(outer.assignments.get(function.name, [])):
-        return Instance(name, outer.definition.name)
+    if name and len(namespace.assignments[name]) == 1:
+        return Instance(name, function.name, outer.definition.name)
 
 
 def is_plain_class(node):

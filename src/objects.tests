@@ -283,6 +283,8 @@ test "an attribute is in doubt on anything but the self of a class that sets it"
       rig.replace("def step", "@staticmethod\n def step"),
       rig.replace("def step", "@builtins.classmethod\n def step"),
       "{rig}\n step = staticmethod(step)",
+      "{rig}\n again(step)",
+      "{rig}\nRig.step(fake)",
     )
   )
 }

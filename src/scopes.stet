@@ -27,7 +27,7 @@ pub fn Variable.is_settled_at(self, at: Size) -> Bool {
 }
 
 // A method's `self`, if that's never bound again, and its class has no base or decorator.
-pub data Instance { parameter: Text, class_name: Text }
+pub data Instance { parameter: Text, method_name: Text, class_name: Text }
 
 // Inside a class Rig, Python spells __cam as _Rig__cam.
 pub fn is_private(name: Str) -> Bool {
