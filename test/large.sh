@@ -42,3 +42,25 @@ code=0
 timeout 60 "$PROGRAM" --old old --new new --out strings quoted > report || code=$?
 test "$code" = 1
 test "$(tail -n 1 report)" = 'Read 2 scripts. Rewrote 0 calls in 0 patches. Listed 901 for a person.'
+
+# An object may be opened again at every step, or handed along a long line of names or calls.
+printf 'scope.Stage()\nscope.Stage.move(self, x, y) -> scope.Stage\n' > old
+printf 'scope.Stage()\nscope.Stage.move(self, y, x) -> scope.Stage\n' > new
+
+mkdir objects
+python3 - <<'END'
+from pathlib import Path
+
+names = "".join(f" s{number} = s{number + 1}\n" for number in range(20_000))
+scripts = {
+    "variable": "s = scope.Stage(); s.move(1, 2)\n" * 20_000,
+    "attribute": "class Rig:\n def run(self):\n" + "  self.s = scope.Stage(); self.s.move(1, 2)\n" * 20_000,
+    "names": f"def run():\n{names} s20000 = scope.Stage()\n s0.move(1, 2)\n",
+    "chain": "scope.Stage()" + ".move(1, 2)" * 500,
+}
+for name, text in scripts.items():
+    Path(f"objects/{name}.py").write_text("import scope\n" + text)
+END
+
+timeout 120 "$PROGRAM" --old old --new new --out methods objects > report
+echo 'Read 4 scripts. Rewrote 40,501 calls in 4 patches. Listed 0 for a person.' | diff - report

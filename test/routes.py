@@ -60,11 +60,12 @@ class Case(NamedTuple):
 
 def kinds_of_function():
     """Python passes a first argument to some functions, depending on what they're taken from."""
-    sure = ["move(", "Camera.find(", "Camera.probe(", "Camera.snap(None, ", "Camera.focus(None, "]
+    sure = ["move(", "Camera.find(", "Camera.probe(", "Camera.snap(None, ", "Camera.focus(None, ", "Camera().snap("]
     others = ["register(", "shoot(", "Camera.connect("] + [
         f"{owner}.{method}("
         for owner in ["camera", "Camera()"]
         for method in ["snap", "focus", "connect", "find", "probe"]
+        if f"{owner}.{method}(" not in sure
     ]
     for start, arguments in itertools.product(sure + others, ["", "7", "7, 8", "7, 8, 9", "7, z=9", "y=8"]):
         yield Case(f"import scope\nreceived = scope.{start}{arguments})", may_be_listed=start in others)
