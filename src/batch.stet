@@ -39,8 +39,22 @@ pub fn migrate_folder(take index: Index, path: Path) -> Outcome {
   outcome
 }
 
+// Whether each finding has a note, and any edits have a patch or the script is listed as a whole.
+spec fn accounts_for(outcome: Outcome, name: Str, migration: migrate.Migration) -> Bool {
+  has_notes = every finding in migration.findings {
+    any note in outcome.for_a_person { note.script == name and note.line == finding.line }
+  }
+
+  has_patch = any made in outcome.patches { made.script == name }
+  is_listed = any note in outcome.for_a_person { note.script == name and note.line is none }
+  has_notes and (migration.edits.is_empty() or has_patch or is_listed)
+}
+
 // A method call that can't be written in this script mustn't cost the other calls their patch.
 fn outcome_for(index: Index, script: Script) -> Outcome {
+  claim accounts_for(result, script.name, migrate.migrate(index, script.outline))
+    or accounts_for(result, script.name, migrate.migrate(index.without_methods(), script.outline))
+
   var whole = Outcome {}
   whole.migrate_script(index, script)
   if whole.for_a_person.all(note => note.line is not none) { return whole }

@@ -23,7 +23,73 @@ fn Source.passes_on(self, class: Class, methods: Methods) -> Class? {
   methods.get((class, name))?.gives
 }
 
+// Whether an object can get to a value in this many steps. Its `kind` is its class, or none if it's
+// any other sort of object.
+spec fn can_hold(sources: [Source], methods: Methods, at: Int, kind: Class?, steps: Int) -> Bool {
+  decreases max(steps, 0)
+
+  if steps <= 0 { return false }
+  source = sources.get(at) else return false
+  match source {
+    :unknown => true
+    :made(class) => kind == class
+    :one_of(values) => any value in values { can_hold(sources, methods, value, kind, steps - 1) }
+    :method_result(object, name) => any owner: Class? {
+      can_hold(sources, methods, object, owner, steps - 1)
+        and if owner is some(class) and methods.get((class, name))?.gives is some(declared) {
+          kind == declared
+        }
+    }
+  }
+}
+
+spec fn follows_from_inputs(
+  source: Source,
+  class: Class,
+  classes: [Class?],
+  methods: Methods,
+) -> Bool {
+  match source {
+    :unknown => false
+    :made(made) => made == class
+    :one_of(values) => every value in values { value < classes.size and classes[value] == class }
+    :method_result(object, name) => object < classes.size
+      and classes[object] is some(owner)
+      and methods.get((owner, name))?.gives == class
+  }
+}
+
+spec fn is_consistent(sources: [Source], classes: [Class?], methods: Methods) -> Bool {
+  classes.size == sources.size and every at, source in sources {
+    if classes[at] is some(class) { follows_from_inputs(source, class, classes, methods) }
+  }
+}
+
+proof fn holds_nothing_else(sources: [Source], classes: [Class?], methods: Methods, steps: Int) {
+  require is_consistent(sources, classes, methods)
+  claim every at, class in classes {
+    every kind: Class? {
+      if class is not none and can_hold(sources, methods, at, kind, steps) { kind == class }
+    }
+  }
+
+  decreases max(steps, 0)
+
+  if steps > 0 { holds_nothing_else(sources, classes, methods, steps - 1) }
+}
+
 pub fn sure_classes(sources: [Source], methods: Methods) -> List<Class?> {
+  // **Nothing but that class.** No other object can get to a sure value, by a route of any length.
+  claim every steps: Int {
+    every at, class in result {
+      every kind: Class? {
+        if class is not none and can_hold(sources, methods, at, kind, steps) { kind == class }
+      }
+    }
+  } by {
+    holds_nothing_else(sources, result, methods, steps)
+  }
+
   readers = readers_of(sources)
   var classes = first_guesses(sources, readers, methods), doubted = List<Size>()
   for at, source in sources {
@@ -33,6 +99,13 @@ pub fn sure_classes(sources: [Source], methods: Methods) -> List<Class?> {
   }
 
   while doubted.pop() is some(at) {
+    invariant classes.size == sources.size
+    invariant every other, source in sources {
+      if classes[other] is some(class) {
+        doubted.has(other) or follows_from_inputs(source, class, classes, methods)
+      }
+    }
+
     if classes[at] is none { continue }
     classes[at] = none
     doubted.extend(readers[at])
@@ -43,6 +116,11 @@ pub fn sure_classes(sources: [Source], methods: Methods) -> List<Class?> {
 
 // For each value, returns those that have it as an input.
 fn readers_of(sources: [Source]) -> List<List<Size>> {
+  claim result.size == sources.size
+  claim every at, source in sources {
+    every input in source.inputs() { input < result.size and result[input].has(at) }
+  }
+
   var readers = List.filled(sources.size, List<Size>())
   for at, source in sources {
     for input in source.inputs() { readers[input].push(at) }
@@ -70,6 +148,13 @@ fn first_guesses(sources: [Source], readers: [List<Size>], methods: Methods) -> 
 }
 
 fn is_borne_out(source: Source, class: Class, classes: [Class?], methods: Methods) -> Bool {
-  source.inputs()
-    .all(input => classes[input] is some(given) and source.passes_on(given, methods) == class)
+  claim if result { follows_from_inputs(source, class, classes, methods) }
+
+  match source {
+    :unknown => false
+    :made(made) => made == class
+    :one_of(values) => values.all(value => classes[value] == class)
+    :method_result(object, _) =>
+      classes[object] is some(owner) and source.passes_on(owner, methods) == class
+  }
 }

@@ -58,10 +58,10 @@ spec fn lists_strings(called: [List<Text>], strings: [Quoted], findings: [Findin
 }
 
 // Whether this is a reason to list a use that's surely the function's.
-spec fn is_true_of(function: Function, role: Role, received: [Argument], why: Reason) -> Bool {
+spec fn is_true_of(function: Function, role: Role, arguments: [Argument], why: Reason) -> Bool {
   match why {
     :refused(refusal) =>
-      function.change is some(change) and is_call(role) and is_justified(change, received, refusal)
+      function.change is some(change) and is_call(role) and is_justified(change, arguments, refusal)
     :removed => function.change is none
     :not_called => role is :reference | :fetch(_)
     :replaced => role == :assigned
@@ -98,6 +98,27 @@ spec fn passed(role: Role) -> [Argument] {
   }
 }
 
+spec fn received(identity: Identity, role: Role) -> [Argument] {
+  if identity is :on_object(_) { [receiver] + passed(role) } else { passed(role) }
+}
+
+// What planning requires of a call.
+spec fn is_well_formed(call: [Argument]) -> Bool {
+  call.size <= Size.max_items() and every at in 1..call.size {
+    call[at].passing != :positional or call[at - 1].passing is not :keyword(_)
+  }
+}
+
+spec fn follows_plan(made: Edit, identity: Identity, role: Role) -> Bool {
+  identity is :certainly(function) | :on_object(function)
+    and function.change is some(change)
+    and role is :call(call)
+    and is_well_formed(received(identity, role))
+    and plan.plan(change, received(identity, role)) returns planned
+    and in_parentheses(identity, planned) is some(inside)
+    and carries_out(made, call, inside)
+}
+
 pub fn migrate(index: Index, script: Outline) -> Migration {
   // **Nothing missed.** Each use is edited or listed, unless it needs neither.
   claim every at, use in script.uses {
@@ -112,16 +133,7 @@ pub fn migrate(index: Index, script: Outline) -> Migration {
   // library's.
   claim every made in result.edits {
     any at, use in script.uses {
-      use.role is :call(call) and match index.identify(script).get(at) {
-        some(:certainly(function)) => function.change is some(change)
-          and plan.plan(change, passed(use.role)) returns planned
-          and carries_out(made, call, planned)
-        some(:on_object(method)) => method.change is some(change)
-          and plan.plan(change, [receiver] + passed(use.role)) returns planned
-          and without_receiver(planned) is some(inside)
-          and carries_out(made, call, inside)
-        else => false
-      }
+      index.identify(script).get(at) is some(identity) and follows_plan(made, identity, use.role)
     }
   }
 
@@ -178,19 +190,7 @@ fn judge(identity: Identity, role: Role) -> Verdict {
   }
 
   // An edit carries out the call's plan.
-  claim if result is :rewrite(made) and identity is :certainly(function) {
-    function.change is some(change)
-      and role is :call(call)
-      and carries_out(made, call, plan.plan(change, passed(role)))
-  }
-
-  // A method's plan is made with the object as its first argument.
-  claim if result is :rewrite(made) and identity is :on_object(method) {
-    method.change is some(change)
-      and role is :call(call)
-      and without_receiver(plan.plan(change, [receiver] + passed(role))) is some(inside)
-      and carries_out(made, call, inside)
-  }
+  claim if result is :rewrite(made) { follows_plan(made, identity, role) }
 
   // **Nothing missed.** A use is only left alone if it needs no change.
   claim if result is :leave { may_be_left(identity, role) }
@@ -210,8 +210,7 @@ fn judge(identity: Identity, role: Role) -> Verdict {
   }
 
   match identity {
-    :certainly(function) => judge_known(function, role, has_receiver: false)
-    :on_object(method) => judge_known(method, role, has_receiver: true)
+    :certainly(function) | :on_object(function) => judge_known(identity, function, role)
     :perhaps(functions) => {
       affected =
         functions.first_where(function => might_need_change(function, role)) else return :leave
@@ -222,31 +221,31 @@ fn judge(identity: Identity, role: Role) -> Verdict {
   }
 }
 
-fn judge_known(function: Function, role: Role, has_receiver: Bool) -> Verdict {
+fn judge_known(identity: Identity, function: Function, role: Role) -> Verdict {
   name = function.name
   change = function.change else return :list(name, :removed)
   arguments = arguments_of(role)
     else return :list(name, if role == :assigned { :replaced } else { :not_called })
-  received = if has_receiver { [receiver] + arguments } else { arguments }
-  revised = revised_plan(change, received) catch refusal { return :list(name, :refused(refusal)) }
-  var planned = revised else return :leave
-  if has_receiver {
-    planned = without_receiver(planned) else return :list(name, :in_doubt)
-  }
+  bound = if identity is :on_object(_) { [receiver] + arguments } else { arguments }
+  revised = revised_plan(change, bound) catch refusal { return :list(name, :refused(refusal)) }
+  planned = revised else return :leave
+  inside = in_parentheses(identity, planned) else return :list(name, :in_doubt)
 
   :call(call) = role else return :list(name, :in_f_string)
-  :rewrite(Edit.of(call, planned) else return :list(name, :comment_in_the_way))
+  :rewrite(Edit.of(call, inside) else return :list(name, :comment_in_the_way))
 }
 
-// Returns the part of a method's plan that goes in the parentheses, or none if the object would
-// have to go there too.
-fn without_receiver(planned: [Planned]) -> List<Planned>? {
-  claim if result is some(inside) {
+// Returns the part of a plan that's written out, or none if a method's object would have to be.
+fn in_parentheses(identity: Identity, planned: [Planned]) -> List<Planned>? {
+  claim if identity is not :on_object(_) {
+    result is some(inside) and inside == planned
+  } else if result is some(inside) {
     is_after_receiver(inside, planned)
   } else {
     not starts_with_receiver(planned)
   }
 
+  if identity is not :on_object(_) { return planned }
   if planned.first() != Planned { value: :given(0), passing: :positional } { return none }
   planned[1..].map(argument => match argument.value {
     :given(index) => Planned { ..argument, value: :given(index - 1) }
