@@ -1,8 +1,8 @@
 # Notes
 
 ## Open questions
-- Should `self.cam` be sure where the ticket's conditions are met, but Python could still find another `cam`? Rule 8 wins for now, so it's in doubt if the class has a metaclass, `__getattr__`, `__getattribute__` or `__setattr__`. It's also in doubt if another class in the script has `cam` or one of those methods in its body, and the script does more with the first class than call it, as a subclass does. And it's in doubt in a method that the script takes from its class by name, as `Rig.step(thing)` does, or as a bare `step` in the class's body does.
-- Does unpacking, as in `cam, stage = scope.Camera(1), scope.Stage(2)`, count as `=`? For now those are items of a list, and aren't followed.
+- What should `--sort-keywords` do where the signature's order would break rule 3, as in `scope.move(next_x(), next_y())`? Rule 3 wins for now. The whole call is rewritten as without the option, and isn't listed.
+- Is a comment inside one argument's own brackets, as in a long list, "among the arguments"? For now it isn't, so the keywords are sorted and the comment moves with its argument. A lone generator's brackets are the call's.
 
 ## Rules that must always hold
 1. Every argument reaches the parameter with the same meaning as before. None is lost or passed twice.
@@ -15,9 +15,11 @@
 8. A method call is only rewritten if its object can be nothing but that class's, within the limits that README.md gives. A namesake on any other object gets just the arguments that it did.
 9. A method call on a sure object follows rules 1 to 7, with the object as `self`. Only the text in its parentheses changes.
 10. Following objects never costs a function call its rewrite. A call that would be listed on an unknown object is rewritten, listed, or sure to need no change.
+11. `--sort-keywords` changes only the order of the keywords in calls that are rewritten anyway. The report is the same, and so are the commas and line breaks between arguments.
 
 ## Other rules
-- Arguments keep their written order, and get keywords where their positions no longer fit. They only move to reach a positional-only parameter or to make way for `*args`.
+- Arguments keep their written order, and get keywords where their positions no longer fit. They only move to reach a positional-only parameter or to make way for `*args`, or as `--sort-keywords` asks.
+- A keyword that's sorted takes along the spaces around its `=`, and any line break there or in its value. One that has a positional-only parameter's name goes to `**kwargs`, so it's among the last.
 - Anything but a literal or a plain variable might have side effects, even `stage.x`. A variable never moves past such an argument, which might assign to it.
 - A call that passes a removed parameter is listed. One that left it out is unaffected.
 - A list or dict that's held in a variable is unknown, even if the line above sets it. One that's spelled out in the call still counts as unknown if taking it apart could lose a comment, or if one of its keys is repeated or can't be a keyword.
@@ -44,6 +46,8 @@
 - If a method's `self` is no longer first in the new signature, its calls on objects are listed.
 - `a = b = ...` and `async with` bind as `=` and `with` do, and `(cam := ...)` gives what it binds. An annotation with no value binds nothing. `del cam` casts doubt, as Python counts it as a binding, but `del self.cam` doesn't. `del thing.snap` counts as assigning to `.snap`. What `if ... else`, `or` and `await` give isn't sure, and nor is a variable that's only ever `None`.
 - A star import or a builtin of the same name casts doubt on a module's variable, unless an `=` or a `with` at the top level comes between it and the call. A star import from the library only does if the signatures list the name. Outside a function, a variable is in doubt above its first binding.
+- Unpacking, as in `cam, stage = scope.Camera(1), scope.Stage(2)`, gives items of a list, and isn't followed.
+- `self.cam` is in doubt if the class has a metaclass, `__getattr__`, `__getattribute__` or `__setattr__`. It's also in doubt if another class in the script has `cam` or one of those methods in its body, and the script does more with the first class than call it, as a subclass does. And it's in doubt in a method that the script takes from its class by name, as `Rig.step(thing)` does, or as a bare `step` in the class's body does.
 - `self` is a method's first parameter, if that's never bound again and the method isn't a static or class method. It may have another name, unless that's `cls` or the method has a decorator.
 - Python respells a private name inside a class, so `._Rig__cam` counts as `.__cam`, and a variable with either name isn't followed.
 - No object is sure in a script that assigns to `.__class__`.
