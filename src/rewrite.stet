@@ -49,14 +49,13 @@ pub fn Edit.of(call: Call, planned: [Planned]) -> Edit? {
 
   if disturbs_comment(call, planned) { return none }
 
-  // The defaults after the last of the call's own arguments are laid out with its tail.
-  own_count = (planned.find_last_where(argument => argument.value is :given(_)) else -1) + 1
-  var pieces: List<Piece> = [:punctuation("(")], leads_used = 0, follows_default = false
-  for at, argument in planned[..own_count] {
+  before_tail = count_before_tail(planned)
+  var pieces: List<Piece> = [:punctuation("(")], leads_used = 0, shares_lead = false
+  for at, argument in planned[..before_tail] {
     invariant content(pieces) == planned_content(call, planned[..at])
 
     // Commas and line breaks stay where they are, whichever argument comes after them.
-    if follows_default {
+    if shares_lead {
       pieces.push(:punctuation(", "))
     } else {
       pieces.push(:punctuation(call.arguments[leads_used].lead))
@@ -64,12 +63,20 @@ pub fn Edit.of(call: Call, planned: [Planned]) -> Edit? {
     }
 
     pieces.append(spelled(call, argument))
-    follows_default = argument.value is :default(_)
+    shares_lead = argument.value is :default(_) and argument.passing == :positional
   }
 
-  pieces.append(tail_with(call, planned[own_count..]))
+  pieces.append(tail_with(call, planned[before_tail..]))
   pieces.push(:punctuation(")"))
   Edit { span: call.span, pieces }
+}
+
+// The places that are added after the last of the call's own are laid out with its tail. A default
+// with a keyword always adds its place there, so the layout is the same in any order of keywords.
+fn count_before_tail(planned: [Planned]) -> Size {
+  others =
+    planned.filter(argument => argument.value is :given(_) or argument.passing == :positional)
+  (others.find_last_where(argument => argument.value is :given(_)) else -1) + 1
 }
 
 fn disturbs_comment(call: Call, planned: [Planned]) -> Bool {

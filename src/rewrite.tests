@@ -38,6 +38,25 @@ test "defaults follow the call's layout" {
   }
 }
 
+test "commas and line breaks don't depend on the keywords' order" {
+  planned = [
+    Planned { value: :default("1"), passing: :keyword("a") },
+    Planned { value: :given(0), passing: :keyword("x") },
+    Planned { value: :default("2"), passing: :keyword("b") },
+  ]
+
+  for (script, expected) in [
+    ("f( 0 ,)", "f( a=1, x=0, b=2 ,)"),
+    ("f(\n  0)", "f(\n  a=1, x=0, b=2)"),
+    ("f(\n  0,\n)", "f(\n  a=1,\n  x=0,\n  b=2,\n)"),
+    ("f(\r\n\tx = 0\r\n )", "f(\r\n\ta=1,\r\n\tx = 0,\r\n\tb=2,\r\n )"),
+  ] {
+    :call(call) = Python.outline(script).uses[0].role else panic("f is called")
+    made = Edit.of(call, planned) else panic("there's no comment")
+    expect apply(script, [made]) == expected
+  }
+}
+
 test "a placeholder goes before the argument that needs it" {
   expect rewritten("x, y", "x, m=7, y=0, /", "f(\n 1,  # x\n 2,  # y\n)")
     == "f(\n 1,  # x\n 7, 2,  # y\n)"
