@@ -2,6 +2,7 @@
 import io
 import printf
 import ./identify { Index }
+import ./keywords { KeywordOrder }
 import ./migrate
 import ./outline { Outline, Python }
 import ./own_modules { OwnModules }
@@ -18,7 +19,7 @@ pub data Outcome { scripts_read: Int = 0, patches: List<Patch> = [], for_a_perso
 
 data Script { name: Text, bytes: List<u8>, outline: Outline }
 
-pub fn migrate_folder(take index: Index, path: Path) -> Outcome {
+pub fn migrate_folder(take index: Index, path: Path, order: KeywordOrder) -> Outcome {
   folder = io.Folder.open_to_read(path)
   var outcome = Outcome {}
   names = outcome.find_scripts(folder)
@@ -31,7 +32,7 @@ pub fn migrate_folder(take index: Index, path: Path) -> Outcome {
   index.learn_nicknames(scripts.flat_map(script => script.outline.aliases()))
   for script in scripts { index.learn_exports(script.name, script.outline) }
   for script in scripts {
-    Outcome { patches, for_a_person, .. } = outcome_for(index, script)
+    Outcome { patches, for_a_person, .. } = outcome_for(index, script, order)
     outcome.patches.append(patches)
     outcome.for_a_person.append(for_a_person)
   }
@@ -51,16 +52,20 @@ spec fn accounts_for(outcome: Outcome, name: Str, migration: migrate.Migration) 
 }
 
 // A method call that can't be written in this script mustn't cost the other calls their patch.
-fn outcome_for(index: Index, script: Script) -> Outcome {
-  claim accounts_for(result, script.name, migrate.migrate(index, script.outline))
-    or accounts_for(result, script.name, migrate.migrate(index.without_methods(), script.outline))
+fn outcome_for(index: Index, script: Script, order: KeywordOrder) -> Outcome {
+  claim accounts_for(result, script.name, migrate.migrate(index, script.outline, order))
+    or accounts_for(
+      result,
+      script.name,
+      migrate.migrate(index.without_methods(), script.outline, order),
+    )
 
   var whole = Outcome {}
-  whole.migrate_script(index, script)
+  whole.migrate_script(index, script, order)
   if whole.for_a_person.all(note => note.line is not none) { return whole }
 
   var functions_only = Outcome {}
-  functions_only.migrate_script(index.without_methods(), script)
+  functions_only.migrate_script(index.without_methods(), script, order)
   if functions_only.patches.is_empty() { whole } else { functions_only }
 }
 
@@ -161,16 +166,16 @@ fn Outcome.read_script(edit self, folder: io.Folder, name: Str) -> Script? {
   Script { name, bytes, outline: found }
 }
 
-fn Outcome.migrate_script(edit self, index: Index, script: Script) {
+fn Outcome.migrate_script(edit self, index: Index, script: Script, order: KeywordOrder) {
   // Each finding gets a note, and no earlier note is lost.
-  claim every finding in migrate.migrate(index, script.outline).findings {
+  claim every finding in migrate.migrate(index, script.outline, order).findings {
     any note in @for_a_person { note.script == script.name and note.line == finding.line }
   }
 
   claim (old @for_a_person).is_prefix_of(@for_a_person)
 
   // A script that has edits gets a patch, or else is listed as a whole.
-  claim migrate.migrate(index, script.outline).edits.is_empty()
+  claim migrate.migrate(index, script.outline, order).edits.is_empty()
     or (any made in @patches { made.script == script.name })
     or any note in @for_a_person { note.script == script.name and note.line is none }
 
@@ -185,7 +190,7 @@ fn Outcome.migrate_script(edit self, index: Index, script: Script) {
       and patched == encoded
   }
 
-  migration = migrate.migrate(index, script.outline)
+  migration = migrate.migrate(index, script.outline, order)
   for finding in migration.findings {
     message = "{finding.name}: {finding.reason.message()}"
     @for_a_person.push(Note { script: script.name, line: finding.line, message })

@@ -22,7 +22,11 @@ fn dropping_default(name: Str, default: Str) -> Outcome {
   index = Index.of(Library.read("m.f({name}={default})", "m.f({name})", ""))
   bytes = concat(["# coding: ascii\nimport m\nm.f()\n"])
   var outcome = Outcome {}
-  outcome.migrate_script(index, Script { name: "a.py", bytes, outline: Python.outline(bytes) })
+  outcome.migrate_script(
+    index,
+    Script { name: "a.py", bytes, outline: Python.outline(bytes) },
+    :as_written,
+  )
   outcome
 }
 

@@ -1,4 +1,4 @@
-// migrate --old FILE --new FILE [--renames FILE] --out FOLDER SCRIPTS
+// migrate --old FILE --new FILE [--renames FILE] [--sort-keywords] --out FOLDER SCRIPTS
 //
 // Writes a patch for each script that needs one, and a report of what needs a person.
 import cli
@@ -6,6 +6,7 @@ import io
 import system
 import ./batch
 import ./identify { Index }
+import ./keywords { KeywordOrder }
 import ./library { Library }
 import ./warnings
 
@@ -15,6 +16,7 @@ data Options {
   old_signatures: cli.File,  // the old signatures, as lines like scope.move(x, y=0)
   new_signatures: cli.File,  // the new signatures
   renames: cli.File?,        // the renamed parameters, as lines like scope.move: x -> x_um
+  sort_keywords: Bool,       // put a rewritten call's keywords in the new signature's order
   out: cli.File,             // a new or empty folder for the patches and the report
   scripts: cli.File,         // the folder of scripts
 }
@@ -74,7 +76,8 @@ fn run(options: Options) -> Bool {
   listed = read_library(options)
   for warning in warnings.about(listed) { io.print_error("migrate: warning: {warning}") }
 
-  var outcome = batch.migrate_folder(Index.of(listed), options.scripts.path()) catch e {
+  order: KeywordOrder = if options.sort_keywords { :as_declared } else { :as_written }
+  var outcome = batch.migrate_folder(Index.of(listed), options.scripts.path(), order) catch e {
     fail Failure.bad_input("{e}")
   }
 

@@ -791,3 +791,155 @@ test "a method's keyword that a script can't spell doesn't cost a function its p
     expect (read_file("out/a.py.patch") else "").contains("+m.C(gain=1).move(1)")
   })
 }
+
+const before_reordering = """
+  scope.move(x, y)
+  scope.acquire(channel, exposure=0.1, binning=1)
+  scope.log(text, level=0, **tags)
+  scope.Camera(port, gain=1, cooled=False)
+  scope.Camera.snap(self, ms, binning=1)
+  """
+
+const after_reordering = """
+  scope.move(y, x)
+  scope.acquire(channel, binning=2, *, exposure_s=0.1)
+  scope.log(text, level=1, **tags)
+  scope.Camera(port, gain=2, cooled=False)
+  scope.Camera.snap(self, binning=2, exposure_ms=10)
+  """
+
+fn with_reordered_library(scene: fn()) {
+  renames = "scope.acquire: exposure -> exposure_s\nscope.Camera.snap: ms -> exposure_ms\n"
+  scenarios.run(
+    main,
+    autostart: false,
+    files: [("old", before_reordering), ("new", after_reordering), ("renames", renames)],
+    scene,
+  )
+}
+
+// The lines that a script's patch adds or keeps.
+fn patched_lines(script: Str) -> Text {
+  saved = read_file("out/{script}.patch") else panic("the script has a patch")
+  saved.lines()[2..]
+    .filter_map(line => line.strip_prefix("+") else line.strip_prefix(" "))
+    .join("\n")
+}
+
+const sort_command = "--sort-keywords {command}"
+
+const tiles_to_sort = """
+  import scope
+  a, b = 10, 20
+  cam = scope.Camera("COM3", gain=4)
+  scope.move(a, b)
+  scope.acquire("DAPI", 0.5)
+  cam.snap(50)
+  scope.log("hi", well=3, by="JK")
+
+  """
+
+test "--sort-keywords puts keywords in the new signature's order" with scenarios {
+  with_reordered_library(() => {
+    write_file("lab/tiles.py", tiles_to_sort)
+    expect run_command(sort_command) == CommandResult { stdout: summary(1, 4, 1, 0) }
+    expect patched_lines("tiles.py") == """
+      import scope
+      a, b = 10, 20
+      cam = scope.Camera("COM3", gain=4)
+      scope.move(y=b, x=a)
+      scope.acquire("DAPI", binning=1, exposure_s=0.5)
+      cam.snap(binning=1, exposure_ms=50)
+      scope.log("hi", level=0, well=3, by="JK")
+      """
+  })
+}
+
+test "keywords keep their written order without --sort-keywords" with scenarios {
+  with_reordered_library(() => {
+    write_file("lab/tiles.py", tiles_to_sort)
+    expect run_command(command) == CommandResult { stdout: summary(1, 4, 1, 0) }
+    expect patched_lines("tiles.py") == """
+      import scope
+      a, b = 10, 20
+      cam = scope.Camera("COM3", gain=4)
+      scope.move(x=a, y=b)
+      scope.acquire("DAPI", exposure_s=0.5, binning=1)
+      cam.snap(exposure_ms=50, binning=1)
+      scope.log("hi", well=3, by="JK", level=0)
+      """
+  })
+}
+
+test "sorting doesn't touch or count a call that needs no change" with scenarios {
+  with_reordered_library(() => {
+    write_file(
+      "lab/done.py",
+      "import scope\nscope.move(x=1, y=2)\nscope.acquire(binning=4, channel=\"GFP\")\n",
+    )
+    expect run_command(sort_command) == CommandResult { stdout: summary(1, 0, 0, 0) }
+    expect read_file("out/done.py.patch") is none
+  })
+}
+
+test "sorting keeps one argument on each line, and each comment beside its own" with scenarios {
+  with_reordered_library(() => {
+    write_file("lab/lines.py", "import scope\nscope.acquire(\n    \"DAPI\",\n    0.5,\n)\n")
+    write_file("lab/noted.py", "import scope\nscope.move(\n    1,  # across\n    2,  # down\n)\n")
+    expect run_command(sort_command) == CommandResult { stdout: summary(2, 2, 2, 0) }
+    expect patched_lines("lines.py")
+      == "import scope\nscope.acquire(\n    \"DAPI\",\n    binning=1,\n    exposure_s=0.5,\n)"
+    expect patched_lines("noted.py")
+      == "import scope\nscope.move(\n    x=1,  # across\n    y=2,  # down\n)"
+  })
+}
+
+test "a constructor's and a method's keywords are sorted" with scenarios {
+  with_reordered_library(() => {
+    write_file(
+      "lab/cold.py",
+      """
+        from scope import Camera
+        with Camera("COM3", cooled=True) as cam:
+            cam.snap(ms=30, binning=4)
+
+        """,
+    )
+
+    expect run_command(sort_command) == CommandResult { stdout: summary(1, 2, 1, 0) }
+    expect patched_lines("cold.py") == """
+      from scope import Camera
+      with Camera("COM3", gain=1, cooled=True) as cam:
+          cam.snap(binning=4, exposure_ms=30)
+      """
+  })
+}
+
+test "sorting still lists a call that unpacks an unknown list" with scenarios {
+  with_reordered_library(() => {
+    start = "import scope\nhome = [0, 0]\nscope.move(*home)\n"
+    write_file("lab/home.py", "{start}scope.move(1, 2)\n")
+    stdout =
+      "home.py:3: scope.move: the call unpacks an unknown list or dict\n" + summary(1, 1, 1, 1)
+    expect run_command(sort_command) == CommandResult { exit_code: 1, stdout }
+    expect patched_lines("home.py") == "{start}scope.move(y=2, x=1)"
+  })
+}
+
+test "a script that only gets its function edits has those sorted" with scenarios {
+  scenarios.run(main, autostart: false, () => {
+    write_file("old", "m.C(x, y)\nm.C.move(self, x)")
+    write_file("new", "m.C(y, x)\nm.C.move(self, *, x_µm)")
+    write_file("renames", "m.C.move: x -> x_µm")
+    write_file("lab/a.py", "# coding: ascii\nimport m\nm.C(1, 2).move(3)\n")
+    stdout = "a.py:3: m.C.move: {in_doubt}\n" + summary(1, 1, 1, 1)
+    expect run_command(sort_command) == CommandResult { exit_code: 1, stdout }
+    expect patched_lines("a.py").ends_with("\nm.C(y=2, x=1).move(3)")
+  })
+}
+
+test "the help shows --sort-keywords" with scenarios {
+  with_tool(() => {
+    expect run_command("--help").stdout.contains("--sort-keywords")
+  })
+}

@@ -1,6 +1,7 @@
 // Migrates one script: rewrites the calls that it safely can, and lists the others for a person.
 import ./change { Change }
 import ./identify { Identity, Index }
+import ./keywords { KeywordOrder }
 import ./library { Function }
 import ./outline { Outline, Quoted, Role, Use }
 import ./plan { Argument, Planned }
@@ -119,7 +120,7 @@ spec fn follows_plan(made: Edit, identity: Identity, role: Role) -> Bool {
     and carries_out(made, call, inside)
 }
 
-pub fn migrate(index: Index, script: Outline) -> Migration {
+pub fn migrate(index: Index, script: Outline, order: KeywordOrder) -> Migration {
   // **Nothing missed.** Each use is edited or listed, unless it needs neither.
   claim every at, use in script.uses {
     index.identify(script).get(at) is some(identity)
@@ -143,7 +144,7 @@ pub fn migrate(index: Index, script: Outline) -> Migration {
   var edits = List<Edit>(), findings = List<Finding>()
   for at, identity in index.identify(script) {
     use = script.uses[at]
-    match judge(identity, use.role) {
+    match judge(identity, use.role, order) {
       :leave => {}
       :rewrite(made) => edits.push(made)
       :list(name, why) => findings.push(Finding { line: use.line, at: use.end, name, reason: why })
@@ -180,7 +181,7 @@ fn merge(first: [Finding], second: [Finding]) -> List<Finding> {
   (first + second).sorted_by(finding => finding.at)
 }
 
-fn judge(identity: Identity, role: Role) -> Verdict {
+fn judge(identity: Identity, role: Role, order: KeywordOrder) -> Verdict {
   // **Left untouched.** A call is only edited if it's surely the library's, and unpacks nothing
   // unknown.
   claim if result is :rewrite(_) {
@@ -210,7 +211,7 @@ fn judge(identity: Identity, role: Role) -> Verdict {
   }
 
   match identity {
-    :certainly(function) | :on_object(function) => judge_known(identity, function, role)
+    :certainly(function) | :on_object(function) => judge_known(identity, function, role, order)
     :perhaps(functions) => {
       affected =
         functions.first_where(function => might_need_change(function, role)) else return :leave
@@ -221,7 +222,7 @@ fn judge(identity: Identity, role: Role) -> Verdict {
   }
 }
 
-fn judge_known(identity: Identity, function: Function, role: Role) -> Verdict {
+fn judge_known(identity: Identity, function: Function, role: Role, order: KeywordOrder) -> Verdict {
   name = function.name
   change = function.change else return :list(name, :removed)
   arguments = arguments_of(role)
@@ -229,7 +230,14 @@ fn judge_known(identity: Identity, function: Function, role: Role) -> Verdict {
   bound = if identity is :on_object(_) { [receiver] + arguments } else { arguments }
   revised = revised_plan(change, bound) catch refusal { return :list(name, :refused(refusal)) }
   planned = revised else return :leave
-  inside = in_parentheses(identity, planned) else return :list(name, :in_doubt)
+  should_sort = order == :as_declared and role is :call(call) and not rewrite.is_commented(call)
+  ordered = if should_sort {
+    keywords.sorted_if_safe(change.after, bound, planned)
+  } else {
+    planned
+  }
+
+  inside = in_parentheses(identity, ordered) else return :list(name, :in_doubt)
 
   :call(call) = role else return :list(name, :in_f_string)
   :rewrite(Edit.of(call, inside) else return :list(name, :comment_in_the_way))

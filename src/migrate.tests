@@ -22,7 +22,7 @@ const new_signatures = """
 
 fn migrated(script: Str) -> Migration {
   listed = Library.read(old_signatures, new_signatures, "scope.acquire: exposure -> exposure_s")
-  migrate(Index.of(listed), Python.outline("import scope\n{script}"))
+  migrate(Index.of(listed), Python.outline("import scope\n{script}"), :as_written)
 }
 
 fn becomes(script: Str, expected: Str) {

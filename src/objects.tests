@@ -6,7 +6,7 @@ import ./sample_library { new_signatures, old_signatures, renames }
 
 fn migrated(script: Str, more_old: Str = "", more_new: Str = "") -> Migration {
   listed = Library.read("{old_signatures}\n{more_old}", "{new_signatures}\n{more_new}", renames)
-  migrate.migrate(Index.of(listed), Python.outline("import scope\n{script}"))
+  migrate.migrate(Index.of(listed), Python.outline("import scope\n{script}"), :as_written)
 }
 
 fn becomes(script: Str, expected: Str) {

@@ -346,7 +346,7 @@ fn placeholder(signature: Signature, slot: Slot) -> Value {
   written_out(name, default)
 }
 
-fn keeps_order(call: [Argument], planned: [Planned]) -> Bool {
+pub fn keeps_order(call: [Argument], planned: [Planned]) -> Bool {
   proved require every done in planned {
     if done.value is :given(index) { index < call.size }
   }

@@ -43,6 +43,13 @@ pub spec fn has_comment(call: Call) -> Bool {
     or any written in call.arguments { written.lead.has('#') or written.equals.has('#') }
 }
 
+pub fn is_commented(call: Call) -> Bool {
+  claim result == has_comment(call)
+
+  call.tail.has('#')
+    or call.arguments.any(written => written.lead.has('#') or written.equals.has('#'))
+}
+
 // Returns none if a comment would be lost, or would end up beside another argument.
 pub fn Edit.of(call: Call, planned: [Planned]) -> Edit? {
   claim if result is some(made) { carries_out(made, call, planned) } else { has_comment(call) }
@@ -87,8 +94,8 @@ fn disturbs_comment(call: Call, planned: [Planned]) -> Bool {
     order.push(index)
   }
 
-  is_commented = call.tail.has('#') or call.arguments.any(written => written.lead.has('#'))
-  is_commented and not order.is_sorted()
+  has_comment_between = call.tail.has('#') or call.arguments.any(written => written.lead.has('#'))
+  has_comment_between and not order.is_sorted()
 }
 
 fn spelled(call: Call, argument: Planned) -> List<Piece> {
