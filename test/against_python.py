@@ -2,10 +2,13 @@
 """Migrates random calls of random functions, and has Python itself judge the result.
 
 Each call is run under the old library, and after patching under the new one. The same values have
-to arrive at the parameters that mean the same, after the same side effects.
+to arrive at the parameters that mean the same, after the same side effects. That goes for
+--sort-keywords too, whose text also has to be just what a plain model gives.
 """
+import ast
 import collections
 import inspect
+import itertools
 import os
 import random
 import re
@@ -127,6 +130,52 @@ def check(call, patched, is_listed, old, new, successors):
     return "unchanged" if patched == call else "rewritten"
 
 
+def is_literal(value):
+    try:
+        ast.literal_eval(value)
+        return True
+    except ValueError:
+        return False
+
+
+def can_trade_places(*values):
+    return any(map(is_literal, values)) or all(isinstance(value, ast.Name) for value in values)
+
+
+def with_sorted_keywords(patched, new):
+    """What --sort-keywords makes of a call that's rewritten like this without it, and why."""
+    if "#" in patched:
+        return patched, "commented"
+
+    written = ast.parse(patched).body[0].value.keywords
+    named_kinds = [Parameter.POSITIONAL_OR_KEYWORD, Parameter.KEYWORD_ONLY]
+    names = [each.name for each in new.parameters.values() if each.kind in named_kinds]
+    wanted = [each for name in names for each in written if each.arg == name]
+    wanted += [each for each in written if each.arg not in names]
+    for first, second in itertools.combinations(written, 2):
+        if wanted.index(second) < wanted.index(first) and not can_trade_places(first.value, second.value):
+            return patched, "held by a side effect"
+
+    text, rest = "", patched
+    for place, keyword in zip(written, wanted, strict=True):
+        before, rest = rest.split(ast.get_source_segment(patched, place), 1)
+        text += before + ast.get_source_segment(patched, keyword)
+    return text + rest, "in order already" if wanted == written else "sorted"
+
+
+def migrate(files, folder, *options):
+    """Patches the scripts in a new folder, and returns the report."""
+    os.makedirs(f"{folder}/scripts")
+    for path, text in files.items():
+        Path(folder, path).write_text(text, "utf-8")
+    command = [os.environ["PROGRAM"], *options, *"--old old --new new --renames renames --out patches scripts".split()]
+    result = subprocess.run(command, capture_output=True, encoding="utf-8", cwd=folder)
+    assert result.returncode == 1, result.stderr
+    assert "doesn't fit" not in result.stdout, "a call that Python accepts is said not to fit"
+    subprocess.run("cat patches/*.patch | patch -s -p1 -d scripts", shell=True, check=True, cwd=folder)
+    return result.stdout
+
+
 def main():
     functions = {f"f{number}": make_function() for number in range(FUNCTIONS)}
     files = collections.defaultdict(str)
@@ -137,30 +186,32 @@ def main():
         calls = [make_call(old) for _ in range(CALLS)]
         files[f"scripts/{name}.py"] = SEPARATOR.join([f"from scope import {name} as f", *calls])
 
-    os.mkdir("scripts")
-    for path, text in files.items():
-        Path(path).write_text(text, "utf-8")
-    command = [os.environ["PROGRAM"], *"--old old --new new --renames renames --out patches scripts".split()]
-    result = subprocess.run(command, capture_output=True, encoding="utf-8")
-    assert result.returncode == 1, result.stderr
-    assert "doesn't fit" not in result.stdout, "a call that Python accepts is said not to fit"
-    subprocess.run("cat patches/*.patch | patch -s -p1 -d scripts", shell=True, check=True)
+    report = migrate(files, "plain")
+    assert migrate(files, "sorted", "--sort-keywords") == report
 
-    listed = set(re.findall(r"^(\w+)\.py:(\d+):", result.stdout, re.MULTILINE))
+    listed = set(re.findall(r"^(\w+)\.py:(\d+):", report, re.MULTILINE))
     outcomes = collections.Counter()
     for name, function in functions.items():
         path, line = f"scripts/{name}.py", 3
-        calls, patched_calls = files[path].split(SEPARATOR), Path(path).read_text("utf-8").split(SEPARATOR)
-        for call, patched in zip(calls[1:], patched_calls[1:], strict=True):
+        texts = [files[path], *(Path(folder, path).read_text("utf-8") for folder in ["plain", "sorted"])]
+        for call, patched, in_order in zip(*(text.split(SEPARATOR)[1:] for text in texts), strict=True):
             try:
-                outcomes[check(call, patched, (name, str(line)) in listed, *function)] += 1
+                is_listed = (name, str(line)) in listed
+                outcome = check(call, patched, is_listed, *function)
+                assert check(call, in_order, is_listed, *function) == outcome
+                outcomes[outcome] += 1
+                if outcome == "rewritten":
+                    expected, why = with_sorted_keywords(patched, new=function[1])
+                    assert in_order == expected, expected
+                    outcomes[why] += 1
             except Exception:
-                print(*function, call, patched, sep="\n")
+                print(*function, call, patched, in_order, sep="\n")
                 raise
             line += (call + SEPARATOR).count("\n")
 
     print(outcomes)
     assert outcomes["rewritten"] > outcomes["listed"] > 0
+    assert min(outcomes[why] for why in ["sorted", "commented", "held by a side effect"]) > 100
 
 
 main()

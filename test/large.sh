@@ -18,6 +18,24 @@ END
 "$PROGRAM" --old old --new new --out patches scripts > report
 echo 'Read 902 scripts. Rewrote 90,151 calls in 902 patches. Listed 0 for a person.' | diff - report
 
+# Sorting moves a default past thousands of keywords, and past each call inside another.
+echo 'scope.log(text, level=0, **tags)' > old_log
+echo 'scope.log(level, text, **tags)' > new_log
+
+mkdir tagged
+python3 - <<'END'
+from pathlib import Path
+
+tags = "".join(f", tag{number}=read()" for number in range(10_000))
+script = "import scope\nscope.log(%s)\n%s0" + ")" * 150 + "\n"
+Path("tagged/log.py").write_text(script % ("1" + tags, "scope.log(" * 150))
+Path("expected.py").write_text(script % ("level=0, text=1" + tags, "scope.log(level=0, text=" * 150))
+END
+
+timeout 60 "$PROGRAM" --sort-keywords --old old_log --new new_log --out sorted tagged > report
+patch -s -p1 -d tagged < sorted/log.py.patch
+cmp expected.py tagged/log.py
+
 # A recorded macro assigns and reads the same variable at every step.
 mkdir recorded
 python3 - <<'END'
