@@ -3,7 +3,7 @@ import ./change { Change }
 import ./identify { Identity, Index }
 import ./keywords { KeywordOrder }
 import ./library { Function }
-import ./outline { Outline, Quoted, Role, Use }
+import ./outline { Call, Outline, Quoted, Role, Use }
 import ./plan { Argument, Planned }
 import ./reason { Reason }
 import ./rewrite { Edit, carries_out }
@@ -110,12 +110,22 @@ spec fn is_well_formed(call: [Argument]) -> Bool {
   }
 }
 
-spec fn follows_plan(made: Edit, identity: Identity, role: Role) -> Bool {
+spec fn follows_plan(made: Edit, identity: Identity, role: Role, order: KeywordOrder) -> Bool {
   identity is :certainly(function) | :on_object(function)
     and function.change is some(change)
     and role is :call(call)
     and is_well_formed(received(identity, role))
     and plan.plan(change, received(identity, role)) returns planned
+    and if order == :as_declared and not rewrite.has_comment(call) {
+      sorted = keywords.sorted_if_safe(change.after, received(identity, role), planned)
+      writes_out(made, identity, call, sorted)
+    } else {
+      writes_out(made, identity, call, planned)
+    }
+}
+
+spec fn writes_out(made: Edit, identity: Identity, call: Call, planned: [Planned]) -> Bool {
+  planned.size <= Size.max_items()
     and in_parentheses(identity, planned) is some(inside)
     and carries_out(made, call, inside)
 }
@@ -134,7 +144,8 @@ pub fn migrate(index: Index, script: Outline, order: KeywordOrder) -> Migration 
   // library's.
   claim every made in result.edits {
     any at, use in script.uses {
-      index.identify(script).get(at) is some(identity) and follows_plan(made, identity, use.role)
+      index.identify(script).get(at) is some(identity)
+        and follows_plan(made, identity, use.role, order)
     }
   }
 
@@ -191,7 +202,7 @@ fn judge(identity: Identity, role: Role, order: KeywordOrder) -> Verdict {
   }
 
   // An edit carries out the call's plan.
-  claim if result is :rewrite(made) { follows_plan(made, identity, role) }
+  claim if result is :rewrite(made) { follows_plan(made, identity, role, order) }
 
   // **Nothing missed.** A use is only left alone if it needs no change.
   claim if result is :leave { may_be_left(identity, role) }
