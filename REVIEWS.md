@@ -75,3 +75,64 @@ README.md or NOTES.md names these gaps, or near ones. I tried each, and each cou
 - **Unread files.** Nothing is said of `scan_v1.2` or `.old/run`, each with a Python `#!` line. Nor is `grab("DAPI", 0.5)` listed if a helper outside the folder gives `scope.acquire` that name.
 - **Calls that are patched, but may not reach the library:** `s.snap(50)` after `with scope.open_camera() as s`, `self.cam.snap(50)` when another script sets `rig.cam = Webcam()`, and `scope.move(1, 2)` under `mock.patch("scope.move", ...)`. It's the same after another script's `scope.move = ...`, though that line is listed (exit 1).
 - **A researcher's own mine/scope.py,** reached by `sys.path.insert`, is listed with "calls that may reach it are only listed" (exit 1). But the script that imports it from the folder above is patched.
+
+## 2027-01-08, a second review of the same code
+
+I tried names that a script never binds, replaced functions, modules and classes, relative imports, repeated options, CR and mixed line endings through `patch`, odd defaults, and calls in decorators, annotations, `match` and `except*`. For size, I tried a table of 200,000 lines (15 s), 6,000 signatures (13 s), a package of 50 star imports (1 s) and 1,783 of Python's own files (59 s). Nothing crashed, and every rewritten call that I ran kept its meaning, unless its function had been replaced.
+
+Below, `scope.move(x, y)` becomes `scope.move(y, x)`, and `scope.goto(x, y, /)` becomes `scope.goto(y, x, /)`. Each bug gives `Listed 0 for a person.`, no warning and exit 0.
+
+### Bugs, worst first
+
+**5. `from math import *` hides the calls through names that a script never binds.** setup.py holds `from scope import move`, and a.py is:
+
+```python
+from math import *
+exec(open("setup.py").read())
+move(1, 2)
+```
+
+- Right: line 3 is listed, as it is with `import math`. README.md sends a call "through a name that the script never binds" to a person, and NOTES.md says that such a name may be the library's (and see rule 5).
+- Seen: no patch and nothing listed. Python gave `x=1` with the old library, and `x=2` with the new.
+- It's the same for a macro with no `exec`, whose host supplies `move`, and after `from numpy import *` or `from pylab import *`. A changed method of a supplied object, as in `cam.snap(50, 2)`, is hidden too.
+- A bare annotation, `move: object`, in place of line 1 has the same effect, though NOTES.md says that it binds nothing.
+
+**6. Replacing a changed function isn't listed if `scope` came through a helper.** common.py is:
+
+```python
+import scope
+def run():
+    scope.goto(1, 2)
+```
+
+And a.py is:
+
+```python
+from common import scope, run
+scope.goto = lambda x, y: print("x", x, "y", y)
+run()
+```
+
+- Right: line 2 of a.py is listed, as it is after `import scope`. README.md and NOTES.md both say that a line which replaces a changed function is listed. It's the only sign that the other scripts' patches now call the replacement wrongly.
+- Seen: common.py is patched to `scope.goto(2, 1)`, and nothing is listed. a.py printed `x 1 y 2` before, and `x 2 y 1` after. It's the same with `from common import *`.
+
+**7. A call in a string is missed if its name came by `from . import`.** lab/\_\_init\_\_.py holds `from scope import move`, and lab/a.py is:
+
+```python
+from . import move
+eval("move(1, 2)")
+```
+
+- Right: line 2 is listed, as it is with `from lab import move`. NOTES.md says that for strings, the imports "are followed through the researchers' own modules".
+- Seen: nothing is listed. `python -m lab.a` gave `x=1` before, and `x=2` after. It's the same with `from . import *`.
+
+### For the owner to decide
+
+Each of these could hurt a user, but is near a limit in README.md, or could have been meant. I tried each. Nothing is listed, and the exit code is 0.
+
+- **A repeated option drops the earlier file.** With `--old a --new b --old c --new d`, only c and d count, and the calls of a's functions get no patch and no warning. A second `--renames` replaces the first too.
+- **A stand-in for a whole module or class** isn't listed, though one for a function is. The calls that reach it are patched, and raised a TypeError or had their arguments swapped. I tried `sys.modules["scope"] = fake` above the script's own `import scope`, and another script's `scope.stage = Fake()` or `scope.Laser = Fake`, where only a method of `Laser` changed.
+- **A function looked up in the script's own names,** as a table of commands would: `globals()["move"](1, 2)`, `globals()[name](*args)`, `eval("move")(1, 2)` and `getattr(sys.modules[__name__], "move")(1, 2)`. `getattr(common, "move")(1, 2)` on a helper is missed too. README.md's limits mention `globals()` only for changes to objects.
+- **A fallback for a name that the host supplies.** After `if "move" not in globals():` and a `def move` under it, `move(1, 2)` is taken for the script's own.
+- **A changed constructor run again,** as `cam.__init__("COM4", 2)` on a sure camera, has its arguments swapped.
+- **A name that's new in the library.** After `from scope.stage import *` and `from scope.piezo import *`, `move(1, 2)` means another function once the new signatures add `scope.piezo.move`.
