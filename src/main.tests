@@ -943,3 +943,50 @@ test "the help shows --sort-keywords" with scenarios {
     expect run_command("--help").stdout.contains("--sort-keywords")
   })
 }
+
+const plain_library = """
+  scope.move(x, y)
+  scope.Camera(port)
+  scope.Camera.snap(self, ms, binning)
+  scope.Camera.close(self)
+
+  """
+
+fn swapped(signatures: Str) -> Text {
+  signatures.replace("x, y", "y, x").replace("ms, binning", "binning, ms")
+}
+
+fn expect_report_between(
+  before: Str,
+  after: Str,
+  scripts: [(Str, Str)],
+  exit_code: Int,
+  stdout: Text,
+) {
+  scenarios.run(main, autostart: false, () => {
+    write_file("old", before)
+    write_file("new", after)
+    for (name, text) in scripts { write_file("lab/{name}", text) }
+    expect run_command("--old old --new new --out out lab") == CommandResult { exit_code, stdout }
+  })
+}
+
+test "neither a star import nor a bare annotation hides a macro's calls" with scenarios {
+  scripts: List<(Str, Str)> = [
+    ("a.py", "from numpy import *\nmove(1, 2)\ncam.snap(50, 2)\nzeros(3)\nmove(x=1, y=2)\n"),
+    ("b.py", "move: object\nmove(1, 2)\n"),
+    ("c.py", "from shutil import *\nmove(a, b)\n"),
+    ("d.py", "from math import *\nfrom shutil import move\nmove(a, b)\n"),
+  ]
+
+  report = """
+    a.py:2: scope.move: {in_doubt}
+    a.py:3: scope.Camera.snap: {in_doubt}
+    b.py:2: scope.move: {in_doubt}
+    c.py:2: scope.move: {in_doubt}
+    Read 4 scripts. Rewrote 0 calls in 0 patches. Listed 4 for a person.
+
+    """
+
+  expect_report_between(plain_library, swapped(plain_library), scripts, 1, report)
+}
