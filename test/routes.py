@@ -131,6 +131,34 @@ def indirect_routes():
             yield Case(fill(script), beside={"helpers.py": fill("IMPORT\nclass Rig:\n IMPORT")})
 
 
+def supplied_names():
+    """Uses a name that the script's host provides, among any two statements that leave it as it is."""
+    supplies = [
+        ("from scope import move", "move", "move"),
+        ("import scope", "scope", "scope.move"),
+        ("from scope import stage", "stage", "stage.move"),
+        ("from scope import camera as cam", "cam", "cam.snap"),
+    ]
+    idle = [
+        "", "from math import *", "from numpy import *", "from helpers import *", "if True: from os.path import *",
+        "NAME: object", "if True: NAME: object", "def other(NAME): pass",
+    ]
+    calling = [
+        "received = @(7, 8)",
+        "received = @(7, 8)\nNAME = print",
+        "[received] = map(@, [7], [8])",
+        "def f(): return @(7, 8)\nreceived = f()",
+        "class Rig:\n NAME: object\n result = @(7, 8)\nreceived = Rig.result",
+    ]
+    for (supply, name, function), first, second, call in itertools.product(supplies, idle, idle, calling):
+        yield Case("\n".join([f"exec({supply!r})", first, second, call]).replace("NAME", name).replace("@", function))
+
+    for namesake in ["from operator import add as move", "def move(*args): return args"]:
+        for first, second in itertools.product([each for each in idle if "helpers" not in each], repeat=2):
+            script = "\n".join([first, namesake, second, "received = move(7, 8)"])
+            yield Case(script.replace("NAME", "move"), may_be_listed=False)
+
+
 def fetched_modules():
     """Fetches each module by name in each way. Only those with changed functions may be listed."""
     helpers = {"helpers.py": "import importlib, sys\nfrom importlib import import_module as load"}
@@ -232,6 +260,8 @@ def migrate(cases):
         write(f"{version}/scope/__init__.py", LIBRARY.replace("@)", parameters + ")"))
         write(f"{version}/scope/stage.py", f"def move({parameters}): return x, y, z")
         write(f"{version}/scope/units.py", "def move(*args): return args")
+        for installed in ["numpy", "helpers"]:
+            write(f"{version}/{installed}.py", "")
         write(f"{version}.txt", SIGNATURES.replace("@", parameters))
     for number, case in enumerate(cases):
         write(f"scripts/{number}/main.py", case.script)
@@ -289,7 +319,7 @@ def check(cases):
 def main():
     # The names that one script imports are suspected in all the others, which could hide a miss.
     together = [*kinds_of_function(), *own_modules(), *indirect_routes()]
-    for cases in [together, [*fetched_modules()], [*code_in_strings()]]:
+    for cases in [together, [*supplied_names()], [*fetched_modules()], [*code_in_strings()]]:
         with tempfile.TemporaryDirectory(dir=".") as folder, contextlib.chdir(folder):
             sys.path_importer_cache.clear()
             check(cases)
