@@ -34,10 +34,10 @@ None.
 - A library function that has a builtin's name, such as `open`, is in doubt unless it's imported in a function around the call, or above the call and outside any `if`, `try` or class.
 - If there's a `NAME.py` or `NAME/__init__.py` beside a script, or in a folder above it, `import NAME` may mean that one. So it's neither surely the library nor surely a package such as numpy. A module with the library's name is listed itself.
 - `scope = None`, as after a failed import, doesn't put `scope` in doubt.
-- A call that only may be the library's is listed if it fits the old signature and would need a change. A namesake in the standard library or a well-known package such as numpy isn't.
+- A call that only may be the library's is listed if it fits the old signature and would need a change. A namesake in the standard library or a well-known package such as numpy isn't, if it or its module is imported by name.
 - `thing.move`, uncalled and on an unknown object, isn't listed unless `move` is a method, or a name that some script's class imports.
 - When one script replaces a function, that line is listed, and the other scripts are still patched, even those that import it.
-- A name that a script never binds may come from the program that runs it, so it may be the library's.
+- A name that a script never binds may come from the program that runs it, so it may be the library's. A star import from another package doesn't count as binding it, however well known that is. Nor does an annotation with no value, except that in a function it makes the name local.
 - A name that any script imports a changed function or its module under is suspected in all of them, wherever it comes from another script or an object.
 - A fetch by name is listed under the module that Python would give, so `__import__("scope.stage")` is `scope`, and `import_module(".stage", "scope")` is `scope.stage`. `sys.modules.get("scope")` counts as a read of `sys.modules`.
 - A string is listed once for each changed function that it may call, in order of first mention, at the line where it starts. Each alias in the signatures counts as a function. Bytes count as strings, and so does the fixed text of an f-string, with what `{x=}` prints. The imports of all the script's scopes count, and are followed through the researchers' own modules. A name has to be whole, so neither `telescope.move(` nor `self.scope.move(` counts.

@@ -12,6 +12,7 @@ class Namespace:
         self.parent = parent
         self.definition = definition
         self.is_class = isinstance(definition, ast.ClassDef)
+        self.is_function = isinstance(definition, (ast.FunctionDef, ast.AsyncFunctionDef))
         self.is_comprehension = is_comprehension
         self.globals = []
         self.nonlocals = []

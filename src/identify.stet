@@ -246,9 +246,12 @@ fn Index.readings(self, script: Outline, use: Use) -> List<Import?> {
     }
   }
 
-  // Until it's bound, a name may come from the program that runs the script.
-  is_early = use.scope == 0 and bindings.all(binding => use.end < binding.end)
-  if is_early or bindings.is_empty() {
+  // Until it's bound, a name may come from the program that runs the script. Nothing says that a
+  // star import from outside the library binds it.
+  known =
+    bindings.filter(binding => not (binding.origin is :star(from) and not @paths.has(from.path)))
+  is_early = use.scope == 0 and known.all(binding => use.end < binding.end)
+  if is_early or known.is_empty() {
     readings.push_unique(Import { path: ".{root}{suffix}", is_standard_library: false })
   }
 

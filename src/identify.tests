@@ -74,6 +74,13 @@ expect last_use("import scope\nscope.stage = fake\nscope.stage.move()")
 
 expect last_use("from pylab import *\nscope.save()") == "perhaps scope.save"
 
+test "a bare annotation only hides a name in a function" {
+  statement = each("from scope import save", "from scope import *")
+  expect last_use("{statement}\nsave: object\nsave()") == "scope.save"
+  expect last_use("{statement}\nclass C:\n save: object\n save()") == "scope.save"
+  expect last_use("{statement}\ndef f():\n save: object\n save()") == "unrelated"
+}
+
 test "a star import isn't sure to bring a private name" {
   expect last_use("from helpers import *\nfrom scope import *\n_reset()") == "perhaps scope._reset"
 }

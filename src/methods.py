@@ -8,7 +8,7 @@ GET_NO_INSTANCE = {"classmethod", "staticmethod", "__class_getitem__", "__init_s
 
 def instance_in(namespace):
     function, outer = namespace.definition, namespace.parent
-    if not isinstance(function, (ast.FunctionDef, ast.AsyncFunctionDef)) or not is_plain_class(outer.definition):
+    if not namespace.is_function or not is_plain_class(outer.definition):
         return None
 
     name = instance_parameter(function)

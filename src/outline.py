@@ -131,13 +131,16 @@ class Walk:
                 self.string(node)
                 fields = [piece for piece in node.values if isinstance(piece, ast.FormattedValue)]
                 self.later(fields, place._replace(in_f_string=True))
+            case ast.AnnAssign(target=ast.Name() as target, value=None) if not place.namespace.is_function:
+                # This binds nothing. It only hides a name in a function, by making it local.
+                self.later([node.annotation], place._replace(in_annotation=True))
+                self.declare(place.namespace, target)
             case ast.AnnAssign():
                 self.later([node.annotation], place._replace(in_annotation=True))
                 self.later([node.target, node.value], place)
-            case ast.Assign(targets=[ast.Name(id=name) as target], value=ast.Constant(value=None)):
+            case ast.Assign(targets=[ast.Name() as target], value=ast.Constant(value=None)):
                 # None can't be called, so `except ImportError: scope = None` casts no doubt on calls.
-                place.namespace.bindings.setdefault(name, [])
-                place.namespace.assignments[name].append(self.assignments[target])
+                self.declare(place.namespace, target)
             case ast.Import() | ast.ImportFrom():
                 self.visit_import(node, place)
             case ast.FunctionDef() | ast.AsyncFunctionDef():
@@ -174,6 +177,11 @@ class Walk:
     def bind(self, namespace, name, node, origin=Origin.local):
         namespace.bindings[name].append(Binding(origin, self.source.end(node), node in self.top_level))
         namespace.assignments[name].append(self.assignments.get(node))
+
+    def declare(self, namespace, target):
+        """Gives a scope a variable, but no binding that a call could see."""
+        namespace.bindings.setdefault(target.id, [])
+        namespace.assignments[target.id].append(self.assignments[target])
 
     def visit_import(self, node, place):
         for alias in node.names:
