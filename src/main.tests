@@ -990,3 +990,39 @@ test "neither a star import nor a bare annotation hides a macro's calls" with sc
 
   expect_report_between(plain_library, swapped(plain_library), scripts, 1, report)
 }
+
+test "a class's alias doesn't hide its changed methods" with scenarios {
+  before = """
+    scope.camera.Camera(port)
+    scope.Camera = scope.camera.Camera
+    scope.camera.Camera.snap(self, ms, binning)
+    """
+
+  first = """
+    import scope
+    cam = scope.Camera(1)
+    class Mine(scope.Camera): pass
+    getattr(scope.Camera, "snap")(cam, 50, 2)
+    eval("scope.Camera.snap(cam, 50, 2)")
+    scope.Camera.snap = lambda self, t, b: print(t)
+    """
+
+  second = """
+    from scope import Camera
+    cam: Camera = Camera(1)
+    cam.snap(50, 2)
+    class Mine(Camera): pass
+    """
+
+  report = """
+    a.py:3: scope.camera.Camera: {escapes}
+    a.py:4: scope.camera.Camera: {escapes}
+    a.py:5: scope.camera.Camera.snap: it may be called from a string
+    a.py:6: scope.camera.Camera.snap: the script replaces it
+    b.py:4: scope.camera.Camera: {escapes}
+    Read 2 scripts. Rewrote 1 call in 1 patch. Listed 5 for a person.
+
+    """
+
+  expect_report_between(before, swapped(before), [("a.py", first), ("b.py", second)], 1, report)
+}
