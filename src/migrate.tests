@@ -178,3 +178,56 @@ test "a list or a dict that's spelled out in the call is known" {
 }
 
 expect listed(`lib.move(1, **{'y': 2, 'y': 3})`).contains("may be the library's")
+
+const class_names: List<Text> = ["m.camera.Camera", "m.Camera", "m.legacy.Cam", "compat.Imager"]
+
+// The signatures list the class's members under one of its names. A script may use any.
+test "each name of a class gets the findings of the one that its methods are listed under" {
+  owner = each(class_names)
+  method = each("snap", "Settings.snap")
+  aliases = class_names[1..].map(name => "{name} = m.camera.Camera\n").join("")
+  before = "m.camera.Camera()\n{aliases}{owner}.Settings()\n{owner}.{method}(self, a, b)"
+  index = Index.of(Library.read(before, before.replace("a, b", "b, a"), ""))
+
+  uses = """
+    class Mine(CLASS): pass
+    run(CLASS)
+    CLASS.__init__(cam)
+    run(CLASS.{method})
+    CLASS.{method} = stub
+    del CLASS.{method}
+    eval("CLASS.{method}(cam, 1, 2)")
+    """
+
+  expected = findings_through(index, "import m, compat\n" + uses.replace("CLASS", owner))
+  expect expected.size == uses.lines().size
+
+  for name in class_names {
+    (module, some(last)) = name.cut_last('.') else panic("a full name has a dot")
+    routes: List<(Text, Text)> = [
+      ("import {module}", name),
+      ("import {module} as lib", "lib.{last}"),
+      ("from {module} import {last} as C", "C"),
+      ("from {module} import *", last),
+    ]
+
+    for (statement, spelling) in routes {
+      expect findings_through(index, "{statement}\n" + uses.replace("CLASS", spelling)) == expected
+    }
+
+    indirect: List<Text> = [
+      "class Mine({last}): pass",
+      "from helpers import {last}\nrun({last})",
+      "import {module}\nrun({module})",
+      "import sys\nsys.modules['{module}']",
+      "try: import {module} as lib\nexcept: import fake as lib\nlib.{last}.{method} = stub",
+    ]
+
+    for script in indirect { expect findings_through(index, script).size == 1 }
+  }
+}
+
+fn findings_through(index: Index, script: Str) -> List<(Int, Text, Reason)> {
+  findings = migrate(index, Python.outline(script), :as_written).findings
+  findings.map(finding => (finding.line, finding.name, finding.reason))
+}
