@@ -15,6 +15,7 @@ None.
 9. A method call on a sure object follows rules 1 to 7, with the object as `self`. Only the text in its parentheses changes.
 10. Following objects never costs a function call its rewrite. A call that would be listed on an unknown object is rewritten, listed, or sure to need no change.
 11. `--sort-keywords` changes only the order of the keywords in calls that are rewritten anyway. The report is the same, and so are the commas and line breaks between arguments.
+12. Which of its names a script uses for a class never decides whether a changed method goes unnoticed.
 
 ## Other rules
 - Arguments keep their written order, and get keywords where their positions no longer fit. They only move to reach a positional-only parameter or to make way for `*args`, or as `--sort-keywords` asks.
@@ -43,6 +44,7 @@ None.
 - A string is listed once for each changed function that it may call, in order of first mention, at the line where it starts. Each alias in the signatures counts as a function. Bytes count as strings, and so does the fixed text of an f-string, with what `{x=}` prints. The imports of all the script's scopes count, and are followed through the researchers' own modules. A name has to be whole, so neither `telescope.move(` nor `self.scope.move(` counts.
 - Unchanged functions, and classes named in type annotations, are never listed. A class with a changed method is listed where it's used as a value, even if its constructor is unchanged.
 - A class's aliases are one class, in a declared result too, and a method may be listed under any of them. An alias that the new signatures list apart is a class of its own. A method isn't followed if its entries under two aliases disagree.
+- A class or a method that's used under another of the class's names is reported under the one that the signatures list the method under. A call that's spelled that way, as in `scope.Cam.snap(cam, 50)`, is only listed. Replacing a method under one name doesn't put a call by another full name in doubt.
 - The result of a function whose calls are only listed, because Python may pass its `cls` or `self`, isn't sure.
 - If a method's `self` is no longer first in the new signature, its calls on objects are listed.
 - `a = b = ...` and `async with` bind as `=` and `with` do, and `(cam := ...)` gives what it binds. An annotation with no value binds nothing. `del cam` casts doubt, as Python counts it as a binding, but `del self.cam` doesn't. `del thing.snap` counts as assigning to `.snap`. What `if ... else`, `or` and `await` give isn't sure, and nor is a variable that's only ever `None`.

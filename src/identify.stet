@@ -1,6 +1,6 @@
 // Decides whether a dotted name in a script is one of the library's changed functions.
 import ./imports { Exports, Imports }
-import ./library { Class, Function, Library, Methods }
+import ./library { Class, Function, Library, Methods, last_part }
 import ./objects
 import ./outline { Outline, Use }
 import ./scopes { Alias, Binding, Import }
@@ -20,9 +20,12 @@ const well_known_packages: List<Text> = [
 
 pub type Index {
   functions: Map<Text, Function>,
+  members: Map<Text, Function>,
   methods: Methods,
-  paths: Set<Text> = Set(),               // every function, and every module or class around one
-  changed_containers: Set<Text> = Set(),  // those around a changed function
+  paths: Set<Text> = Set(),  // every function, and every module or class around one
+
+  // The modules and classes around a changed function, and the name that each is reported under.
+  changed_containers: Map<Text, Text> = Map(),
 
   // The paths of the changed functions and containers, by their last parts and by scripts' aliases.
   suspects: Map<Text, Set<Text>> = Map(),
@@ -31,19 +34,37 @@ pub type Index {
 }
 
 pub fn Index.of(listed: Library) -> Index {
-  var index = Index { functions: listed.functions, methods: listed.methods }
-  for name, function in listed.functions {
+  Library { functions, members, methods } = listed
+  var index = Index { functions, members, methods }
+  for name, function in functions {
     index.paths.add(name)
     index.paths.extend(containers(name))
     if function.is_changed() {
-      index.changed_containers.extend(containers(name))
-      for path in containers(name) + [name] {
-        index.suspects.get_or_insert(last_part(path), Set()).add(path)
-      }
+      for outer in containers(name) { index.add_container(outer, outer) }
+      index.add_suspect(name)
+    }
+  }
+
+  for path, member in members {
+    if not member.is_changed() { continue }
+    for outer in containers(path) {
+      // A class is reported under the name that the signatures list the member under.
+      is_class = functions.has(outer) or members.has(outer)
+      owner = member.name.strip_suffix(path[outer.size..]) else outer
+      index.add_container(outer, if is_class { owner } else { outer })
     }
   }
 
   index
+}
+
+fn Index.add_container(edit self, path: Str, reported_as: Str) {
+  if not @changed_containers.has(path) { @changed_containers[path] = reported_as }
+  @add_suspect(path)
+}
+
+fn Index.add_suspect(edit self, path: Str) {
+  @suspects.get_or_insert(last_part(path), Set()).add(path)
 }
 
 // With this one, each method call is treated as if its object were unknown.
@@ -89,6 +110,11 @@ fn Index.changed_function(self, path: Str) -> Function? {
   if function.is_changed() { function } else { none }
 }
 
+fn Index.changed_member(self, path: Str) -> Function? {
+  member = try @members.get(path)
+  if member.is_changed() { member } else { none }
+}
+
 // For a.b.c, returns a and a.b.
 fn containers(path: Str) -> List<Text> {
   var found = List<Text>()
@@ -98,8 +124,6 @@ fn containers(path: Str) -> List<Text> {
 
   found
 }
-
-fn last_part(path: Str) -> Str { path.cut_last('.').1 else path }
 
 // Returns the identity of each of a script's uses.
 pub fn Index.identify(self, script: Outline) -> List<Identity> {
@@ -129,7 +153,7 @@ fn Index.class_made(self, script: Outline, use: Use, replaced: Set<Text>) -> Cla
   if not use.is_call() { return none }
   [some(only)] = @readings(script, use) else return none
   function = try @functions.get(only.path)
-  if is_sure(function, replaced) { function.gives } else { none }
+  if is_sure(function, only.path, replaced) { function.gives } else { none }
 }
 
 // Whether the builtins or a star import may give a script's module this name. The library's own
@@ -142,9 +166,8 @@ fn Index.is_implicit(self, script: Outline, name: Str) -> Bool {
   })
 }
 
-// Whether a call by a function's full name surely follows its signature.
-fn is_sure(function: Function, replaced: Set<Text>) -> Bool {
-  name = function.name
+// Whether a call by this full name of a function surely follows its signature.
+fn is_sure(function: Function, name: Str, replaced: Set<Text>) -> Bool {
   is_replaced = replaced.has(name) or containers(name).any(outer => replaced.has(outer))
   not is_replaced and not function.may_be_bound()
 }
@@ -152,14 +175,14 @@ fn is_sure(function: Function, replaced: Set<Text>) -> Bool {
 // The identity of the module that a use fetches by name, if it's one of Python's ways to do that.
 fn Index.fetched(self, script: Outline, use: Use, modules: Map<Text, Text>) -> Identity {
   for way, name in modules {
-    if not @changed_containers.has(name) { continue }
+    module = @changed_containers.get(name) else continue
 
     var paths = @readings(script, use).filter_map(reading => reading?.path)
     if use.root == "__import__" { paths.push("__import__") }
 
     // Any module may hand one on, as in os.sys.modules.
     reached = paths.flat_map(path => @exports.follow(path))
-    if reached.any(path => path == way or path.ends_with(".{way}")) { return :container(name) }
+    if reached.any(path => path == way or path.ends_with(".{way}")) { return :container(module) }
   }
 
   :unrelated
@@ -175,7 +198,8 @@ pub fn Index.called_from_strings(self, script: Outline) -> List<List<Text>> {
     var functions = List<Text>()
     for name in string.called {
       for path in [name] + imported.expand(name).flat_map(path => @exports.follow(path)) {
-        if @changed_function(path) is not none { functions.push_unique(path) }
+        function = @changed_function(path) else @changed_member(path) else continue
+        functions.push_unique(function.name)
       }
     }
 
@@ -184,21 +208,31 @@ pub fn Index.called_from_strings(self, script: Outline) -> List<List<Text>> {
 }
 
 fn Index.identity(self, use: Use, readings: [Import?], replaced: Set<Text>) -> Identity {
-  if readings is [some(only)] and @changed_function(only.path) is some(function) {
-    if use.role == :assigned or is_sure(function, replaced) { return :certainly(function) }
+  if readings is [some(only)] and @named_by(use, only.path) is some(function) {
+    if use.role == :assigned or is_sure(function, only.path, replaced) {
+      return :certainly(function)
+    }
   }
 
   candidates = readings.flat_map(reading => @candidates(use, reading))
   functions = candidates.filter_map(path => @changed_function(path))
+    + readings.filter_map(reading => @changed_member(try reading?.path))
   if not functions.is_empty() { return :perhaps(functions) }
 
   for reading in readings {
-    if reading is some(found) and candidates.has(found.path) { return :container(found.path) }
+    if reading is some(found) and candidates.has(found.path) {
+      return :container(@changed_containers[found.path])
+    }
   }
 
   // A script's own variable isn't taken for a module that a star import might have handed on.
   if use.attributes.is_empty() and readings.has(none) { return :unrelated }
-  :container(candidates.first() else return :unrelated)
+  :container(@changed_containers[candidates.first() else return :unrelated])
+}
+
+// A call is only rewritten under a name that the signatures list.
+fn Index.named_by(self, use: Use, path: Str) -> Function? {
+  @changed_function(path) else if use.is_call() { none } else { @changed_member(path) }
 }
 
 // The suspects that one reading of a use might be.

@@ -1,6 +1,7 @@
 // Reads the three files that staff provide: the old signatures, the new ones and the renames.
 import unicode
 import ./change { Change }
+import ./classes { Classes }
 import ./declarations { Declarations }
 import ./plan { Argument }
 import ./rules { as_passed, is_unaffected }
@@ -42,15 +43,21 @@ pub fn Function.may_be_bound(self) -> Bool {
 // The methods that take their object as `self`, by their class and their own name.
 pub type Methods = Map<(Class, Text), Function>
 
-// The old library's functions by their full names, such as scope.stage.move. Each alias has an
-// entry of its own.
-pub data Library { functions: Map<Text, Function>, methods: Methods }
+pub data Library {
+  // The old library's functions by their full names, such as scope.stage.move. Each alias has an
+  // entry of its own.
+  functions: Map<Text, Function>,
+  members: Map<Text, Function>,  // those in classes, under every name that their classes have
+  methods: Methods,
+}
+
+pub fn last_part(path: Str) -> Str { path.cut_last('.').1 else path }
 
 pub type Input = old_signatures | new_signatures | renames
 pub data BadLine { input: Input, line: Int, message: Text }
 
 // `home` is the name that an alias stands for, or else the function's own.
-data Declared { home: Text, signature: Signature, result: Text? }
+pub data Declared { home: Text, signature: Signature, result: Text? }
 
 pub fn Library.read(old_text: Str, new_text: Str, renames_text: Str) -> Library {
   before = read_signatures(:old_signatures, old_text)
@@ -58,7 +65,7 @@ pub fn Library.read(old_text: Str, new_text: Str, renames_text: Str) -> Library 
   renames = read_renames(renames_text, before, after)
 
   owners = before.map((name, _) => name.cut_last('.').0).filter(owner => before.has(owner))
-  classes = Set.of(owners.map(owner => class_named(owner, before, after)))
+  with_members = Set.of(owners.map(owner => class_named(owner, before, after)))
 
   var functions = Map<Text, Function>()
   for name, was in before {
@@ -70,12 +77,13 @@ pub fn Library.read(old_text: Str, new_text: Str, renames_text: Str) -> Library 
 
     is_in_class = before.has(name.cut_last('.').0)
     own = class_named(name, before, after)
-    constructed: Class? = if classes.has(own) { own } else { none }
+    constructed: Class? = if with_members.has(own) { own } else { none }
     gives = declared_result(name, before, after) else constructed
     functions[name] = Function { name, before: was.signature, change: changed, is_in_class, gives }
   }
 
-  Library { functions, methods: methods_among(functions, before, after) }
+  members = Classes.of(before).members_by_path(functions)
+  Library { functions, members, methods: methods_among(functions, before, after) }
 }
 
 fn class_named(name: Str, before: Map<Text, Declared>, after: Map<Text, Declared>) -> Class {

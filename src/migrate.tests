@@ -231,3 +231,11 @@ fn findings_through(index: Index, script: Str) -> List<(Int, Text, Reason)> {
   findings = migrate(index, Python.outline(script), :as_written).findings
   findings.map(finding => (finding.line, finding.name, finding.reason))
 }
+
+test "a call through a class's alias is listed, and a replacement there costs no call its edit" {
+  before = "m.C()\nm.D = m.C\nm.C.Self = m.C\nm.C.snap(self, a, b)"
+  index = Index.of(Library.read(before, before.replace("a, b", "b, a"), ""))
+  expect findings_through(index, "import m\nm.D.snap(c, 1, 2)") == [(2, "m.C.snap", :in_doubt)]
+  expect findings_through(index, "import m\nm.D.snap = f\nm.C.snap(c, 1, 2)")
+    == [(2, "m.C.snap", :replaced)]
+}
