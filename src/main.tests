@@ -1026,3 +1026,64 @@ test "a class's alias doesn't hide its changed methods" with scenarios {
 
   expect_report_between(before, swapped(before), [("a.py", first), ("b.py", second)], 1, report)
 }
+
+const two_cameras = """
+  scope.Camera(port)
+  scope.Camera.snap(self, ms, binning)
+  scope.Camera.close(self)
+  scope.FastCamera(port)
+  scope.FastCamera.snap(self, binning, ms)
+  scope.FastCamera.close(self)
+
+  """
+
+test "calls are listed if a function now gives another class" with scenarios {
+  script = """
+    import scope
+    cam = scope.open_camera()
+    cam.snap(50, 2)
+    cam.snap(ms=50, binning=2)
+    cam.close()
+    def tile(c):
+        c.snap(50, 2)
+    scope.Camera(1).snap(50, 2)
+    scope.FastCamera(1).snap(2, 50)
+    """
+
+  report = """
+    a.py:3: scope.Camera.snap: {in_doubt}
+    a.py:7: scope.Camera.snap: {in_doubt}
+    Read 1 script. Rewrote 0 calls in 0 patches. Listed 2 for a person.
+
+    """
+
+  before = "{two_cameras}scope.open_camera() -> scope.Camera"
+  after = "{two_cameras}scope.open_camera() -> scope.FastCamera"
+  expect_report_between(before, after, [("a.py", script)], 1, report)
+}
+
+test "calls are listed if an alias now names another class, or is one" with scenarios {
+  script = """
+    import scope
+    cam = scope.Cam(1)
+    cam.snap(50, 2)
+    cam.close()
+    slow = scope.Camera(2)
+    slow.snap(50, 2)
+    """
+
+  report = """
+    a.py:3: scope.Camera.snap: {in_doubt}
+    Read 1 script. Rewrote 0 calls in 0 patches. Listed 1 for a person.
+
+    """
+
+  alias = each(
+    "scope.Cam = scope.FastCamera",
+    "scope.Cam(port)\nscope.Cam.snap(self, binning, ms)\nscope.Cam.close(self)",
+    "scope.Cam(port)\nscope.Cam.close(self)",
+  )
+
+  before = "{two_cameras}scope.Cam = scope.Camera"
+  expect_report_between(before, "{two_cameras}{alias}", [("a.py", script)], 1, report)
+}
