@@ -16,6 +16,7 @@ None.
 10. Following objects never costs a function call its rewrite. A call that would be listed on an unknown object is rewritten, listed, or sure to need no change.
 11. `--sort-keywords` changes only the order of the keywords in calls that are rewritten anyway. The report is the same, and so are the commas and line breaks between arguments.
 12. Which of its names a script uses for a class never decides whether a changed method goes unnoticed.
+13. A call on an object that changes class is never rewritten. It's listed if the new class may take it differently.
 
 ## Other rules
 - Arguments keep their written order, and get keywords where their positions no longer fit. They only move to reach a positional-only parameter or to make way for `*args`, or as `--sort-keywords` asks.
@@ -45,6 +46,8 @@ None.
 - Unchanged functions, and classes named in type annotations, are never listed. A class with a changed method is listed where it's used as a value, even if its constructor is unchanged.
 - A class's aliases are one class, in a declared result too, and a method may be listed under any of them. An alias that the new signatures list apart is a class of its own. A method isn't followed if its entries under two aliases disagree.
 - A class or a method that's used under another of the class's names is reported under the one that the signatures list the method under. A call that's spelled that way, as in `scope.Cam.snap(cam, 50)`, is only listed. Replacing a method under one name doesn't put a call by another full name in doubt.
+- An object changes class if its constructor's name or its declared result stands for another class in the new signatures. So does what its methods give, if the two classes declare different results. A class that only gains or loses a name is the same class. A result that's no longer declared is assumed to keep its class, and one that's declared by a full name that the new signatures don't list has no methods.
+- A method is compared with the new class's by its parameters' names, without any renames. An alias that now stands for a class with different methods is listed where it's used as a value, under the old class's name.
 - The result of a function whose calls are only listed, because Python may pass its `cls` or `self`, isn't sure.
 - If a method's `self` is no longer first in the new signature, its calls on objects are listed.
 - `a = b = ...` and `async with` bind as `=` and `with` do, and `(cam := ...)` gives what it binds. An annotation with no value binds nothing. `del cam` casts doubt, as Python counts it as a binding, but `del self.cam` doesn't. `del thing.snap` counts as assigning to `.snap`. What `if ... else`, `or` and `await` give isn't sure, and nor is a variable that's only ever `None`.

@@ -1,8 +1,8 @@
 import ./library { Function }
 import ./signature { Signature }
 
-const camera = Class { old_name: "m.Camera", new_name: none }
-const rig = Class { old_name: "m.Rig", new_name: none }
+const camera = Class { old_name: "m.Camera", new_name: "m.Camera" }
+const rig = Class { old_name: "m.Rig", new_name: "m.Rig" }
 
 fn method(gives: Class?) -> Function {
   Function {

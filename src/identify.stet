@@ -1,6 +1,6 @@
 // Decides whether a dotted name in a script is one of the library's changed functions.
 import ./imports { Exports, Imports }
-import ./library { Class, Function, Library, Methods, last_part }
+import ./library { Class, Displaced, Function, Library, Methods, last_part }
 import ./objects
 import ./outline { Outline, Use }
 import ./scopes { Alias, Binding, Import }
@@ -22,6 +22,7 @@ pub type Index {
   functions: Map<Text, Function>,
   members: Map<Text, Function>,
   methods: Methods,
+  displaced: Displaced,
   paths: Set<Text> = Set(),  // every function, and every module or class around one
 
   // The modules and classes around a changed function, and the name that each is reported under.
@@ -34,8 +35,8 @@ pub type Index {
 }
 
 pub fn Index.of(listed: Library) -> Index {
-  Library { functions, members, methods } = listed
-  var index = Index { functions, members, methods }
+  Library { functions, members, methods, displaced } = listed
+  var index = Index { functions, members, methods, displaced }
   for name, function in functions {
     index.paths.add(name)
     index.paths.extend(containers(name))
@@ -141,9 +142,12 @@ pub fn Index.identify(self, script: Outline) -> List<Identity> {
     use = script.uses[at]
     if use.role is :fetch(modules) { return @fetched(script, use, modules) }
     match followed[at] {
-      :sure_method(method) => if method.is_changed() { :on_object(method) } else { :unrelated }
+      :sure_method(_, method) if not method.is_changed() => :unrelated
+      :sure_method(class, method) if class.is_switched => :perhaps([method])
+      :sure_method(_, method) => :on_object(method)
       :sure_object => :unrelated
-      :not_followed => @identity(use, @readings(script, use), replaced)
+      :other_member(class) => @identity(use, @readings(script, use), replaced, class)
+      :not_followed => @identity(use, @readings(script, use), replaced, none)
     }
   })
 }
@@ -207,7 +211,14 @@ pub fn Index.called_from_strings(self, script: Outline) -> List<List<Text>> {
   })
 }
 
-fn Index.identity(self, use: Use, readings: [Import?], replaced: Set<Text>) -> Identity {
+// `class` is that of the object that the use is an attribute of, if that's sure.
+fn Index.identity(
+  self,
+  use: Use,
+  readings: [Import?],
+  replaced: Set<Text>,
+  class: Class?,
+) -> Identity {
   if readings is [some(only)] and @named_by(use, only.path) is some(function) {
     if use.role == :assigned or is_sure(function, only.path, replaced) {
       return :certainly(function)
@@ -215,8 +226,12 @@ fn Index.identity(self, use: Use, readings: [Import?], replaced: Set<Text>) -> I
   }
 
   candidates = readings.flat_map(reading => @candidates(use, reading))
-  functions = candidates.filter_map(path => @changed_function(path))
+  changed = candidates.filter_map(path => @changed_function(path))
     + readings.filter_map(reading => @changed_member(try reading?.path))
+  displaced = readings.flat_map(reading => @displaced_methods(use, reading, class))
+
+  // The report names the first that a call may be affected by.
+  functions = if class is none { changed + displaced } else { displaced + changed }
   if not functions.is_empty() { return :perhaps(functions) }
 
   for reading in readings {
@@ -251,6 +266,17 @@ fn Index.candidates(self, use: Use, reading: Import?) -> List<Text> {
 
   // An attribute that isn't called, as in options.save, is most likely data.
   namesakes.filter(path => @changed_function(path) is some(function) and function.is_method())
+}
+
+// The methods that one reading of a use might be, if it's on an object whose class changes.
+fn Index.displaced_methods(self, use: Use, reading: Import?, class: Class?) -> List<Function> {
+  is_known = reading is some(found)
+    and (@functions.has(found.path) or @members.has(found.path) or is_independent(found))
+  if is_known or use.role == :assigned { return [] }
+
+  name = last_part(reading?.path else use.attributes.last() else return [])
+  namesakes = @displaced.get(name) else return []
+  namesakes.filter(((owner, _)) => class is none or class == owner).map(((_, method)) => method)
 }
 
 fn is_independent(from: Import) -> Bool {

@@ -7,8 +7,12 @@ import ./plan { Argument }
 import ./rules { as_passed, is_unaffected }
 import ./signature { Signature, fits }
 
-// A class, by the name that its aliases stand for in each file.
-pub data Class { old_name: Text, new_name: Text? }
+// An object's class, by the name that its aliases stand for in each file.
+pub data Class {
+  old_name: Text,
+  new_name: Text,
+  is_switched: Bool = false,  // The old class lives on, and the object now has another.
+}
 
 // A function of the old library.
 pub data Function {
@@ -43,12 +47,17 @@ pub fn Function.may_be_bound(self) -> Bool {
 // The methods that take their object as `self`, by their class and their own name.
 pub type Methods = Map<(Class, Text), Function>
 
+// The methods that an object's new class lacks or has differently, by their own names. Each has the
+// old method's full name.
+pub type Displaced = Map<Text, List<(Class, Function)>>
+
 pub data Library {
   // The old library's functions by their full names, such as scope.stage.move. Each alias has an
   // entry of its own.
   functions: Map<Text, Function>,
   members: Map<Text, Function>,  // those in classes, under every name that their classes have
   methods: Methods,
+  displaced: Displaced,
 }
 
 pub fn last_part(path: Str) -> Str { path.cut_last('.').1 else path }
@@ -63,9 +72,7 @@ pub fn Library.read(old_text: Str, new_text: Str, renames_text: Str) -> Library 
   before = read_signatures(:old_signatures, old_text)
   after = read_signatures(:new_signatures, new_text)
   renames = read_renames(renames_text, before, after)
-
-  owners = before.map((name, _) => name.cut_last('.').0).filter(owner => before.has(owner))
-  with_members = Set.of(owners.map(owner => class_named(owner, before, after)))
+  classes = Classes.of(before, after)
 
   var functions = Map<Text, Function>()
   for name, was in before {
@@ -76,43 +83,26 @@ pub fn Library.read(old_text: Str, new_text: Str, renames_text: Str) -> Library 
     })
 
     is_in_class = before.has(name.cut_last('.').0)
-    own = class_named(name, before, after)
-    constructed: Class? = if with_members.has(own) { own } else { none }
-    gives = declared_result(name, before, after) else constructed
+    gives = classes.given_by(name, name)
     functions[name] = Function { name, before: was.signature, change: changed, is_in_class, gives }
   }
 
-  members = Classes.of(before).members_by_path(functions)
-  Library { functions, members, methods: methods_among(functions, before, after) }
+  Library {
+    functions,
+    members: classes.members_by_path(functions),
+    methods: methods_among(functions, classes),
+    displaced: classes.displaced_methods(functions),
+  }
 }
 
-fn class_named(name: Str, before: Map<Text, Declared>, after: Map<Text, Declared>) -> Class {
-  home = before.get(name)?.home else panic("the old signatures list its constructor")
-  Class { old_name: home, new_name: after.get(name)?.home else after.get(home)?.home }
-}
-
-// Returns none unless both files name the same class, and the old one lists its constructor.
-fn declared_result(name: Str, before: Map<Text, Declared>, after: Map<Text, Declared>) -> Class? {
-  was = try before.get(name)?.result
-  now = try after.get(name)?.result
-  if not before.has(was) { return none }
-
-  class = class_named(was, before, after)
-  if now == was or class.new_name == (try after.get(now)).home { class } else { none }
-}
-
-fn methods_among(
-  functions: Map<Text, Function>,
-  before: Map<Text, Declared>,
-  after: Map<Text, Declared>,
-) -> Methods {
+fn methods_among(functions: Map<Text, Function>, classes: Classes) -> Methods {
   // A method may be listed under several of its class's aliases.
   var entries = Map<(Class, Text), List<Function>>()
   for path, function in functions {
     first = function.before.parameters.first() else continue
     if function.is_in_class and first.name == "self" and first.kind != :keyword_only {
       (owner, some(name)) = path.cut_last('.') else panic("a full name has a dot")
-      entries.get_or_insert((class_named(owner, before, after), name), []).push(function)
+      entries.get_or_insert((classes.named(owner, owner), name), []).push(function)
     }
   }
 

@@ -160,3 +160,8 @@ test "a method is only followed if its entries agree and start with self" {
   listed = "m.Camera()\nm.Camera.snap({each("", "cls", "this, self", "*self", "*, self")})"
   expect snap_of("m.Camera", listed, listed) is none
 }
+
+test "a class may have an alias inside itself, even if it's gone" {
+  before = "{camera}m.Camera.Same = m.Camera"
+  expect Library.read(before, each(before, camera, ""), "").members.has("m.Camera.Same.snap")
+}

@@ -6,10 +6,18 @@ import ./outline { Outline, Use }
 import ./scopes { Variable }
 
 // What a use is, as far as objects go.
-pub type Followed = sure_object | sure_method(Function) | not_followed
+pub type Followed =
+  | sure_object
+  | sure_method(Class, Function)
+  | other_member(Class)  // The object is sure, but this isn't a method that's followed.
+  | not_followed
 
 // What a use is of the value that it starts from.
-type Access = itself(Size) | method(object: Size, name: Text) | other
+type Access =
+  | itself(Size)
+  | method(object: Size, name: Text)
+  | reassigned(object: Size)  // an attribute that the script assigns to, on this object or another
+  | other
 
 // The first sources are those of the script's uses. Each variable and attribute has one after them,
 // which its uses share, so that the work doesn't grow with its assignments times its uses.
@@ -47,9 +55,10 @@ pub fn follow(
     var access = graph.access(script, use, is_implicit)
     match access {
       :itself(object) => graph.sources[at] = :one_of([object])
-      :method(_, name) if assigned.has(name) and use.role != :assigned => access = :other
+      :method(object, name) if assigned.has(name) and use.role != :assigned =>
+        access = :reassigned(object)
       :method(object, name) if use.is_call() => graph.sources[at] = :method_result(object, name)
-      :method(_, _) | :other => {}
+      :method(_, _) | :reassigned(_) | :other => {}
     }
 
     accesses.push(access)
@@ -60,7 +69,9 @@ pub fn follow(
     :itself(object) if classes[object] is not none => Followed.sure_object
     :method(object, name)
       if classes[object] is some(class) and methods.get((class, name)) is some(method) =>
-        :sure_method(method)
+        :sure_method(class, method)
+    :method(object, _) | :reassigned(object) if classes[object] is some(class) =>
+      :other_member(class)
     else => :not_followed
   })
 }

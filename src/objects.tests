@@ -293,3 +293,67 @@ test "a sure object isn't listed for having a changed method's name" {
   script = rig.replace("self.s.move(1, 2)", "f(self.s)").replace("self.s", "self.cool")
   becomes(script, script)
 }
+
+const wheels = """
+  scope.Wheel()
+  scope.Wheel.turn(self, a, b)
+  scope.Wheel.find(a, b)
+  scope.FastWheel()
+  scope.FastWheel.turn(self, b, a)
+
+  """
+
+// Shows what's listed when the signatures' last lines change. Nothing may be rewritten.
+fn listed_between(before: Str, after: Str, script: Str) -> List<Text> {
+  migration = migrated(script, wheels + before, wheels + after)
+  expect migration.edits.is_empty()
+  migration.findings.map(finding => finding.name)
+}
+
+test "an object's new class is known however the signatures give it" {
+  (before, after) = each(
+    ("scope.get() -> scope.Wheel", "scope.get = scope.FastWheel"),
+    ("scope.get() -> scope.Wheel", "scope.get() -> scope.Unlisted"),
+    ("scope.get = scope.Wheel", "scope.get() -> scope.FastWheel"),
+    ("scope.get = scope.Wheel", "scope.get()"),
+  )
+
+  script = each("scope.get().turn(1, 2)", "f(scope.get().turn)", "w.turn(*a)", "w[0].turn(1, 2)")
+  expect listed_between(before, after, script) == ["scope.Wheel.turn"]
+}
+
+test "a class's alias that now names another is listed like a changed class" {
+  (script, name) = each(
+    ("class Mine(scope.W): pass", "scope.Wheel"),
+    ("scope.W.turn(w, 1, 2)", "scope.Wheel.turn"),
+    ("scope.W.turn = f", "scope.Wheel.turn"),
+    ("'scope.W.turn(w, 1, 2)'", "scope.Wheel.turn"),
+  )
+
+  expect listed_between("scope.W = scope.Wheel", "scope.W = scope.FastWheel", script) == [name]
+}
+
+test "a call on an object that changes class isn't rewritten, even if both files list its method" {
+  before = "scope.W = scope.Wheel\nscope.W.turn = scope.Wheel.turn"
+  after = "scope.W()\nscope.W.turn(self, b, a)"
+  expect listed_between(before, after, "scope.W().turn(1, 2)") == ["scope.W.turn"]
+}
+
+test "what's sure to keep its class isn't listed for another object's change" {
+  script = each(
+    "scope.Wheel().find(1, 2), scope.Focus(0).turn(1, 2), f(scope.Wheel().turn)",
+    "thing.turn = f\nscope.Wheel().turn(1, 2)",
+    "scope.Wheel.turn(w, 1, 2), scope.Same.turn(w, 1, 2), 'scope.Wheel.turn('",
+    "class Mine(scope.Wheel): pass",
+    "import numpy\nnumpy.turn(1, 2)",
+  )
+
+  aliases = "scope.Same = scope.Wheel\nscope.W = scope."
+  expect listed_between("{aliases}Wheel", "{aliases}FastWheel", script).is_empty()
+}
+
+test "a class that only gets another home is still the same class" {
+  after = "scope.parts.Arm()\nscope.Arm = scope.parts.Arm\nscope.Arm.turn(self, b, a)"
+  migration = migrated("scope.Arm().turn(1, 2)", "scope.Arm()\nscope.Arm.turn(self, a, b)", after)
+  expect migration.text.ends_with(".turn(a=1, b=2)") and migration.findings.is_empty()
+}

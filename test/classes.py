@@ -100,6 +100,12 @@ def run(expression, module):
         return None
 
 
+def differs_as_other_reading(call, old, new):
+    """A call that's in doubt is judged both with and without an object as its first argument."""
+    other = re.sub(r"(snap\d+\()7, ", r"\1", re.sub(r"(probe\d+\()", r"\g<1>0, ", call))
+    return run(other, old) not in (None, run(other, new))
+
+
 def judge(call, patched, is_listed, may_be_doubted, old, new):
     before = run(call, old)
     if before is None:
@@ -111,7 +117,8 @@ def judge(call, patched, is_listed, may_be_doubted, old, new):
         keeps_class = run(its_class, old) == run(its_class, new)
         return "rewritten" if is_same and keeps_class and not is_listed else "rewritten wrongly"
     if is_listed:
-        return "listed" if may_be_doubted or not is_same else "listed needlessly"
+        has_cause = may_be_doubted or not is_same or differs_as_other_reading(call, old, new)
+        return "listed" if has_cause else "listed needlessly"
     return "unchanged" if is_same else "missed"
 
 
