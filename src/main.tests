@@ -1087,3 +1087,24 @@ test "calls are listed if an alias now names another class, or is one" with scen
   before = "{two_cameras}scope.Cam = scope.Camera"
   expect_report_between(before, "{two_cameras}{alias}", [("a.py", script)], 1, report)
 }
+
+test "a repeated file option is refused, and nothing is written" with scenarios {
+  (option, value) =
+    each(("--old", "old"), ("--new", "new"), ("--renames", "renames"), ("--out", "more"))
+  again = option + each(" ", "=") + value
+  line = each("{again} {command}", "{command} {again}")
+  with_tool(() => {
+    result = run_command(line)
+    expect result.exit_code == 2 and result.stdout == ""
+    expect result.stderr.starts_with("migrate: {option} was given twice")
+    expect read_file("out/report.txt") is none and read_file("more/report.txt") is none
+  })
+}
+
+test "--sort-keywords may be repeated, since that drops nothing" with scenarios {
+  with_tool(() => {
+    expect run_command("--sort-keywords {sort_command}")
+      == CommandResult { stdout: summary(2, 1, 1, 0) }
+    expect patched_lines("lab-2/stack.py").ends_with("s.move(y=2, x_um=1, speed=5)")
+  })
+}
