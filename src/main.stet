@@ -87,7 +87,7 @@ fn run(options: Options) -> Bool {
 }
 
 fn main() -> u8 {
-  options = cli.read<Options>("migrate") catch e { return cli.report(e) }
+  options = cli.read<Options>("migrate", reject_repeats: true) catch e { return cli.report(e) }
   needs_a_person = run(options) catch failure {
     return match failure {
       :bad_input(message) => io.report(2, "migrate: {system.unquoted_line(message)}")
