@@ -1108,3 +1108,33 @@ test "--sort-keywords may be repeated, since that drops nothing" with scenarios 
     expect patched_lines("lab-2/stack.py").ends_with("s.move(y=2, x_um=1, speed=5)")
   })
 }
+
+const path_setter = "import sys\nsys.path.insert(0, \"mine\")\nimport scope\nscope.move(1, 2)\n"
+const own_move = "def move(a, b):\n    print(a, b)\n"
+
+test "a script that uses sys.path may reach a module with the library's name" with scenarios {
+  scripts: List<(Str, Str)> = [
+    ("a.py", path_setter),
+    ("b.py", "import sys\nimport scope\nscope.move(1, 2)\nsys.exit(0)\n"),
+    (
+      "c.py",
+      "from sys import path as where\nwhere.insert(0, \"mine\")\nfrom scope import move\nmove(1, 2)\n",
+    ),
+    ("mine/scope.py", own_move),
+  ]
+
+  report = """
+    a.py:4: scope.move: {in_doubt}
+    c.py:4: scope.move: {in_doubt}
+    mine/scope.py: it has the library's name, so calls that may reach it are only listed
+    Read 4 scripts. Rewrote 1 call in 1 patch. Listed 3 for a person.
+
+    """
+
+  expect_report_between(plain_library, swapped(plain_library), scripts, 1, report)
+}
+
+test "sys.path casts no doubt if no module has the library's name" with scenarios {
+  scripts: List<(Str, Str)> = [("a.py", path_setter), ("mine/tools.py", own_move)]
+  expect_report_between(plain_library, swapped(plain_library), scripts, 0, summary(2, 1, 1, 0))
+}
