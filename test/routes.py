@@ -92,6 +92,43 @@ def own_modules():
             yield Case(script, beside={"helpers.py": namesake})
 
 
+def search_paths():
+    """Puts a folder with a scope.py of its own on the path in each way, or only seems to."""
+    setting = [
+        ("import sys", "sys.path"),
+        ("import sys as s", "s.path"),
+        ("from sys import path", "path"),
+        ("from sys import path as where", "where"),
+        ("from sys import *", "path"),
+        ("import os", "os.sys.path"),
+        ("from os import sys as s", "s.path"),
+        ("from helpers import folders", "folders"),
+        ("from helpers import *", "system.path"),
+        ("exec('import sys')", "sys.path"),
+    ]
+    seeming = [
+        ("import sys\npath = []", "path"),
+        ("import helpers as sys", "sys.path"),
+        ("from helpers import path", "path"),
+        ("import sys\nhooks = sys.path_hooks + ['sys.path']  # sys.path", "hooks"),
+    ]
+    changing = [
+        "@.insert(0, MINE)",
+        "@[:0] = [MINE]",
+        "def setup(): @.insert(0, MINE)\nsetup()",
+        "same = @\nsame.insert(0, MINE)",
+        "@ += [MINE]\nexec('@.reverse()')",
+    ]
+    helpers = "import sys as system\nfrom sys import path as folders\npath = []\nMINE = folders[0] + '/mine'"
+    for (statement, name), change, own in itertools.product(setting + seeming, changing, ["scope", "scope/__init__"]):
+        lines = ["from helpers import MINE", statement, change.replace("@", name), "import scope"]
+        yield Case(
+            "\n".join([*lines, "received = scope.move(7, 8)"]),
+            may_be_listed=(statement, name) in setting,
+            beside={"helpers.py": helpers, f"mine/{own}.py": "def move(a, b): return a, b"},
+        )
+
+
 def indirect_routes():
     """Gets a function, or what holds it, in each way, and then calls it in each way.
 
@@ -318,7 +355,7 @@ def check(cases):
 
 def main():
     # The names that one script imports are suspected in all the others, which could hide a miss.
-    together = [*kinds_of_function(), *own_modules(), *indirect_routes()]
+    together = [*kinds_of_function(), *own_modules(), *search_paths(), *indirect_routes()]
     for cases in [together, [*supplied_names()], [*fetched_modules()], [*code_in_strings()]]:
         with tempfile.TemporaryDirectory(dir=".") as folder, contextlib.chdir(folder):
             sys.path_importer_cache.clear()
