@@ -34,7 +34,7 @@ None.
 - A rename has to name a parameter of each signature, and holds for all of the old function's aliases. It's refused if their new signatures differ. A default of `...`, a special method such as `__call__`, and a file with no old signatures are refused.
 - The library is assumed to have no `__all__`, so `from scope import *` is taken to import every name that the signatures list in `scope`, unless it starts with `_`. A later star import from elsewhere puts earlier names in doubt.
 - A library function that has a builtin's name, such as `open`, is in doubt unless it's imported in a function around the call, or above the call and outside any `if`, `try` or class.
-- If there's a `NAME.py` or `NAME/__init__.py` beside a script, or in a folder above it, `import NAME` may mean that one. So it's neither surely the library nor surely a package such as numpy. A module with the library's name is listed itself.
+- If there's a `NAME.py` or `NAME/__init__.py` beside a script, or in a folder above it, `import NAME` may mean that one. So it's neither surely the library nor surely a package such as numpy. A module with the library's name is listed itself, and counts as lying beside each script whose code uses `sys.path`. Reading that counts, anywhere in the script and under any name that an import gives it, even through a helper. Only importing it doesn't.
 - `scope = None`, as after a failed import, doesn't put `scope` in doubt.
 - A call that only may be the library's is listed if it fits the old signature and would need a change. A namesake in the standard library or a well-known package such as numpy isn't, if it or its module is imported by name.
 - `thing.move`, uncalled and on an unknown object, isn't listed unless `move` is a method, or a name that some script's class imports.

@@ -23,14 +23,18 @@ pub fn migrate_folder(take index: Index, path: Path, order: KeywordOrder) -> Out
   folder = io.Folder.open_to_read(path)
   var outcome = Outcome {}
   names = outcome.find_scripts(folder)
-  outcome.list_namesakes(index, names)
+  namesakes = outcome.list_namesakes(index, names)
 
   own = OwnModules.of(names)
   var scripts = names.filter_map(name => outcome.read_script(folder, name))
-  for edit script in scripts { own.make_imports_relative(script.name, edit script.outline) }
+  for script in scripts { index.learn_exports(script.name, script.outline) }
+  for edit script in scripts {
+    reaches_namesakes = not namesakes.is_empty() and index.uses_sys_path(script.outline)
+    on_path: List<Text> = if reaches_namesakes { namesakes } else { [] }
+    own.make_imports_relative(script.name, on_path, edit script.outline)
+  }
 
   index.learn_nicknames(scripts.flat_map(script => script.outline.aliases()))
-  for script in scripts { index.learn_exports(script.name, script.outline) }
   for script in scripts {
     Outcome { patches, for_a_person, .. } = outcome_for(index, script, order)
     outcome.patches.append(patches)
@@ -142,13 +146,18 @@ fn Outcome.find_scripts(edit self, folder: io.Folder) -> List<Text> {
   names
 }
 
-fn Outcome.list_namesakes(edit self, index: Index, files: [Text]) {
+// Lists the modules that have the library's name, and returns the names that they're imported by.
+fn Outcome.list_namesakes(edit self, index: Index, files: [Text]) -> List<Text> {
+  var names = List<Text>()
   for file in files {
     if own_modules.module_name(file) is some(name) and index.has_path(name) {
       message = "it has the library's name, so calls that may reach it are only listed"
       @for_a_person.push(Note { script: file, message })
+      names.push_unique(name)
     }
   }
+
+  names
 }
 
 fn Outcome.read_script(edit self, folder: io.Folder, name: Str) -> Script? {

@@ -192,6 +192,25 @@ fn Index.fetched(self, script: Outline, use: Use, modules: Map<Text, Text>) -> I
   :unrelated
 }
 
+pub fn Index.uses_sys_path(self, script: Outline) -> Bool {
+  var paths = Set<Text>()
+  for use in script.uses {
+    paths.extend(@readings(script, use).filter_map(reading => reading?.path))
+  }
+
+  // An outline shows `path += ["mine"]` only as a binding.
+  for scope in script.scopes {
+    var imported = Imports()
+    imported.add(scope)
+    for name, bindings in scope.bindings {
+      if bindings.any(binding => binding.origin == :local) { paths.extend(imported.expand(name)) }
+    }
+  }
+
+  // Any module may hand it on, as in os.sys.path.append.
+  paths.any(path => @exports.follow(path).any(reached => ".{reached}.".contains(".sys.path.")))
+}
+
 // Returns the changed functions that each of a script's strings may call, in order of mention.
 pub fn Index.called_from_strings(self, script: Outline) -> List<List<Text>> {
   // Nothing says where a string is run, so the imports of every scope count.

@@ -24,13 +24,14 @@ pub fn module_name(file: Str) -> Str? {
 }
 
 // Has each import that may find one of these modules read like `from . import scope`.
-pub fn OwnModules.make_imports_relative(self, script: Str, edit found: Outline) {
+// `on_path` names those that the script may find wherever they are.
+pub fn OwnModules.make_imports_relative(self, script: Str, on_path: [Text], edit found: Outline) {
   for edit scope in found.scopes {
     for _, edit bindings in scope.bindings {
       for edit binding in bindings {
         binding.origin = match binding.origin {
-          :imported(from) => :imported(@resolve(script, from))
-          :star(from) => :star(@resolve(script, from))
+          :imported(from) => :imported(@resolve(script, on_path, from))
+          :star(from) => :star(@resolve(script, on_path, from))
           :builtin | :local => continue
         }
       }
@@ -39,11 +40,11 @@ pub fn OwnModules.make_imports_relative(self, script: Str, edit found: Outline) 
 }
 
 // The folders above the script count too, since a script there may be the one that's run.
-fn OwnModules.resolve(self, script: Str, from: Import) -> Import {
+fn OwnModules.resolve(self, script: Str, on_path: [Text], from: Import) -> Import {
   name = from.path.cut('.').0
   var folder = ""
   for part in script.split('/') {
-    if @paths.has(folder + name) {
+    if on_path.has(name) or @paths.has(folder + name) {
       return Import { path: ".{from.path}", is_standard_library: false }
     }
 
