@@ -1138,3 +1138,21 @@ test "sys.path casts no doubt if no module has the library's name" with scenario
   scripts: List<(Str, Str)> = [("a.py", path_setter), ("mine/tools.py", own_move)]
   expect_report_between(plain_library, swapped(plain_library), scripts, 0, summary(2, 1, 1, 0))
 }
+
+test "a changed method that getattr takes by its literal name is listed" with scenarios {
+  script = """
+    import scope
+    cam = scope.Camera(1)
+    getattr(cam, "snap")(50, 2)
+    getattr(cam, "close")()
+    cam.snap(50, 2)
+    """
+
+  report = """
+    a.py:3: scope.Camera.snap: it's used as a value, so its calls can't be followed
+    Read 1 script. Rewrote 1 call in 1 patch. Listed 1 for a person.
+
+    """
+
+  expect_report_between(plain_library, swapped(plain_library), [("a.py", script)], 1, report)
+}
