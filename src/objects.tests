@@ -357,3 +357,30 @@ test "a class that only gets another home is still the same class" {
   migration = migrated("scope.Arm().turn(1, 2)", "scope.Arm()\nscope.Arm.turn(self, a, b)", after)
   expect migration.text.ends_with(".turn(a=1, b=2)") and migration.findings.is_empty()
 }
+
+fn messages(script: Str) -> List<Text> {
+  migration = migrated(script, "{wheels}scope.W = scope.Wheel", "{wheels}scope.W = scope.FastWheel")
+  migration.findings.map(finding => "{finding.line}: {finding.name}: {finding.reason.message()}")
+}
+
+test "getattr with a method's literal name is listed just as the uncalled method is" {
+  start = "import builtins, numpy\nfrom builtins import getattr as get\nfrom a import b\ns = scope.Stage(0)"
+  owner =
+    each("s", "(t := s)", "scope.Camera(0)", "scope.Focus(0)", "scope.W()", "b", "c[0].d", "numpy")
+  form = each("getattr(@)", "getattr(@, None)(1, 2)", "builtins.getattr(@)", `f"{get(@)}"`)
+  names = ["move", "snap", "cool", "turn", "close"]
+  by_name = names.map(name => "\n" + form.replace("@", "{owner}, '{name}'")).join("")
+  expect messages(start + by_name)
+    == messages(start + names.map(name => "\n{owner}.{name}").join(""))
+}
+
+test "any other call with a method's name is left alone" {
+  other = each(
+    "hasattr(s, 'move'), print(s, 'move'), getattr(s, move_name), getattr(s, 'a.move')",
+    "def f(getattr): getattr(s, 'move')",
+    "def getattr(a, b): pass\ngetattr(s, 'move')",
+    "log(Rig, 'step')",
+  )
+
+  expect_sure("s = scope.Stage(0)\n{rig}\n{other}")
+}
