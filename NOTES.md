@@ -38,6 +38,7 @@ None.
 - `scope = None`, as after a failed import, doesn't put `scope` in doubt.
 - A call that only may be the library's is listed if it fits the old signature and would need a change. A namesake in the standard library or a well-known package such as numpy isn't, if it or its module is imported by name.
 - `thing.move`, uncalled and on an unknown object, isn't listed unless `move` is a method, or a name that some script's class imports.
+- `getattr(cam, "snap")` is listed as an uncalled `cam.snap` is, on an unknown object too, if `snap` is a method. On a module or a class that's itself listed as a value, it gets no second line.
 - When one script replaces a function, that line is listed, and the other scripts are still patched, even those that import it.
 - A name that a script never binds may come from the program that runs it, so it may be the library's. A star import from another package doesn't count as binding it, however well known that is. Nor does an annotation with no value, except that in a function it makes the name local.
 - A name that any script imports a changed function or its module under is suspected in all of them, wherever it comes from another script or an object.

@@ -2,7 +2,7 @@
 import ./imports { Exports, Imports }
 import ./library { Class, Displaced, Function, Library, Methods, last_part }
 import ./objects
-import ./outline { Outline, Use }
+import ./outline { Lookup, Outline, Use }
 import ./scopes { Alias, Binding, Import }
 
 pub type Identity =
@@ -138,7 +138,7 @@ pub fn Index.identify(self, script: Outline) -> List<Identity> {
 
   made = script.uses.map(use => @class_made(script, use, replaced))
   followed = objects.follow(script, made, @methods, name => @is_implicit(script, name))
-  List.filled_by(script.uses.size, at => {
+  var identities = List<Identity>.filled_by(script.uses.size, at => {
     use = script.uses[at]
     if use.role is :fetch(modules) { return @fetched(script, use, modules) }
     match followed[at] {
@@ -150,6 +150,35 @@ pub fn Index.identify(self, script: Outline) -> List<Identity> {
       :not_followed => @identity(use, @readings(script, use), replaced, none)
     }
   })
+
+  for lookup in script.lookups {
+    identities[lookup.attribute] = @looked_up(script, lookup, identities)
+  }
+
+  identities
+}
+
+// A lookup's attribute only counts if it's a method, and getattr takes it.
+fn Index.looked_up(self, script: Outline, lookup: Lookup, identities: [Identity]) -> Identity {
+  // In getattr(scope.Camera, "snap"), the class is already listed as a value.
+  is_owner_listed = lookup.owner is some(owner)
+    and script.uses[owner].role == :reference
+    and identities[owner] is not :unrelated
+  if is_owner_listed or not @may_be_getattr(script, script.uses[lookup.call]) { return :unrelated }
+
+  match identities[lookup.attribute] {
+    :on_object(method) => :on_object(method)
+    :perhaps(functions) => :perhaps(functions.filter(function => function.is_method()))
+    :certainly(_) | :container(_) | :unrelated => :unrelated
+  }
+}
+
+fn Index.may_be_getattr(self, script: Outline, use: Use) -> Bool {
+  bindings = scopes.look_up(script.scopes, use.scope, use.root else return false)
+  is_builtin = use.root == "getattr"
+    and bindings.first_where(binding => binding.origin == :builtin) is some(builtin)
+    and not bindings.any(later => overwrites(later, builtin, use))
+  is_builtin or @readings(script, use).any(reading => reading?.path == "builtins.getattr")
 }
 
 // The class of a use's result, if it's a sure call by a function's name.

@@ -365,8 +365,16 @@ fn messages(script: Str) -> List<Text> {
 
 test "getattr with a method's literal name is listed just as the uncalled method is" {
   start = "import builtins, numpy\nfrom builtins import getattr as get\nfrom a import b\ns = scope.Stage(0)"
-  owner =
-    each("s", "(t := s)", "scope.Camera(0)", "scope.Focus(0)", "scope.W()", "b", "c[0].d", "numpy")
+  owner = each(
+    "s",
+    "(t := s)",
+    "scope.Camera(0, 1)",
+    "scope.Focus(0)",
+    "scope.W()",
+    "b",
+    "c[0].d",
+    "numpy",
+  )
   form = each("getattr(@)", "getattr(@, None)(1, 2)", "builtins.getattr(@)", `f"{get(@)}"`)
   names = ["move", "snap", "cool", "turn", "close"]
   by_name = names.map(name => "\n" + form.replace("@", "{owner}, '{name}'")).join("")

@@ -8,7 +8,7 @@ import fetches
 from arguments import describe, in_written_order, lay_out
 from bindings import Namespace, to_scopes
 from sources import Source, parse
-from stet import BadScript, Binding, Import, Origin, Outline, Quoted, Role, Use
+from stet import BadScript, Binding, Import, Lookup, Origin, Outline, Quoted, Role, Use
 from strings import called_names
 from values import Assignment, Values, assignments_in
 
@@ -29,7 +29,9 @@ def outline(script):
     values = Values([each.node for each in found], walk.end_of_star_imports())
     uses = [use if use.root else use._replace(base=values.use_of(base)) for use, _, base in found]
     assigned = list(values.attribute_assignments(walk.assignments))
-    return Outline(source.text, source.encoding, to_scopes(walk.namespaces, values), uses, assigned, walk.strings)
+    lookups = [Lookup(*map(values.use_of, nodes)) for nodes in walk.lookups]
+    scopes = to_scopes(walk.namespaces, values)
+    return Outline(source.text, source.encoding, scopes, uses, assigned, lookups, walk.strings)
 
 
 def read_arguments(parentheses):
@@ -88,6 +90,7 @@ class Walk:
     def __init__(self, source):
         self.source = source
         self.found = []
+        self.lookups = []  # the nodes for each Lookup's uses
         self.strings = []
         self.assignments = {}  # by their targets
         self.namespaces = [Namespace(0, None)]
@@ -117,6 +120,7 @@ class Walk:
             case ast.Call(func=ast.Name() | ast.Attribute()):
                 self.use(node.func, self.role_of_call(node, place), place, gives=node)
                 self.fetch(node.func, fetches.by_call(node), place)
+                self.lookup(node, place)
                 self.later(node.args + node.keywords, place._replace(in_annotation=False))
             case ast.Subscript(ctx=ast.Load()):
                 self.fetch(node.value, fetches.by_subscript(node), place)
@@ -229,12 +233,22 @@ class Walk:
         if modules and dotted_name(node).root:
             self.use(node, Role.fetch(modules), place)
 
+    def lookup(self, call, place):
+        match call.args:
+            case [owner, literal, *_] if (name := fetches.literal_name(literal)) and name.isidentifier():
+                attribute = ast.copy_location(ast.Attribute(owner, name, ast.Load()), literal)
+                self.add_use(attribute, dotted_name(attribute), Role.reference, place, gives=attribute)
+                self.lookups.append((call, owner, attribute))
+
     def use(self, node, role, place, gives=None):
-        base, root, attributes = dotted_name(node)
-        if root is None:
-            self.later([base], place)
+        name = dotted_name(node)
+        if name.root is None:
+            self.later([name.base], place)
 
         # Naming a class as a type doesn't hand it to anything that would call it.
         if not (place.in_annotation and role == Role.reference):
-            use = Use(root, None, attributes, role, place.namespace.index, node.end_lineno, self.source.end(node))
-            self.found.append(Found(use, gives, base))
+            self.add_use(node, name, role, place, gives)
+
+    def add_use(self, node, name, role, place, gives):
+        use = Use(name.root, None, name.attributes, role, place.namespace.index, node.end_lineno, self.source.end(node))
+        self.found.append(Found(use, gives, name.base))

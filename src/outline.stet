@@ -53,6 +53,10 @@ pub type Assigned = python_none | of_use(Size) | other
 // `target` is the use that names the attribute.
 pub data AttributeAssignment { target: Size, value: Assigned }
 
+// The uses in a call such as `f(cam, "snap")`. `attribute` is the cam.snap that it reads if f is
+// getattr, and otherwise stands for nothing.
+pub data Lookup { call: Size, owner: Size?, attribute: Size }
+
 // A string that has dotted names directly followed by a parenthesis, and where it starts.
 pub data Quoted { called: List<Text>, line: Int, start: Size }
 
@@ -62,6 +66,7 @@ pub data Outline {
   scopes: List<Scope>,
   uses: List<Use>,  // in the order they're written
   attribute_assignments: List<AttributeAssignment>,
+  lookups: List<Lookup>,
   strings: List<Quoted>,
 }
 
