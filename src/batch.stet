@@ -299,5 +299,5 @@ pub fn Outcome.report(self) -> Text {
   report.add("Read {@scripts_read.with_noun("script", "scripts")}. ")
   report.add("Rewrote {calls.with_noun("call", "calls")} ")
   report.add("in {@patches.size.with_noun("patch", "patches")}. ")
-  report + "Listed {@for_a_person.size} for a person.\n"
+  report + "Listed {@for_a_person.size.with_commas()} for a person.\n"
 }
