@@ -82,3 +82,21 @@ END
 
 timeout 120 "$PROGRAM" --old old --new new --out methods objects > report
 echo 'Read 4 scripts. Rewrote 40,501 calls in 4 patches. Listed 0 for a person.' | diff - report
+
+# An object that changes class may be opened, called and looked into at every step.
+printf 'scope.Fast()\nscope.Fast.move(self, y, x)\nscope.open() -> scope.Stage\n' >> old
+sed '$s/Stage/Fast/' old > new
+
+mkdir -p switched/mine
+touch switched/mine/scope.py
+python3 - <<'END'
+from pathlib import Path
+
+step = "s = scope.open(); s.move(1, 2); getattr(s, 'move')\n"
+Path("switched/macro.py").write_text("import scope\nfrom numpy import *\n" + step * 10_000)
+END
+
+code=0
+timeout 60 "$PROGRAM" --old old --new new --out classes switched > report || code=$?
+test "$code" = 1
+test "$(tail -n 1 report)" = 'Read 2 scripts. Rewrote 0 calls in 0 patches. Listed 20,001 for a person.'
