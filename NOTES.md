@@ -1,7 +1,7 @@
 # Notes
 
 ## Open questions
-None.
+- If an alias becomes a class of its own, and both files list `snap` under that alias, should calls on its objects be rewritten? They safely could be, but rule 13 wins for now, and they're listed.
 
 ## Rules that must always hold
 1. Every argument reaches the parameter with the same meaning as before. None is lost or passed twice.
@@ -25,7 +25,7 @@ None.
 - A keyword that's sorted takes along the spaces around its `=`, and any line break there or in its value. One that has a positional-only parameter's name goes to `**kwargs`, so it's among the last.
 - Anything but a literal or a plain variable might have side effects, even `stage.x`. A variable never moves past such an argument, which might assign to it.
 - A call that passes a removed parameter is listed. One that left it out is unaffected.
-- A list or dict that's held in a variable is unknown, even if the line above sets it. One that's spelled out in the call still counts as unknown if taking it apart could lose a comment, or if one of its keys is repeated or can't be a keyword. `*[]`, `**{}` and a list after a keyword count as unknown too.
+- A list or dict that's held in a variable is unknown, even if the line above sets it. One that's spelled out in the call still counts as unknown if it has a `#`, even in a string, since taking it apart could lose a comment, or if one of its keys is repeated or can't be a keyword. `*[]`, `**{}` and a list after a keyword count as unknown too.
 - A script that has already been migrated isn't recognized, and is read under the old signatures again.
 - A position that can't be skipped is filled with its default.
 - Defaults are compared as Python would print their source, so `0.10` is `0.1`, but `1` isn't `1.0`. A default such as `[]` is written out as a new list in each call. The library is assumed not to rely on its being shared, and not to change the value behind a default such as `GAIN`.
