@@ -47,7 +47,7 @@
 - Unchanged functions, and classes named in type annotations, are never listed. A class with a changed method is listed where it's used as a value, even if its constructor is unchanged.
 - A class's aliases are one class, in a declared result too, and a method may be listed under any of them. An alias that the new signatures list apart is a class of its own. A method isn't followed if its entries under two aliases disagree.
 - A class or a method that's used under another of the class's names is reported under the one that the signatures list the method under. A call that's spelled that way, as in `scope.Cam.snap(cam, 50)`, is only listed. Replacing a method under one name doesn't put a call by another full name in doubt.
-- An object changes class if its constructor's name or its declared result stands for another class in the new signatures. So does what its methods give, if the two classes declare different results. A class that only gains or loses a name is the same class. A result that's no longer declared is assumed to keep its class, and one that's declared by a full name that the new signatures don't list has no methods.
+- An object changes class if its constructor's name or its declared result stands for another class in the new signatures. So does what its methods give, if the two classes declare different results. A class that only gains or loses a name, even by merging with another, is the same class. A result that's no longer declared is assumed to keep its class, and one that's declared by a full name that the new signatures don't list has no methods.
 - A method is compared with the new class's by its parameters' names, without any renames. An alias that now stands for a class with different methods is listed where it's used as a value, under the old class's name.
 - The result of a function whose calls are only listed, because Python may pass its `cls` or `self`, isn't sure.
 - If a method's `self` is no longer first in the new signature, its calls on objects are listed.
