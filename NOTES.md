@@ -1,8 +1,5 @@
 # Notes
 
-## Open questions
-- If an alias becomes a class of its own, and both files list `snap` under that alias, should calls on its objects be rewritten? They safely could be, but rule 13 wins for now, and they're listed.
-
 ## Rules that must always hold
 1. Every argument reaches the parameter with the same meaning as before. None is lost or passed twice.
 2. If my call relied on a default that has changed, the old value is written out.
@@ -16,7 +13,7 @@
 10. Following objects never costs a function call its rewrite. A call that would be listed on an unknown object is rewritten, listed, or sure to need no change.
 11. `--sort-keywords` changes only the order of the keywords in calls that are rewritten anyway. The report is the same, and so are the commas and line breaks between arguments.
 12. Which of its names a script uses for a class never decides whether a changed method goes unnoticed.
-13. A call on an object that changes class is never rewritten. It's listed if the new class may take it differently.
+13. A call on an object that changes class is never rewritten, even if both files list its method under the same alias. It's listed if the new class may take it differently.
 
 ## Other rules
 - Arguments keep their written order, and get keywords where their positions no longer fit. They only move to reach a positional-only parameter or to make way for `*args`, or as `--sort-keywords` asks.
