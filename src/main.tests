@@ -495,6 +495,7 @@ test "bad input stops the run before anything is written" with scenarios {
     write_file("renames", "scope.move: z -> y\n")
     stderr = "migrate: line 1 of the renames: the old scope.move has no parameter z\n"
     expect run_command(command) == CommandResult { exit_code: 2, stderr }
+    expect read_file("out/lab-2/stack.py.patch") is none
     expect read_file("out/report.txt") is none
   })
 }
@@ -502,7 +503,10 @@ test "bad input stops the run before anything is written" with scenarios {
 test "an output folder that has files in it is refused" with scenarios {
   with_tool(() => {
     write_file("out/stale.py.patch", "")
-    expect run_command(command).exit_code == 3
+    result = run_command(command)
+    expect result.exit_code == 3 and result.stdout == ""
+    expect result.stderr.starts_with("migrate: can't write the output")
+    expect read_file("out/report.txt") is none
     expect read_file("out/lab-2/stack.py.patch") is none
   })
 }
@@ -1155,4 +1159,167 @@ test "a changed method that getattr takes by its literal name is listed" with sc
     """
 
   expect_report_between(plain_library, swapped(plain_library), [("a.py", script)], 1, report)
+}
+
+test "the README's example gives its report and its patch" with scenarios {
+  before = "scope.acquire(channel, exposure=0.1, binning=1)\nscope.stage.move(x, y)\n"
+  after = "scope.acquire(channel, binning=2, *, exposure_s=0.1)\nscope.stage.move(y, x)\n"
+  alias = "scope.move = scope.stage.move\n"
+  renames = "scope.acquire: exposure -> exposure_s\n"
+  script = """
+    from scope import acquire as grab, stage
+    stage.move(next_x(), next_y())
+    grab("DAPI", 0.5)
+    stage.move(*home)
+
+    """
+
+  report = """
+    tiles.py:4: scope.stage.move: the call unpacks an unknown list or dict
+    Read 1 script. Rewrote 2 calls in 1 patch. Listed 1 for a person.
+
+    """
+
+  scenarios.run(main, autostart: false, () => {
+    write_file("old", before + alias)
+    write_file("new", after + alias)
+    write_file("renames", renames)
+    write_file("lab/tiles.py", script)
+    expect run_command(command) == CommandResult { exit_code: 1, stdout: report }
+    expect patched_lines("tiles.py") == """
+      from scope import acquire as grab, stage
+      stage.move(x=next_x(), y=next_y())
+      grab("DAPI", exposure_s=0.5, binning=1)
+      stage.move(*home)
+      """
+  })
+}
+
+test "arguments that have to move never pass a side effect or a comment" with scenarios {
+  script = """
+    import scope
+    scope.move(a, b)
+    scope.move(next_x(), 2)
+    scope.move(next_x(), next_y())
+    scope.move(p.x, b)
+    scope.move(1,  # across
+               2)
+
+    """
+
+  report = """
+    a.py:4: scope.move: arguments that might have side effects would change order
+    a.py:5: scope.move: arguments that might have side effects would change order
+    a.py:6: scope.move: the change would part a comment from its argument
+    Read 1 script. Rewrote 2 calls in 1 patch. Listed 3 for a person.
+
+    """
+
+  before = "scope.move(x, y)\n"
+  after = "scope.move(y, x, /)\n"
+  expect_report_between(before, after, [("a.py", script)], 1, report)
+}
+
+test "a call that can't keep its meaning is listed with the reason" with scenarios {
+  before = """
+    scope.acquire(channel, shutter=True)
+    scope.focus(z)
+    scope.scan(well, mode=Mode.FAST)
+    scope.log(text, **tags)
+    """
+
+  after = """
+    scope.acquire(channel)
+    scope.focus(z, speed)
+    scope.scan(well, mode=Mode.FINE)
+    scope.log(text, level=0, **tags)
+    """
+
+  script = """
+    import scope
+    scope.acquire("DAPI")
+    scope.acquire("DAPI", False)
+    scope.focus(5)
+    scope.scan("A1")
+    scope.log("hi", level=3)
+    scope.log("hi", well=3)
+
+    """
+
+  report = """
+    a.py:3: scope.acquire: the parameter shutter is gone
+    a.py:4: scope.focus: the new parameter speed needs a value
+    a.py:5: scope.scan: mode=Mode.FAST has to be written out, but isn't a literal
+    a.py:6: scope.log: level no longer goes to the same ** parameter
+    Read 1 script. Rewrote 0 calls in 0 patches. Listed 4 for a person.
+
+    """
+
+  expect_report_between(before, after, [("a.py", script)], 1, report)
+}
+
+test "each kind of file is patched, listed or passed over" with scenarios {
+  timelapse = "#!/usr/bin/env python3\n{one_move}"
+  scripts: List<(Str, Str)> = [
+    ("broken.py", "x = (\n"),
+    ("notes.txt", one_move),
+    ("plate.ipynb", "\{}\n"),
+    ("site-packages/tool.py", one_move),
+    ("timelapse", timelapse),
+    ("window.pyw", one_move),
+  ]
+
+  report = """
+    broken.py: not migrated: it can't be parsed on line 1: '(' was never closed
+    plate.ipynb: not migrated: notebooks aren't read
+    Read 2 scripts. Rewrote 2 calls in 2 patches. Listed 2 for a person.
+
+    """
+
+  expect_report(scripts, 1, report)
+}
+
+test "calls are listed if an alias becomes a class, even if both files list its method"
+    with scenarios {
+  camera = "scope.Camera(port)\nscope.Camera.snap(self, ms, binning)\n"
+  before = "{camera}scope.Cam = scope.Camera\nscope.Cam.snap = scope.Camera.snap\n"
+  after = "{camera}scope.Cam(port)\nscope.Cam.snap(self, binning, ms)\n"
+  script = """
+    import scope
+    cam = scope.Cam(1)
+    cam.snap(50, 2)
+    cam.snap(ms=50, binning=2)
+    scope.Camera(2).snap(50, 2)
+
+    """
+
+  report = "a.py:3: scope.Cam.snap: {in_doubt}\n" + summary(1, 0, 0, 1)
+  expect_report_between(before, after, [("a.py", script)], 1, report)
+}
+
+test "on an unknown object, only getattr with a literal name is listed" with scenarios {
+  script = """
+    def shoot(thing, name):
+        if hasattr(thing, "snap"):
+            getattr(thing, "snap")(50, 2)
+        getattr(thing, name)(50, 2)
+        print(thing, "snap")
+
+    """
+
+  report = "a.py:3: scope.Camera.snap: {in_doubt}\n" + summary(1, 0, 0, 1)
+  expect_report_between(plain_library, swapped(plain_library), [("a.py", script)], 1, report)
+}
+
+test "sys.path counts as used if a call is given sys and its literal name" with scenarios {
+  script = path_setter.replace("sys.path", each("getattr", "tools[0].get") + "(sys, 'path')")
+  report = """
+    a.py:4: scope.move: {in_doubt}
+    mine/scope.py: it has the library's name, so calls that may reach it are only listed
+    Read 2 scripts. Rewrote 0 calls in 0 patches. Listed 2 for a person.
+
+    """
+
+  scripts: List<(Str, Str)> = [("a.py", script), ("mine/scope.py", own_move)]
+  expect_report_between(plain_library, swapped(plain_library), scripts, 1, report)
 }
