@@ -61,7 +61,7 @@ fn outcome_for(index: Index, script: Script, order: KeywordOrder) -> Outcome {
     or accounts_for(
       result,
       script.name,
-      migrate.migrate(index.without_methods(), script.outline, order),
+      migrate.migrate(index.doubting_methods(), script.outline, order),
     )
 
   var whole = Outcome {}
@@ -69,7 +69,7 @@ fn outcome_for(index: Index, script: Script, order: KeywordOrder) -> Outcome {
   if whole.for_a_person.all(note => note.line is not none) { return whole }
 
   var functions_only = Outcome {}
-  functions_only.migrate_script(index.without_methods(), script, order)
+  functions_only.migrate_script(index.doubting_methods(), script, order)
   if functions_only.patches.is_empty() { whole } else { functions_only }
 }
 

@@ -1,6 +1,7 @@
 // Works out which values surely belong to one of the library's classes, given where each comes
 // from. Values may come from each other in a circle, as in `cam = cam.reopen()`.
-import ./library { Class, Methods }
+import ./classes { Class }
+import ./members { Members }
 
 // Other values are named by their places in the same list.
 pub type Source =
@@ -18,14 +19,14 @@ fn Source.inputs(self) -> List<Size> {
 }
 
 // The class that this gives when an input has the given one.
-fn Source.passes_on(self, class: Class, methods: Methods) -> Class? {
+fn Source.passes_on(self, class: Class, members: Members) -> Class? {
   :method_result(_, name) = self else return class
-  methods.get((class, name))?.gives
+  members.method(class, name)?.gives
 }
 
 // Whether an object can get to a value in this many steps. Its `kind` is its class, or none if it's
 // any other sort of object.
-spec fn can_hold(sources: [Source], methods: Methods, at: Int, kind: Class?, steps: Int) -> Bool {
+spec fn can_hold(sources: [Source], members: Members, at: Int, kind: Class?, steps: Int) -> Bool {
   decreases max(steps, 0)
 
   if steps <= 0 { return false }
@@ -33,10 +34,10 @@ spec fn can_hold(sources: [Source], methods: Methods, at: Int, kind: Class?, ste
   match source {
     :unknown => true
     :made(class) => kind == class
-    :one_of(values) => any value in values { can_hold(sources, methods, value, kind, steps - 1) }
+    :one_of(values) => any value in values { can_hold(sources, members, value, kind, steps - 1) }
     :method_result(object, name) => any owner: Class? {
-      can_hold(sources, methods, object, owner, steps - 1)
-        and if owner is some(class) and methods.get((class, name))?.gives is some(declared) {
+      can_hold(sources, members, object, owner, steps - 1)
+        and if owner is some(class) and members.method(class, name)?.gives is some(declared) {
           kind == declared
         }
     }
@@ -47,7 +48,7 @@ spec fn follows_from_inputs(
   source: Source,
   class: Class,
   classes: [Class?],
-  methods: Methods,
+  members: Members,
 ) -> Bool {
   match source {
     :unknown => false
@@ -55,45 +56,45 @@ spec fn follows_from_inputs(
     :one_of(values) => every value in values { value < classes.size and classes[value] == class }
     :method_result(object, name) => object < classes.size
       and classes[object] is some(owner)
-      and methods.get((owner, name))?.gives == class
+      and members.method(owner, name)?.gives == class
   }
 }
 
-spec fn is_consistent(sources: [Source], classes: [Class?], methods: Methods) -> Bool {
+spec fn is_consistent(sources: [Source], classes: [Class?], members: Members) -> Bool {
   classes.size == sources.size and every at, source in sources {
-    if classes[at] is some(class) { follows_from_inputs(source, class, classes, methods) }
+    if classes[at] is some(class) { follows_from_inputs(source, class, classes, members) }
   }
 }
 
-proof fn holds_nothing_else(sources: [Source], classes: [Class?], methods: Methods, steps: Int) {
-  require is_consistent(sources, classes, methods)
+proof fn holds_nothing_else(sources: [Source], classes: [Class?], members: Members, steps: Int) {
+  require is_consistent(sources, classes, members)
   claim every at, class in classes {
     every kind: Class? {
-      if class is not none and can_hold(sources, methods, at, kind, steps) { kind == class }
+      if class is not none and can_hold(sources, members, at, kind, steps) { kind == class }
     }
   }
 
   decreases max(steps, 0)
 
-  if steps > 0 { holds_nothing_else(sources, classes, methods, steps - 1) }
+  if steps > 0 { holds_nothing_else(sources, classes, members, steps - 1) }
 }
 
-pub fn sure_classes(sources: [Source], methods: Methods) -> List<Class?> {
+pub fn sure_classes(sources: [Source], members: Members) -> List<Class?> {
   // **Nothing but that class.** No other object can get to a sure value, by a route of any length.
   claim every steps: Int {
     every at, class in result {
       every kind: Class? {
-        if class is not none and can_hold(sources, methods, at, kind, steps) { kind == class }
+        if class is not none and can_hold(sources, members, at, kind, steps) { kind == class }
       }
     }
   } by {
-    holds_nothing_else(sources, result, methods, steps)
+    holds_nothing_else(sources, result, members, steps)
   }
 
   readers = readers_of(sources)
-  var classes = first_guesses(sources, readers, methods), doubted = List<Size>()
+  var classes = first_guesses(sources, readers, members), doubted = List<Size>()
   for at, source in sources {
-    if classes[at] is some(class) and not is_borne_out(source, class, classes, methods) {
+    if classes[at] is some(class) and not is_borne_out(source, class, classes, members) {
       doubted.push(at)
     }
   }
@@ -102,7 +103,7 @@ pub fn sure_classes(sources: [Source], methods: Methods) -> List<Class?> {
     invariant classes.size == sources.size
     invariant every other, source in sources {
       if classes[other] is some(class) {
-        doubted.has(other) or follows_from_inputs(source, class, classes, methods)
+        doubted.has(other) or follows_from_inputs(source, class, classes, members)
       }
     }
 
@@ -130,7 +131,7 @@ fn readers_of(sources: [Source]) -> List<List<Size>> {
 }
 
 // Gives each value the first class that reaches it by any route.
-fn first_guesses(sources: [Source], readers: [List<Size>], methods: Methods) -> List<Class?> {
+fn first_guesses(sources: [Source], readers: [List<Size>], members: Members) -> List<Class?> {
   var classes = List<Class?>.filled(sources.size, none), pending = List<(Size, Class)>()
   for at, source in sources {
     if source is :made(class) { pending.push((at, class)) }
@@ -140,21 +141,21 @@ fn first_guesses(sources: [Source], readers: [List<Size>], methods: Methods) -> 
     if classes[at] is not none { continue }
     classes[at] = class
     for reader in readers[at] {
-      pending.push((reader, sources[reader].passes_on(class, methods) else continue))
+      pending.push((reader, sources[reader].passes_on(class, members) else continue))
     }
   }
 
   classes
 }
 
-fn is_borne_out(source: Source, class: Class, classes: [Class?], methods: Methods) -> Bool {
-  claim if result { follows_from_inputs(source, class, classes, methods) }
+fn is_borne_out(source: Source, class: Class, classes: [Class?], members: Members) -> Bool {
+  claim if result { follows_from_inputs(source, class, classes, members) }
 
   match source {
     :unknown => false
     :made(made) => made == class
     :one_of(values) => values.all(value => classes[value] == class)
     :method_result(object, _) =>
-      classes[object] is some(owner) and source.passes_on(owner, methods) == class
+      classes[object] is some(owner) and source.passes_on(owner, members) == class
   }
 }

@@ -1,25 +1,26 @@
 import ./library { Function }
+import ./members { Member }
 import ./signature { Signature }
 
 const camera = Class { old_name: "m.Camera", new_name: "m.Camera" }
 const rig = Class { old_name: "m.Rig", new_name: "m.Rig" }
 
-fn method(gives: Class?) -> Function {
-  Function {
+fn member(gives: Class?) -> Member {
+  method = Function {
     name: "",
     before: Signature { parameters: [] },
     change: none,
     is_in_class: true,
     gives,
   }
+
+  Member { entries: [method], is_displaced: false, method }
 }
 
-fn methods() -> Methods {
-  var listed: Methods = Map()
-  listed[(camera, "open")] = method(camera)
-  listed[(rig, "open")] = method(camera)
-  listed[(camera, "owner")] = method(rig)
-  listed[(rig, "owner")] = method(none)
+fn methods() -> Members {
+  var listed = Members {}
+  listed.by_name["open"] = Map.of_pairs([(camera, member(camera)), (rig, member(camera))])
+  listed.by_name["owner"] = Map.of_pairs([(camera, member(rig)), (rig, member(none))])
   listed
 }
 

@@ -1,6 +1,8 @@
 // Decides whether a dotted name in a script is one of the library's changed functions.
+import ./classes { Class }
 import ./imports { Exports, Imports }
-import ./library { Class, Displaced, Function, Library, Methods, last_part }
+import ./library { Function, Library, last_part }
+import ./members { Members }
 import ./objects
 import ./outline { Lookup, Outline, Use }
 import ./scopes { Alias, Binding, Import }
@@ -19,10 +21,8 @@ const well_known_packages: List<Text> = [
 ]
 
 pub type Index {
-  functions: Map<Text, Function>,
-  members: Map<Text, Function>,
-  methods: Methods,
-  displaced: Displaced,
+  library: Library,
+  follows_methods: Bool = true,
   paths: Set<Text> = Set(),  // every function, and every module or class around one
 
   // The modules and classes around a changed function, and the name that each is reported under.
@@ -35,9 +35,8 @@ pub type Index {
 }
 
 pub fn Index.of(listed: Library) -> Index {
-  Library { functions, members, methods, displaced } = listed
-  var index = Index { functions, members, methods, displaced }
-  for name, function in functions {
+  var index = Index { library: listed }
+  for name, function in listed.functions {
     index.paths.add(name)
     index.paths.extend(containers(name))
     if function.is_changed() {
@@ -46,11 +45,11 @@ pub fn Index.of(listed: Library) -> Index {
     }
   }
 
-  for path, member in members {
-    if not member.is_changed() { continue }
+  for path, _ in listed.members.classes_by_path {
+    member = listed.members.first_change_at(path) else continue
     for outer in containers(path) {
       // A class is reported under the name that the signatures list the member under.
-      is_class = functions.has(outer) or members.has(outer)
+      is_class = listed.has_function(outer)
       owner = member.name.strip_suffix(path[outer.size..]) else outer
       index.add_container(outer, if is_class { owner } else { outer })
     }
@@ -68,8 +67,8 @@ fn Index.add_suspect(edit self, path: Str) {
   @suspects.get_or_insert(last_part(path), Set()).add(path)
 }
 
-// With this one, each method call is treated as if its object were unknown.
-pub fn Index.without_methods(self) -> Index { Index { ..self, methods: Map() } }
+// With this one, no call on an object is sure of its method, so none is rewritten.
+pub fn Index.doubting_methods(self) -> Index { Index { ..self, follows_methods: false } }
 
 pub fn Index.has_path(self, path: Str) -> Bool { @paths.has(path) }
 
@@ -97,7 +96,7 @@ pub fn Index.learn_nicknames(edit self, aliases: [Alias]) {
 // that imported it from the library.
 fn Index.reachable_as(self, from: Import) -> List<Text> {
   namesakes = @suspects_named(last_part(from.path))
-  if @functions.has(from.path) or is_independent(from) {
+  if @library.functions.has(from.path) or is_independent(from) {
     return namesakes.filter(path => path == from.path)
   }
 
@@ -106,14 +105,9 @@ fn Index.reachable_as(self, from: Import) -> List<Text> {
 
 fn Index.suspects_named(self, name: Str) -> List<Text> { @suspects.get(name)?.keys() else [] }
 
-fn Index.changed_function(self, path: Str) -> Function? {
-  function = try @functions.get(path)
-  if function.is_changed() { function } else { none }
-}
-
-fn Index.changed_member(self, path: Str) -> Function? {
-  member = try @members.get(path)
-  if member.is_changed() { member } else { none }
+// The suspects that are changed functions, and not only containers.
+fn Index.functions_among(self, suspects: [Text]) -> List<Function> {
+  suspects.filter(path => @library.lists_change(path)).map(path => @library.functions[path])
 }
 
 // For a.b.c, returns a and a.b.
@@ -137,7 +131,9 @@ pub fn Index.identify(self, script: Outline) -> List<Identity> {
   }
 
   made = script.uses.map(use => @class_made(script, use, replaced))
-  followed = objects.follow(script, made, @methods, name => @is_implicit(script, name))
+  no_members = Members {}
+  known = if @follows_methods { @library.members } else { no_members }
+  followed = objects.follow(script, made, known, name => @is_implicit(script, name))
   var identities = List<Identity>.filled_by(script.uses.size, at => {
     use = script.uses[at]
     if use.role is :fetch(modules) { return @fetched(script, use, modules) }
@@ -185,7 +181,7 @@ fn Index.may_be_getattr(self, script: Outline, use: Use) -> Bool {
 fn Index.class_made(self, script: Outline, use: Use, replaced: Set<Text>) -> Class? {
   if not use.is_call() { return none }
   [some(only)] = @readings(script, use) else return none
-  function = try @functions.get(only.path)
+  function = try @library.functions.get(only.path)
   if is_sure(function, only.path, replaced) { function.gives } else { none }
 }
 
@@ -250,7 +246,7 @@ pub fn Index.called_from_strings(self, script: Outline) -> List<List<Text>> {
     var functions = List<Text>()
     for name in string.called {
       for path in [name] + imported.expand(name).flat_map(path => @exports.follow(path)) {
-        function = @changed_function(path) else @changed_member(path) else continue
+        function = @library.changed_at(path).first() else continue
         functions.push_unique(function.name)
       }
     }
@@ -274,8 +270,8 @@ fn Index.identity(
   }
 
   candidates = readings.flat_map(reading => @candidates(use, reading))
-  changed = candidates.filter_map(path => @changed_function(path))
-    + readings.filter_map(reading => @changed_member(try reading?.path))
+  changed = @functions_among(candidates)
+    + readings.flat_map(reading => @library.changed_at(reading?.path else return []))
   displaced = readings.flat_map(reading => @displaced_methods(use, reading, class))
 
   // The report names the first that a call may be affected by.
@@ -295,13 +291,14 @@ fn Index.identity(
 
 // A call is only rewritten under a name that the signatures list.
 fn Index.named_by(self, use: Use, path: Str) -> Function? {
-  @changed_function(path) else if use.is_call() { none } else { @changed_member(path) }
+  if use.is_call() and not @library.lists_change(path) { return none }
+  @library.changed_at(path).first()
 }
 
 // The suspects that one reading of a use might be.
 fn Index.candidates(self, use: Use, reading: Import?) -> List<Text> {
   if reading is some(found) {
-    if use.role == :assigned and not @functions.has(found.path) { return [] }
+    if use.role == :assigned and not @library.functions.has(found.path) { return [] }
     return @reachable_as(found)
   }
 
@@ -313,18 +310,16 @@ fn Index.candidates(self, use: Use, reading: Import?) -> List<Text> {
   }
 
   // An attribute that isn't called, as in options.save, is most likely data.
-  namesakes.filter(path => @changed_function(path) is some(function) and function.is_method())
+  @functions_among(namesakes).filter(function => function.is_method()).map(method => method.name)
 }
 
 // The methods that one reading of a use might be, if it's on an object whose class changes.
 fn Index.displaced_methods(self, use: Use, reading: Import?, class: Class?) -> List<Function> {
-  is_known = reading is some(found)
-    and (@functions.has(found.path) or @members.has(found.path) or is_independent(found))
+  is_known = reading is some(found) and (@library.has_function(found.path) or is_independent(found))
   if is_known or use.role == :assigned { return [] }
 
   name = last_part(reading?.path else use.attributes.last() else return [])
-  namesakes = @displaced.get(name) else return []
-  namesakes.filter(((owner, _)) => class is none or class == owner).map(((_, method)) => method)
+  @library.members.displaced(class, name)
 }
 
 fn is_independent(from: Import) -> Bool {

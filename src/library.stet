@@ -1,18 +1,12 @@
 // Reads the three files that staff provide: the old signatures, the new ones and the renames.
 import unicode
 import ./change { Change }
-import ./classes { Classes }
+import ./classes { Class, Classes }
 import ./declarations { Declarations }
+import ./members { Members }
 import ./plan { Argument }
 import ./rules { as_passed, is_unaffected }
 import ./signature { Signature, fits }
-
-// An object's class, by the name that its aliases stand for in each file.
-pub data Class {
-  old_name: Text,
-  new_name: Text,
-  is_switched: Bool = false,  // The old class lives on, and the object now has another.
-}
 
 // A function of the old library.
 pub data Function {
@@ -44,20 +38,30 @@ pub fn Function.may_be_bound(self) -> Bool {
   first.name == "cls" or (first.name == "self" and not @is_in_class)
 }
 
-// The methods that take their object as `self`, by their class and their own name.
-pub type Methods = Map<(Class, Text), Function>
-
-// The methods that an object's new class lacks or has differently, by their own names. Each has the
-// old method's full name.
-pub type Displaced = Map<Text, List<(Class, Function)>>
-
+// Ask `changed_at` about a full name, and `members` about an attribute of an object.
 pub data Library {
-  // The old library's functions by their full names, such as scope.stage.move. Each alias has an
-  // entry of its own.
+  // The old signatures by the names that they're listed under, such as scope.stage.move. Each alias
+  // has an entry of its own.
   functions: Map<Text, Function>,
-  members: Map<Text, Function>,  // those in classes, under every name that their classes have
-  methods: Methods,
-  displaced: Displaced,
+  members: Members,
+}
+
+// The changed functions that a full name may stand for: the one that's listed under it, and then
+// its class's member, which may be listed under another of the class's names.
+pub fn Library.changed_at(self, path: Str) -> List<Function> {
+  var found = List<Function>()
+  if @lists_change(path) { found.push(@functions[path]) }
+  if @members.first_change_at(path) is some(member) { found.push_unique(member) }
+  found
+}
+
+pub fn Library.has_function(self, path: Str) -> Bool {
+  @functions.has(path) or @members.has_path(path)
+}
+
+// Whether a changed function is listed under just this name.
+pub fn Library.lists_change(self, path: Str) -> Bool {
+  @functions.get(path) is some(function) and function.is_changed()
 }
 
 pub fn last_part(path: Str) -> Str { path.cut_last('.').1 else path }
@@ -87,33 +91,7 @@ pub fn Library.read(old_text: Str, new_text: Str, renames_text: Str) -> Library 
     functions[name] = Function { name, before: was.signature, change: changed, is_in_class, gives }
   }
 
-  Library {
-    functions,
-    members: classes.members_by_path(functions),
-    methods: methods_among(functions, classes),
-    displaced: classes.displaced_methods(functions),
-  }
-}
-
-fn methods_among(functions: Map<Text, Function>, classes: Classes) -> Methods {
-  // A method may be listed under several of its class's aliases.
-  var entries = Map<(Class, Text), List<Function>>()
-  for path, function in functions {
-    first = function.before.parameters.first() else continue
-    if function.is_in_class and first.name == "self" and first.kind != :keyword_only {
-      (owner, some(name)) = path.cut_last('.') else panic("a full name has a dot")
-      entries.get_or_insert((classes.named(owner, owner), name), []).push(function)
-    }
-  }
-
-  var methods: Methods = Map()
-  for key, listed in entries {
-    kept = listed.filter(function => function.change is not none)
-    chosen = kept.first() else listed[0]
-    if kept.all(other => other.change == chosen.change) { methods[key] = chosen }
-  }
-
-  methods
+  Library { functions, members: classes.members(functions) }
 }
 
 // The lines that aren't blank or comments, with their numbers.

@@ -115,7 +115,7 @@ test "a default that Python can't print is refused" {
 // The full name of the snap that's called on a function's result.
 fn snap_of(name: Str, before: Str, after: Str) -> Text? {
   read_in = Library.read(before, after, "")
-  read_in.methods.get((try function(read_in, name).gives, "snap"))?.name
+  read_in.members.method(try function(read_in, name).gives, "snap")?.name
 }
 
 const camera = "m.Camera()\nm.Cam = m.Camera\nm.Camera.snap(self)\nm.Stage()\n"
@@ -163,5 +163,5 @@ test "a method is only followed if its entries agree and start with self" {
 
 test "a class may have an alias inside itself, even if it's gone" {
   before = "{camera}m.Camera.Same = m.Camera"
-  expect Library.read(before, each(before, camera, ""), "").members.has("m.Camera.Same.snap")
+  expect Library.read(before, each(before, camera, ""), "").members.has_path("m.Camera.Same.snap")
 }

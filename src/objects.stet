@@ -1,7 +1,9 @@
 // Follows the library's objects through a script, from the calls that make them.
 import ./attributes { Attributes }
+import ./classes { Class }
 import ./flow { Source }
-import ./library { Class, Function, Methods }
+import ./library { Function }
+import ./members { Members }
 import ./outline { Outline, Use }
 import ./scopes { Variable }
 
@@ -33,7 +35,7 @@ type Graph {
 pub fn follow(
   script: Outline,
   made: [Class?],
-  methods: Methods,
+  members: Members,
   is_implicit: fn(Str) -> Bool,
 ) -> List<Followed> {
   assigned = Set.of(
@@ -64,11 +66,11 @@ pub fn follow(
     accesses.push(access)
   }
 
-  classes = flow.sure_classes(graph.sources, methods)
+  classes = flow.sure_classes(graph.sources, members)
   accesses.map(access => match access {
     :itself(object) if classes[object] is not none => Followed.sure_object
     :method(object, name)
-      if classes[object] is some(class) and methods.get((class, name)) is some(method) =>
+      if classes[object] is some(class) and members.method(class, name) is some(method) =>
         :sure_method(class, method)
     :method(object, _) | :reassigned(object) if classes[object] is some(class) =>
       :other_member(class)
