@@ -1,7 +1,7 @@
 // Migrates a folder of scripts. One that can't be handled is listed, and doesn't stop the others.
 import io
 import printf
-import ./identify { Index }
+import ./index { Index }
 import ./keywords { KeywordOrder }
 import ./migrate
 import ./outline { Outline, Python }
@@ -29,7 +29,8 @@ pub fn migrate_folder(take index: Index, path: Path, order: KeywordOrder) -> Out
   var scripts = names.filter_map(name => outcome.read_script(folder, name))
   for script in scripts { index.learn_exports(script.name, script.outline) }
   for edit script in scripts {
-    reaches_namesakes = not namesakes.is_empty() and index.uses_sys_path(script.outline)
+    reaches_namesakes =
+      not namesakes.is_empty() and own_modules.uses_sys_path(index, script.outline)
     on_path: List<Text> = if reaches_namesakes { namesakes } else { [] }
     own.make_imports_relative(script.name, on_path, edit script.outline)
   }

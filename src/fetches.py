@@ -1,6 +1,6 @@
 """Works out which module a call or a subscript would give, for each of Python's ways to fetch one.
 
-Each answer is keyed by the name of the way. identify.stet decides which, if any, the script used.
+Each answer is keyed by the name of the way. by_name.stet decides which, if any, the script used.
 """
 import ast
 import contextlib

@@ -1,3 +1,4 @@
+import ./library { Library }
 import ./outline { Python }
 
 // Identifies a script's last dotted name. Every function here has changed, apart from home.
@@ -11,7 +12,7 @@ fn last_use(script: Str) -> Text {
     """
 
   index = Index.of(Library.read(before, "scope.home()", ""))
-  match index.identify(Python.outline(script)).last() else panic("the script has a name") {
+  match each_use(index, Python.outline(script)).last() else panic("the script has a name") {
     :certainly(function) => function.name
     :on_object(method) => "{method.name} of an object"
     :perhaps(functions) => "perhaps {functions[0].name}"
@@ -93,7 +94,7 @@ expect last_use("import scope\nif dry: scope = fake\nrun(scope)") == "holds scop
 fn fetched_by(script: Str) -> List<Text> {
   before = "scope.stage.move(a)\nscope.stage = scope.stage.move\nscope.save(a)\nscope.units.um()"
   index = Index.of(Library.read(before, "scope.units.um()", ""))
-  index.identify(Python.outline("import importlib, sys\n{script}"))
+  each_use(index, Python.outline("import importlib, sys\n{script}"))
     .filter_map(identity => if identity is :container(path) { some(path) } else { none })
 }
 
@@ -146,5 +147,5 @@ test "other things of the same name are left alone" {
 
 test "an unchanged function isn't taken for a changed one of the same name" {
   index = Index.of(Library.read("m.f(a)\nm.s.f(a)", "m.f(a)", ""))
-  expect index.identify(Python.outline("import m\nm.f(1)")) == [:unrelated]
+  expect each_use(index, Python.outline("import m\nm.f(1)")) == [:unrelated]
 }

@@ -1,4 +1,4 @@
-import ./identify { Index }
+import ./index { Index }
 import ./library { Library }
 import ./migrate
 import ./outline { Python }

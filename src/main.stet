@@ -5,7 +5,7 @@ import cli
 import io
 import system
 import ./batch
-import ./identify { Index }
+import ./index { Index }
 import ./keywords { KeywordOrder }
 import ./library { Library }
 import ./warnings

@@ -1,6 +1,8 @@
 // Migrates one script: rewrites the calls that it safely can, and lists the others for a person.
 import ./change { Change }
-import ./identify { Identity, Index }
+import ./identify { Identity }
+import ./in_strings
+import ./index { Index }
 import ./keywords { KeywordOrder }
 import ./library { Function }
 import ./outline { Call, Outline, Quoted, Role, Use }
@@ -133,18 +135,18 @@ spec fn writes_out(made: Edit, identity: Identity, call: Call, planned: [Planned
 pub fn migrate(index: Index, script: Outline, order: KeywordOrder) -> Migration {
   // **Nothing missed.** Each use is edited or listed, unless it needs neither.
   claim every at, use in script.uses {
-    index.identify(script).get(at) is some(identity)
+    identify.each_use(index, script).get(at) is some(identity)
       and is_dealt_with(identity, use, result.edits, result.findings)
   }
 
   // Each function that a string may call is listed, at the string's line.
-  claim lists_strings(index.called_from_strings(script), script.strings, result.findings)
+  claim lists_strings(in_strings.functions_called(index, script), script.strings, result.findings)
 
   // **Only the library's calls.** Each edit carries out the plan for a call that's surely the
   // library's.
   claim every made in result.edits {
     any at, use in script.uses {
-      index.identify(script).get(at) is some(identity)
+      identify.each_use(index, script).get(at) is some(identity)
         and follows_plan(made, identity, use.role, order)
     }
   }
@@ -153,7 +155,7 @@ pub fn migrate(index: Index, script: Outline, order: KeywordOrder) -> Migration 
   claim result.text == rewrite.apply(script.text, result.edits)
 
   var edits = List<Edit>(), findings = List<Finding>()
-  for at, identity in index.identify(script) {
+  for at, identity in identify.each_use(index, script) {
     use = script.uses[at]
     match judge(identity, use.role, order) {
       :leave => {}
@@ -163,7 +165,7 @@ pub fn migrate(index: Index, script: Outline, order: KeywordOrder) -> Migration 
   }
 
   prove every at, use in script.uses {
-    index.identify(script).get(at) is some(identity)
+    identify.each_use(index, script).get(at) is some(identity)
       and is_dealt_with(identity, use, edits, findings)
   }
 
@@ -172,10 +174,10 @@ pub fn migrate(index: Index, script: Outline, order: KeywordOrder) -> Migration 
 }
 
 fn findings_in_strings(index: Index, script: Outline) -> List<Finding> {
-  claim lists_strings(index.called_from_strings(script), script.strings, result)
+  claim lists_strings(in_strings.functions_called(index, script), script.strings, result)
 
   var findings = List<Finding>()
-  for at, names in index.called_from_strings(script) {
+  for at, names in in_strings.functions_called(index, script) {
     string = script.strings[at]
     for name in names {
       findings.push(Finding { line: string.line, at: string.start, name, reason: :in_string })

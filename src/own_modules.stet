@@ -1,6 +1,9 @@
 // The researchers' own modules. Python looks for a module beside the script that's run before it
 // looks among the installed ones, so a scope.py there hides the library.
+import ./imports { Imports }
+import ./index { Index }
 import ./outline { Outline }
+import ./readings
 import ./scopes { Import }
 
 pub type OwnModules { paths: Set<Text> }
@@ -52,6 +55,25 @@ fn OwnModules.resolve(self, script: Str, on_path: [Text], from: Import) -> Impor
   }
 
   from
+}
+
+pub fn uses_sys_path(index: Index, script: Outline) -> Bool {
+  var paths = Set<Text>()
+  for use in script.uses {
+    paths.extend(readings.of(index, script, use).filter_map(reading => reading?.path))
+  }
+
+  // An outline shows `path += ["mine"]` only as a binding.
+  for scope in script.scopes {
+    var imported = Imports()
+    imported.add(scope)
+    for name, bindings in scope.bindings {
+      if bindings.any(binding => binding.origin == :local) { paths.extend(imported.expand(name)) }
+    }
+  }
+
+  // Any module may hand it on, as in os.sys.path.append.
+  paths.any(path => index.exports.follow(path).any(reached => ".{reached}.".contains(".sys.path.")))
 }
 
 expect module_name(each("v1.2/scope.py", "scope/__init__.py")) == "scope"
