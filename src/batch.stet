@@ -32,7 +32,7 @@ pub fn migrate_folder(take index: Index, path: Path, order: KeywordOrder) -> Out
     reaches_namesakes =
       not namesakes.is_empty() and own_modules.uses_sys_path(index, script.outline)
     on_path: List<Text> = if reaches_namesakes { namesakes } else { [] }
-    own.make_imports_relative(script.name, on_path, edit script.outline)
+    own.mark_imports(script.name, on_path, edit script.outline)
   }
 
   index.learn_nicknames(scripts.flat_map(script => script.outline.aliases()))

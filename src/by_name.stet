@@ -8,7 +8,8 @@ pub fn changed_module(index: Index, script: Outline, use: Use, modules: Map<Text
   for way, name in modules {
     module = index.changed_container(name) else continue
 
-    var paths = readings.of(index, script, use).filter_map(reading => reading?.path)
+    possible = readings.of(index, script, use)
+    var paths = possible.filter_map(reading => reading.spelling())
     if use.root == "__import__" { paths.push("__import__") }
 
     // Any module may hand one on, as in os.sys.modules.
@@ -21,5 +22,5 @@ pub fn changed_module(index: Index, script: Outline, use: Use, modules: Map<Text
 
 pub fn may_be_getattr(index: Index, script: Outline, use: Use) -> Bool {
   (use.root == "getattr" and readings.may_be_builtin(script, use))
-    or readings.of(index, script, use).any(reading => reading?.path == "builtins.getattr")
+    or readings.of(index, script, use).any(reading => reading.full_name() == "builtins.getattr")
 }

@@ -6,8 +6,7 @@ import ./library { Function, last_part }
 import ./members { Members }
 import ./objects { Followed }
 import ./outline { Lookup, Outline, Use }
-import ./readings { is_independent }
-import ./scopes { Import }
+import ./readings { Reading }
 
 pub type Identity =
   | certainly(Function)
@@ -45,8 +44,9 @@ pub fn each_use(index: Index, script: Outline) -> List<Identity> {
 fn replaced_paths(index: Index, script: Outline) -> Set<Text> {
   var replaced = Set<Text>()
   for use in script.uses {
-    if use.role == :assigned {
-      replaced.extend(readings.of(index, script, use).filter_map(reading => reading?.path))
+    if use.role != :assigned { continue }
+    for reading in readings.of(index, script, use) {
+      replaced.add(reading.full_name() else continue)
     }
   }
 
@@ -68,9 +68,10 @@ fn Evidence.follow_objects(self) -> List<Followed> {
 // The class of a use's result, if it's a sure call by a function's name.
 fn Evidence.class_made(self, use: Use) -> Class? {
   if not use.is_call() { return none }
-  [some(only)] = readings.of(@index, @script, use) else return none
-  function = try @index.library.functions.get(only.path)
-  if @is_sure(function, only.path) { function.gives } else { none }
+  [only] = readings.of(@index, @script, use) else return none
+  path = try only.full_name()
+  function = try @index.library.functions.get(path)
+  if @is_sure(function, path) { function.gives } else { none }
 }
 
 // A lookup's attribute only counts if it's a method, and getattr takes it.
@@ -105,13 +106,13 @@ fn Evidence.judge(self, use: Use, followed: Followed) -> Identity {
 // `class` is that of the object that the use is an attribute of, if that's sure.
 fn Evidence.judge_name(self, use: Use, class: Class?) -> Identity {
   possible = readings.of(@index, @script, use)
-  if possible is [some(only)] and @sure_function(use, only.path) is some(function) {
+  if possible is [only] and @sure_function(use, only) is some(function) {
     return :certainly(function)
   }
 
   suspects = possible.flat_map(reading => @suspects(use, reading))
   changed = @index.functions_among(suspects)
-    + possible.flat_map(reading => @index.library.changed_at(reading?.path else return []))
+    + possible.flat_map(reading => @index.library.changed_at(reading.full_name() else return []))
   displaced = possible.flat_map(reading => @displaced_methods(use, reading, class))
 
   // The report names the first that a call may be affected by.
@@ -122,8 +123,10 @@ fn Evidence.judge_name(self, use: Use, class: Class?) -> Identity {
   :container(@index.changed_container(path) else panic("a suspect is a function or a container"))
 }
 
-// The changed function that a use surely is, if it can only stand for this full name.
-fn Evidence.sure_function(self, use: Use, path: Str) -> Function? {
+// The changed function that a use surely is, if it has just this reading.
+fn Evidence.sure_function(self, use: Use, reading: Reading) -> Function? {
+  path = try reading.full_name()
+
   // A call is only rewritten under a name that the signatures list.
   if use.is_call() and not @index.library.lists_change(path) { return none }
 
@@ -132,14 +135,11 @@ fn Evidence.sure_function(self, use: Use, path: Str) -> Function? {
 }
 
 // The changed functions and containers that one reading of a use might be.
-fn Evidence.suspects(self, use: Use, reading: Import?) -> List<Text> {
-  if reading is some(found) {
-    if use.role == :assigned and not @index.library.functions.has(found.path) { return [] }
-    return @index.reachable_as(found)
-  }
+fn Evidence.suspects(self, use: Use, reading: Reading) -> List<Text> {
+  if use.role == :assigned and not @index.lists(reading) { return [] }
+  if reading != :of_value { return @index.reachable_as(reading) }
 
   // An unknown object may be one of the library's objects, or one of its modules.
-  if use.role == :assigned { return [] }
   namesakes = @index.suspects_named(use.attributes.last() else return [])
   if use.role != :reference or use.attributes.any(name => @index.is_class_attribute(name)) {
     return namesakes
@@ -151,20 +151,20 @@ fn Evidence.suspects(self, use: Use, reading: Import?) -> List<Text> {
 }
 
 // The methods that one reading of a use might be, if it's on an object whose class changes.
-fn Evidence.displaced_methods(self, use: Use, reading: Import?, class: Class?) -> List<Function> {
-  is_known =
-    reading is some(found) and (@index.library.has_function(found.path) or is_independent(found))
+fn Evidence.displaced_methods(self, use: Use, reading: Reading, class: Class?) -> List<Function> {
+  is_known = reading.is_independent()
+    or (reading.full_name() is some(path) and @index.library.has_function(path))
   if is_known or use.role == :assigned { return [] }
 
-  name = last_part(reading?.path else use.attributes.last() else return [])
+  name = last_part(reading.spelling() else use.attributes.last() else return [])
   @index.library.members.displaced(class, name)
 }
 
-fn likeliest_container(use: Use, possible: [Import?], suspects: [Text]) -> Text? {
+fn likeliest_container(use: Use, possible: [Reading], suspects: [Text]) -> Text? {
   for reading in possible {
-    if reading is some(found) and suspects.has(found.path) { return found.path }
+    if reading.full_name() is some(path) and suspects.has(path) { return path }
   }
 
   // A script's own variable isn't taken for a module that a star import might have handed on.
-  if use.attributes.is_empty() and possible.has(none) { none } else { suspects.first() }
+  if use.attributes.is_empty() and possible.has(:of_value) { none } else { suspects.first() }
 }

@@ -39,7 +39,7 @@ pub fn Exports.add(edit self, file: Str, top_level: Scope) {
   }
 }
 
-// Returns a path and all that it leads to, without the dots of a relative import.
+// Returns a path and all that it leads to, without the empty parts that `from . import *` leaves.
 pub fn Exports.follow(self, path: Str) -> List<Text> {
   var found = List<Text>(), pending: List<Text> = [path], followed = Set<Text>()
   while pending.pop() is some(next) {

@@ -3,7 +3,7 @@
 import ./imports { Exports }
 import ./library { Function, Library, last_part }
 import ./outline { Outline }
-import ./readings { is_independent }
+import ./readings { Reading }
 import ./scopes { Alias, Import }
 
 pub type Index {
@@ -58,6 +58,10 @@ pub fn Index.doubting_methods(self) -> Index { Index { ..self, follows_methods: 
 
 pub fn Index.has_path(self, path: Str) -> Bool { @paths.has(path) }
 
+pub fn Index.is_in_library(self, from: Import) -> Bool {
+  @paths.has(from.full_name() else return false)
+}
+
 // The name that a module or a class is reported under, if it has changed functions in it.
 pub fn Index.changed_container(self, path: Str) -> Text? { @changed_containers.get(path) }
 
@@ -73,7 +77,7 @@ pub fn Index.learn_nicknames(edit self, aliases: [Alias]) {
   while has_grown {  // An alias may be of another alias.
     has_grown = false
     for alias in aliases {
-      for path in @reachable_as(alias.from) {
+      for path in @reachable_as(:imported(alias.from)) {
         if alias.is_in_class { @class_attributes.add(alias.name) }
         edit known = @suspects.get_or_insert(alias.name, Set())
         if not known.has(path) { has_grown = true }
@@ -83,15 +87,19 @@ pub fn Index.learn_nicknames(edit self, aliases: [Alias]) {
   }
 }
 
-// The suspects that an import may lead to. If the signatures don't list it, it may be in a module
-// that imported it from the library.
-pub fn Index.reachable_as(self, from: Import) -> List<Text> {
-  namesakes = @suspects_named(last_part(from.path))
-  if @library.functions.has(from.path) or is_independent(from) {
-    return namesakes.filter(path => path == from.path)
+// The suspects that a name may lead to. If the signatures don't list it, it may come from a module
+// or a host that imported it from the library.
+pub fn Index.reachable_as(self, reading: Reading) -> List<Text> {
+  namesakes = @suspects_named(last_part(reading.spelling() else return []))
+  if @lists(reading) or reading.is_independent() {
+    return namesakes.filter(path => reading.full_name() == path)
   }
 
   namesakes
+}
+
+pub fn Index.lists(self, reading: Reading) -> Bool {
+  reading.full_name() is some(path) and @library.functions.has(path)
 }
 
 pub fn Index.suspects_named(self, name: Str) -> List<Text> { @suspects.get(name)?.keys() else [] }

@@ -8,7 +8,7 @@ import fetches
 from arguments import describe, in_written_order, lay_out
 from bindings import Namespace, to_scopes
 from sources import Source, parse
-from stet import BadScript, Binding, Import, Lookup, Origin, Outline, Quoted, Role, Use
+from stet import BadScript, Binding, Home, Import, Lookup, Origin, Outline, Quoted, Role, Use
 from strings import called_names
 from values import Assignment, Values, assignments_in
 
@@ -69,6 +69,12 @@ def dotted_name(node):
         base, is_value = base.value, base.attr in CALLING_ATTRIBUTES
 
     return DottedName(base, base.id if isinstance(base, ast.Name) and not is_value else None, attributes)
+
+
+def home_of(statement, path):
+    if isinstance(statement, ast.ImportFrom) and statement.level:
+        return Home.among_scripts
+    return Home.standard_library if path.partition(".")[0] in sys.stdlib_module_names else Home.installed
 
 
 class Found(NamedTuple):
@@ -193,10 +199,9 @@ class Walk:
             if isinstance(node, ast.Import):
                 path = alias.name if alias.asname else name
             else:
-                module = "." * node.level + (node.module or "")
-                path = module if name == "*" else f"{module}.{alias.name}"
+                path = ".".join(part for part in [node.module, alias.name] if part not in (None, "*"))
 
-            found = Import(path, path.partition(".")[0] in sys.stdlib_module_names)
+            found = Import(path, home_of(node, path))
             self.bind(place.namespace, name, node, Origin.star(found) if name == "*" else Origin.imported(found))
 
     def enter(self, place, **kind):

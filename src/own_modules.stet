@@ -26,9 +26,9 @@ pub fn module_name(file: Str) -> Str? {
   if name.has('.') { none } else { name }
 }
 
-// Has each import that may find one of these modules read like `from . import scope`.
+// Marks each import of a script that may find one of these modules.
 // `on_path` names those that the script may find wherever they are.
-pub fn OwnModules.make_imports_relative(self, script: Str, on_path: [Text], edit found: Outline) {
+pub fn OwnModules.mark_imports(self, script: Str, on_path: [Text], edit found: Outline) {
   for edit scope in found.scopes {
     for _, edit bindings in scope.bindings {
       for edit binding in bindings {
@@ -48,7 +48,7 @@ fn OwnModules.resolve(self, script: Str, on_path: [Text], from: Import) -> Impor
   var folder = ""
   for part in script.split('/') {
     if on_path.has(name) or @paths.has(folder + name) {
-      return Import { path: ".{from.path}", is_standard_library: false }
+      return Import { ..from, home: :among_scripts }
     }
 
     folder += "{part}/"
@@ -60,7 +60,7 @@ fn OwnModules.resolve(self, script: Str, on_path: [Text], from: Import) -> Impor
 pub fn uses_sys_path(index: Index, script: Outline) -> Bool {
   var paths = Set<Text>()
   for use in script.uses {
-    paths.extend(readings.of(index, script, use).filter_map(reading => reading?.path))
+    for reading in readings.of(index, script, use) { paths.add(reading.spelling() else continue) }
   }
 
   // An outline shows `path += ["mine"]` only as a binding.

@@ -3,63 +3,73 @@ import ./index { Index }
 import ./outline { Outline, Use }
 import ./scopes { Binding, Import }
 
-// These can't be handing on the facility's library, so np.save isn't mistaken for scope.save.
-const well_known_packages: List<Text> = [
-  "PIL", "cv2", "dask", "h5py", "imageio", "matplotlib", "numpy", "pandas", "pylab", "scipy",
-  "skimage", "tifffile", "torch", "xarray", "yaml", "zarr",
-]
+// The first two have the whole dotted name, with any alias spelled out.
+pub type Reading =
+  | imported(Import)
+  | supplied(Text)  // by the program that runs the script, which may have got it from anywhere
+  | of_value        // It starts from a value that wasn't imported.
 
-pub fn is_independent(from: Import) -> Bool {
-  from.is_standard_library or well_known_packages.has(from.path.cut('.').0)
+pub fn Reading.spelling(self) -> Str? {
+  match self {
+    :imported(from) => from.path
+    :supplied(name) => name
+    :of_value => none
+  }
 }
 
-// Returns each full path that a use may stand for, and none if it may start from a value that
-// wasn't imported.
-pub fn of(index: Index, script: Outline, use: Use) -> List<Import?> {
-  root = use.root else return [none]
+// The name to look up in the signatures. Any other spelling may only lead to the library.
+pub fn Reading.full_name(self) -> Str? {
+  :imported(from) = self else return none
+  from.full_name()
+}
+
+pub fn Reading.is_independent(self) -> Bool { self is :imported(from) and from.is_independent() }
+
+pub fn of(index: Index, script: Outline, use: Use) -> List<Reading> {
+  root = use.root else return [:of_value]
   written =
     scopes.look_up(script.scopes, use.scope, root).filter(binding => may_bind(index, binding, root))
   bindings = written.map(binding => resolve_star(index, binding, root))
   suffix = use.attributes.map(attribute => ".{attribute}").join("")
 
-  var readings = List<Import?>()
+  var readings = List<Reading>()
   for at, binding in bindings {
-    is_implicit = written[at].origin is :star(_) | :builtin
-    if is_implicit and bindings.any(later => overwrites(later, binding, use)) { continue }
+    is_unnamed = written[at].origin is :star(_) | :builtin
+    if is_unnamed and bindings.any(later => overwrites(later, binding, use)) { continue }
 
     match binding.origin {
-      :imported(from) => readings.push_unique(Import { ..from, path: from.path + suffix })
-      :local | :builtin => readings.push_unique(none)
+      :imported(from) =>
+        readings.push_unique(:imported(Import { ..from, path: from.path + suffix }))
+      :local | :builtin => readings.push_unique(:of_value)
       :star(from) => if not bindings.any(other => rules_out_star(index, other, from)) {
-        readings.push_unique(Import { ..from, path: "{from.path}.{root}{suffix}" })
+        readings.push_unique(:imported(from.member(root + suffix)))
       }
     }
   }
 
-  // Until it's bound, a name may come from the program that runs the script. Nothing says that a
-  // star import from outside the library binds it.
-  known = bindings.filter(
-    binding => not (binding.origin is :star(from) and not index.has_path(from.path))
-  )
-  is_early = use.scope == 0 and known.all(binding => use.end < binding.end)
-  if is_early or known.is_empty() {
-    readings.push_unique(Import { path: ".{root}{suffix}", is_standard_library: false })
-  }
-
+  if may_be_unbound(index, bindings, use) { readings.push(:supplied(root + suffix)) }
   readings
+}
+
+// Nothing says that a star import from outside the library binds a name.
+fn may_be_unbound(index: Index, bindings: [Binding], use: Use) -> Bool {
+  bindings.all(
+    binding => (use.scope == 0 and use.end < binding.end)
+      or (binding.origin is :star(from) and not index.is_in_library(from))
+  )
 }
 
 // A package like numpy has nothing with the name of the library itself.
 fn may_bind(index: Index, binding: Binding, name: Str) -> Bool {
-  not (binding.origin is :star(from) and is_independent(from) and index.has_path(name))
+  not (binding.origin is :star(from) and from.is_independent() and index.has_path(name))
 }
 
 // A star import from the library is an ordinary import of each public name that the signatures
 // list.
 fn resolve_star(index: Index, binding: Binding, name: Str) -> Binding {
   if name.starts_with("_") { return binding }
-  if binding.origin is :star(from) and index.has_path("{from.path}.{name}") {
-    return Binding { ..binding, origin: :imported(Import { ..from, path: "{from.path}.{name}" }) }
+  if binding.origin is :star(from) and index.is_in_library(from.member(name)) {
+    return Binding { ..binding, origin: :imported(from.member(name)) }
   }
 
   binding
@@ -72,7 +82,7 @@ fn overwrites(later: Binding, earlier: Binding, use: Use) -> Bool {
 
 // A name that came from the library isn't replaced by a part of the library that doesn't list it.
 fn rules_out_star(index: Index, binding: Binding, star: Import) -> Bool {
-  binding.origin is :imported(from) and index.has_path(from.path) and index.has_path(star.path)
+  binding.origin is :imported(from) and index.is_in_library(from) and index.is_in_library(star)
 }
 
 // Whether a use may start with the builtin of its name.
@@ -87,7 +97,7 @@ pub fn may_be_builtin(script: Outline, use: Use) -> Bool {
 pub fn is_implicit(index: Index, script: Outline, name: Str) -> Bool {
   scopes.look_up(script.scopes, 0, name).any(binding => match binding.origin {
     :builtin => true
-    :star(from) => not index.has_path(from.path) or index.has_path("{from.path}.{name}")
+    :star(from) => not index.is_in_library(from) or index.is_in_library(from.member(name))
     :imported(_) | :local => false
   })
 }

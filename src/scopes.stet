@@ -2,8 +2,37 @@
 // any of its bindings gave it.
 import ./outline { Span }
 
-// The path of a relative import starts with a dot.
-pub data Import { path: Text, is_standard_library: Bool }
+// Where Python finds a module.
+pub type Home =
+  | standard_library
+  | installed
+  | among_scripts  // as for a relative import, or one that may find a researcher's own module
+
+// A relative import's path has no leading dots, so it's empty for `from . import *`.
+pub data Import { path: Text, home: Home }
+
+pub fn Import.member(self, name: Str) -> Import {
+  Import { path: if @path.is_empty() { name } else { "{@path}.{name}" }, home: @home }
+}
+
+// A researcher's module may hold anything, so its path says nothing of what's installed.
+pub fn Import.full_name(self) -> Str? {
+  if @home == :among_scripts { none } else { @path }
+}
+
+const well_known_packages: List<Text> = [
+  "PIL", "cv2", "dask", "h5py", "imageio", "matplotlib", "numpy", "pandas", "pylab", "scipy",
+  "skimage", "tifffile", "torch", "xarray", "yaml", "zarr",
+]
+
+// Whether it can't be handing on the facility's library, so np.save isn't mistaken for scope.save.
+pub fn Import.is_independent(self) -> Bool {
+  match @home {
+    :standard_library => true
+    :installed => well_known_packages.has(@path.cut('.').0)
+    :among_scripts => false
+  }
+}
 
 pub type Origin =
   | imported(Import)

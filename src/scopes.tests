@@ -9,6 +9,7 @@ fn origins(script: Str) -> Text {
 
 fn shown(origin: Origin) -> Text {
   match origin {
+    :imported(from) if from.home == :among_scripts => ".{from.path}"
     :imported(from) => from.path
     :star(from) => "{from.path}.*"
     :builtin => "builtin"
