@@ -42,9 +42,7 @@ pub fn Attributes.of(script: Outline) -> Attributes {
     }
   }
 
-  unwritten = Set.of(script.lookups.map(lookup => lookup.attribute))
-  for index, use in script.uses {
-    if unwritten.has(index) { continue }
+  for use in script.uses {
     if use.role is :fetch(_) { continue }  // It has another use, as a call or a reference.
     var parts = if use.root is some(root) { [root] + use.attributes } else { copy use.attributes }
     if parts is [bare] and script.scopes[use.scope].is_class {

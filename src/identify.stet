@@ -5,7 +5,7 @@ import ./index { Index, containers }
 import ./library { Function, last_part }
 import ./members { Members }
 import ./objects { Followed }
-import ./outline { Lookup, Outline, Use }
+import ./outline { Attribute, Outline, Use }
 import ./readings { Reading }
 
 pub type Identity =
@@ -28,17 +28,7 @@ type Evidence {
 pub fn each_use(index: Index, script: Outline) -> List<Identity> {
   evidence = Evidence { index, script, replaced: replaced_paths(index, script) }
   followed = evidence.follow_objects()
-  var identities = List<Identity>.filled_by(script.uses.size, at => {
-    use = script.uses[at]
-    :fetch(modules) = use.role else return evidence.judge(use, followed[at])
-    :container(by_name.changed_module(index, script, use, modules) else return :unrelated)
-  })
-
-  for lookup in script.lookups {
-    identities[lookup.attribute] = evidence.looked_up(lookup, identities)
-  }
-
-  identities
+  List.filled_by(script.uses.size, at => evidence.judge(at, followed))
 }
 
 fn replaced_paths(index: Index, script: Outline) -> Set<Text> {
@@ -74,25 +64,38 @@ fn Evidence.class_made(self, use: Use) -> Class? {
   if @is_sure(function, path) { function.gives } else { none }
 }
 
-// A lookup's attribute only counts if it's a method, and getattr takes it.
-fn Evidence.looked_up(self, lookup: Lookup, identities: [Identity]) -> Identity {
-  // In getattr(scope.Camera, "snap"), the class is already listed as a value.
-  is_owner_listed = lookup.owner is some(owner)
-    and @script.uses[owner].role == :reference
-    and identities[owner] is not :unrelated
-  if is_owner_listed or not by_name.may_be_getattr(@index, @script, @script.uses[lookup.call]) {
-    return :unrelated
-  }
+fn Evidence.judge(self, at: Size, followed: [Followed]) -> Identity {
+  use = @script.uses[at]
+  match use.role {
+    :fetch(:module(modules)) =>
+      :container(by_name.changed_module(@index, @script, use, modules) else return :unrelated)
+    :fetch(:attribute(attribute)) => {
+      if not by_name.may_be_getattr(@index, @script, use) or @is_owner_listed(attribute, followed) {
+        return :unrelated
+      }
 
-  match identities[lookup.attribute] {
-    :on_object(method) => :on_object(method)
+      only_methods(@judge_value(attribute.as_reference(use), followed[at]))
+    }
+    :call(_) | :call_in_f_string(_) | :reference | :assigned => @judge_value(use, followed[at])
+  }
+}
+
+// In getattr(scope.Camera, "snap"), the class is already listed as a value.
+fn Evidence.is_owner_listed(self, attribute: Attribute, followed: [Followed]) -> Bool {
+  owner = attribute.owner else return false
+  @script.uses[owner].role == :reference and @judge(owner, followed) is not :unrelated
+}
+
+fn only_methods(take identity: Identity) -> Identity {
+  match identity {
+    :on_object(_) => identity
     :perhaps(functions) => :perhaps(functions.filter(function => function.is_method()))
     :certainly(_) | :container(_) | :unrelated => :unrelated
   }
 }
 
 // A sure object settles what a use is. Otherwise its name has to.
-fn Evidence.judge(self, use: Use, followed: Followed) -> Identity {
+fn Evidence.judge_value(self, use: Use, followed: Followed) -> Identity {
   match followed {
     :sure_method(_, method) if not method.is_changed() => :unrelated
     :sure_method(class, method) if class.is_switched => :perhaps([method])

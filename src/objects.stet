@@ -7,7 +7,7 @@ import ./members { Members }
 import ./outline { Outline, Use }
 import ./scopes { Variable }
 
-// What a use is, as far as objects go.
+// What a use is, or the attribute that it may fetch, as far as objects go.
 pub type Followed =
   | sure_object
   | sure_method(Class, Function)
@@ -54,7 +54,7 @@ pub fn follow(
 
   var accesses = List<Access>()
   for at, use in script.uses {
-    var access = graph.access(script, use, is_implicit)
+    var access = graph.access(script, use.fetched_attribute() else use, is_implicit)
     match access {
       :itself(object) => graph.sources[at] = :one_of([object])
       :method(object, name) if assigned.has(name) and use.role != :assigned =>

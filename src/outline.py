@@ -8,7 +8,7 @@ import fetches
 from arguments import describe, in_written_order, lay_out
 from bindings import Namespace, to_scopes
 from sources import Source, parse
-from stet import BadScript, Binding, Home, Import, Lookup, Origin, Outline, Quoted, Role, Use
+from stet import Attribute, BadScript, Binding, Fetch, Home, Import, Origin, Outline, Quoted, Role, Use
 from strings import called_names
 from values import Assignment, Values, assignments_in
 
@@ -25,13 +25,12 @@ def outline(script):
     source = Source(script)
     walk = Walk(source)
     walk.run()
-    found = sorted(walk.found, key=lambda each: each.use.end)
-    values = Values([each.node for each in found], walk.end_of_star_imports())
-    uses = [use if use.root else use._replace(base=values.use_of(base)) for use, _, base in found]
+    found = sorted(walk.found, key=lambda each: each.end)
+    values = Values([each.gives for each in found], walk.end_of_star_imports())
+    uses = [each.to_use(values) for each in found]
     assigned = list(values.attribute_assignments(walk.assignments))
-    lookups = [Lookup(*map(values.use_of, nodes)) for nodes in walk.lookups]
     scopes = to_scopes(walk.namespaces, values)
-    return Outline(source.text, source.encoding, scopes, uses, assigned, lookups, walk.strings)
+    return Outline(source.text, source.encoding, scopes, uses, assigned, walk.strings)
 
 
 def read_arguments(parentheses):
@@ -61,6 +60,9 @@ class DottedName(NamedTuple):
     root: str | None
     attributes: list[str]
 
+    def base_use(self, values):
+        return None if self.root else values.use_of(self.base)
+
 
 def dotted_name(node):
     base, attributes, is_value = node, [], False
@@ -77,10 +79,30 @@ def home_of(statement, path):
     return Home.standard_library if path.partition(".")[0] in sys.stdlib_module_names else Home.installed
 
 
+class AttributeFetch(NamedTuple):
+    owner: ast.expr
+    name: str
+
+    def to_role(self, values):
+        name = dotted_name(ast.Attribute(self.owner, self.name))
+        attribute = Attribute(values.use_of(self.owner), name.root, name.base_use(values), name.attributes)
+        return Role.fetch(Fetch.attribute(attribute))
+
+
 class Found(NamedTuple):
-    use: Use
-    node: ast.expr | None  # the name or its call, or None for a fetch
-    base: ast.expr
+    """A use, before all are sorted and it can refer to the others by their positions."""
+    name: DottedName
+    role: "Role | AttributeFetch"
+    scope: int
+    line: int
+    end: int
+    gives: ast.expr | None  # the name or its call, or None for a fetch
+
+    def to_use(self, values):
+        name, role, scope, line, end, _ = self
+        if isinstance(role, AttributeFetch):
+            role = role.to_role(values)
+        return Use(name.root, name.base_use(values), name.attributes, role, scope, line, end)
 
 
 class Place(NamedTuple):
@@ -96,7 +118,6 @@ class Walk:
     def __init__(self, source):
         self.source = source
         self.found = []
-        self.lookups = []  # the nodes for each Lookup's uses
         self.strings = []
         self.assignments = {}  # by their targets
         self.namespaces = [Namespace(0, None)]
@@ -107,7 +128,7 @@ class Walk:
         while self.pending:
             self.visit(*self.pending.pop())
 
-        for name in sorted(BUILTINS.intersection(each.use.root for each in self.found)):
+        for name in sorted(BUILTINS.intersection(each.name.root for each in self.found)):
             self.namespaces[0].bindings[name].append(Binding(Origin.builtin, 0, False))
 
     def end_of_star_imports(self):
@@ -125,11 +146,11 @@ class Walk:
         match node:
             case ast.Call(func=ast.Name() | ast.Attribute()):
                 self.use(node.func, self.role_of_call(node, place), place, gives=node)
-                self.fetch(node.func, fetches.by_call(node), place)
-                self.lookup(node, place)
+                self.fetch_module(node.func, fetches.by_call(node), place)
+                self.fetch_attribute(node, place)
                 self.later(node.args + node.keywords, place._replace(in_annotation=False))
             case ast.Subscript(ctx=ast.Load()):
-                self.fetch(node.value, fetches.by_subscript(node), place)
+                self.fetch_module(node.value, fetches.by_subscript(node), place)
                 self.later([node.value, node.slice], place)
             case ast.Name(ctx=ast.Load()) | ast.Attribute(ctx=ast.Load()):
                 self.use(node, Role.reference, place, gives=node)
@@ -234,26 +255,23 @@ class Walk:
         if names := called_names(node):
             self.strings.append(Quoted(names, node.lineno, self.source.start(node)))
 
-    def fetch(self, node, modules, place):
-        if modules and dotted_name(node).root:
-            self.use(node, Role.fetch(modules), place)
+    def fetch_module(self, node, modules, place):
+        if modules and (name := dotted_name(node)).root:
+            self.add_use(name, Role.fetch(Fetch.module(modules)), place, at=node)
 
-    def lookup(self, call, place):
+    def fetch_attribute(self, call, place):
         match call.args:
             case [owner, literal, *_] if (name := fetches.literal_name(literal)) and name.isidentifier():
-                attribute = ast.copy_location(ast.Attribute(owner, name, ast.Load()), literal)
-                self.add_use(attribute, dotted_name(attribute), Role.reference, place, gives=attribute)
-                self.lookups.append((call, owner, attribute))
+                self.add_use(dotted_name(call.func), AttributeFetch(owner, name), place, at=literal)
 
-    def use(self, node, role, place, gives=None):
+    def use(self, node, role, place, gives):
         name = dotted_name(node)
         if name.root is None:
             self.later([name.base], place)
 
         # Naming a class as a type doesn't hand it to anything that would call it.
         if not (place.in_annotation and role == Role.reference):
-            self.add_use(node, name, role, place, gives)
+            self.add_use(name, role, place, at=node, gives=gives)
 
-    def add_use(self, node, name, role, place, gives):
-        use = Use(name.root, None, name.attributes, role, place.namespace.index, node.end_lineno, self.source.end(node))
-        self.found.append(Found(use, gives, name.base))
+    def add_use(self, name, role, place, at, gives=None):
+        self.found.append(Found(name, role, place.namespace.index, at.end_lineno, self.source.end(at), gives))

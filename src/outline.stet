@@ -24,15 +24,20 @@ pub data Call {
   where arguments.all(written => span.start < written.value.start and written.value.end < span.end),
     span.start < span.end
 
+// What a literal name would fetch. by_name.stet decides whether it does.
+pub type Fetch =
+  | module(Map<Text, Text>)  // as in `f("scope")`: what each way, such as __import__, would give
+  | attribute(Attribute)     // as in `f(cam, "snap")`: what getattr would give
+
+// `owner` is the use that gives the object. The rest spells the attribute as a Use would.
+pub data Attribute { owner: Size?, root: Text?, base: Size?, attributes: List<Text> }
+
 pub type Role =
   | call(Call)
   | call_in_f_string(List<Argument>)  // Python before 3.12 can't say reliably where it is.
-  | reference                         // read without being called
-  | assigned                          // an attribute that's set or deleted
-
-  // Given a literal name, as in `load("scope")`, so it may be a way to fetch a module, such as
-  // importlib.import_module. This has the module that each way would give.
-  | fetch(Map<Text, Text>)
+  | reference  // read without being called
+  | assigned  // an attribute that's set or deleted
+  | fetch(Fetch)  // called or subscripted with a literal name, in addition to its role above
 
 // A dotted name such as scope.stage.move. It has no root if it starts with another kind of
 // expression, as `stages[0].move` does.
@@ -42,20 +47,29 @@ pub data Use {
   attributes: List<Text>,
   role: Role,
   scope: Size,
+
+  // Where the name ends, or for a fetch of an attribute, where the literal does.
   line: Int,
   end: Size,
 }
 
 pub fn Use.is_call(self) -> Bool { @role is :call(_) | :call_in_f_string(_) }
 
+pub fn Use.fetched_attribute(self) -> Use? {
+  :fetch(:attribute(attribute)) = @role else return none
+  attribute.as_reference(self)
+}
+
+// For getattr(cam, "snap"), returns the cam.snap that could stand in its place.
+pub fn Attribute.as_reference(self, fetch: Use) -> Use {
+  Use { scope, line, end, .. } = fetch
+  Use { root: @root, base: @base, attributes: @attributes, role: :reference, scope, line, end }
+}
+
 pub type Assigned = python_none | of_use(Size) | other
 
 // `target` is the use that names the attribute.
 pub data AttributeAssignment { target: Size, value: Assigned }
-
-// The uses in a call such as `f(cam, "snap")`. `attribute` is the cam.snap that it reads if f is
-// getattr, and otherwise stands for nothing.
-pub data Lookup { call: Size, owner: Size?, attribute: Size }
 
 // A string that has dotted names directly followed by a parenthesis, and where it starts.
 pub data Quoted { called: List<Text>, line: Int, start: Size }
@@ -66,7 +80,6 @@ pub data Outline {
   scopes: List<Scope>,
   uses: List<Use>,  // in the order they're written
   attribute_assignments: List<AttributeAssignment>,
-  lookups: List<Lookup>,
   strings: List<Quoted>,
 }
 

@@ -33,6 +33,14 @@ test "dotted names are found whole, with their lines" {
   expect uses[0].role == :assigned and uses[2].role == :reference
 }
 
+test "a literal name makes a fetch of the name that it's given to, and no other use" {
+  uses = Python.outline("f(a.b, 'c')\ng['m']").uses
+  expect uses.map(use => use.root else "?") == ["f", "a", "f", "g", "g"]
+  expect uses[2].role
+    == :fetch(:attribute(Attribute { owner: 1, root: "a", base: none, attributes: ["b", "c"] }))
+  expect uses[3].role is :fetch(:module(modules)) and modules.get("sys.modules") == "m"
+}
+
 test "a call is found once, wherever it stands" {
   script = each(
     "@g()\nclass C(g(), metaclass=g()): g()",

@@ -60,7 +60,9 @@ fn OwnModules.resolve(self, script: Str, on_path: [Text], from: Import) -> Impor
 pub fn uses_sys_path(index: Index, script: Outline) -> Bool {
   var paths = Set<Text>()
   for use in script.uses {
-    for reading in readings.of(index, script, use) { paths.add(reading.spelling() else continue) }
+    for reading in readings.of(index, script, use.fetched_attribute() else use) {
+      paths.add(reading.spelling() else continue)
+    }
   }
 
   // An outline shows `path += ["mine"]` only as a binding.
