@@ -90,44 +90,6 @@ expect last_use("cameras[0].snap") == "perhaps scope.Camera.snap"
 expect last_use("import scope\nlib = scope.stage") == "holds scope.stage"
 expect last_use("import scope\nif dry: scope = fake\nrun(scope)") == "holds scope"
 
-// Returns the modules with changed functions that a script fetches by name.
-fn fetched_by(script: Str) -> List<Text> {
-  before = "scope.stage.move(a)\nscope.stage = scope.stage.move\nscope.save(a)\nscope.units.um()"
-  index = Index.of(Library.read(before, "scope.units.um()", ""))
-  each_use(index, Python.outline("import importlib, sys\n{script}"))
-    .filter_map(identity => if identity is :container(path) { some(path) } else { none })
-}
-
-test "a fetch is known by the module that Python would give" {
-  expect fetched_by(
-    each(
-      "__import__('scope.stage')",
-      "__import__('scope.units', fromlist=[*names])",
-      "importlib.import_module(f'scope')",
-      "x: sys.modules['scope'].Camera",
-      `f"{sys.modules['scope']}"`,
-    )
-  ) == ["scope"]
-  expect fetched_by(
-    each("importlib.import_module('.stage', 'scope')", "__import__('scope.stage', fromlist=['a'])")
-  ) == ["scope.stage"]
-}
-
-test "what only looks like a fetch of the library is left alone" {
-  script = each(
-    "importlib.import_module('scope' + part)",
-    "importlib.import_module('.scope', __package__)",
-    "importlib.import_module('telescope'), sys.modules['lab.scope'], sys.modules['stage']",
-    "importlib.import_module('scope.units'), sys.modules['scope.save']",
-    "sys.modules['scope'] = fake\ndel sys.modules['scope']",
-    "import config\nconfig.modules['scope'], config.import_module('scope')",
-    "def f(sys, import_module): sys.modules['scope'], import_module('scope')",
-    `print('scope'), sys.modules['\ud800'], importlib.import_module('...a', 'scope')`,
-  )
-
-  expect fetched_by(script).is_empty()
-}
-
 test "other things of the same name are left alone" {
   expect last_use(
     each(

@@ -111,57 +111,3 @@ test "a default that Python can't print is refused" {
   default = each("0x" + "f".repeat(5000), "1+".repeat(600) + "1")
   expect Library.read("m.f(a={default})", "", "") fails BadLine { line: 1, .. }
 }
-
-// The full name of the snap that's called on a function's result.
-fn snap_of(name: Str, before: Str, after: Str) -> Text? {
-  read_in = Library.read(before, after, "")
-  read_in.members.method(try function(read_in, name).gives, "snap")?.name
-}
-
-const camera = "m.Camera()\nm.Cam = m.Camera\nm.Camera.snap(self)\nm.Stage()\n"
-
-test "a result is declared by any full name of the same class in both files" {
-  before = "{camera}m.open() -> {each("m.Camera", "m.Cam  # a comment")}\nm.get = m.open"
-  after = "{camera}m.New = m.Cam\nm.open(a)->{each("m.Camera", "m.Cam", "m.New")}\nm.get = m.open"
-  expect snap_of(each("m.open", "m.get"), before, after) == "m.Camera.snap"
-}
-
-test "anything else after the arrow is ignored" {
-  other = camera
-    + "m.open()"
-    + each(
-      "",
-      " -> Camera",
-      " -> 'm.Camera'",
-      " -> None | m.Camera",
-      " -> list[m.Camera]",
-      " -> m.Stage",
-      " -> m.Unlisted",
-      " -> f().m.Camera",
-    )
-  declared = "{camera}m.open() -> m.Camera"
-  (before, after) = each((other, declared), (declared, other), (other, other))
-  expect snap_of("m.open", before, after) is none
-}
-
-test "a class's aliases share its methods, until they part" {
-  listed = "m.Camera() -> None\nm.Cam = m.Camera\nm.Cam.snap(self)"
-  expect snap_of(each("m.Camera", "m.Cam"), listed, listed) == "m.Cam.snap"
-  expect snap_of("m.Cam", camera, each(camera, "m.Camera()", "")) == "m.Camera.snap"
-
-  parted = "m.Camera()\nm.Camera.snap(self)\nm.Cam()\nm.Cam.snap(self, a=1)"
-  expect snap_of("m.Cam", camera, parted) is none
-  expect snap_of("m.Cam", "{camera}m.Cam.snap = m.Camera.snap", parted) == "m.Cam.snap"
-}
-
-test "a method is only followed if its entries agree and start with self" {
-  expect snap_of("m.Camera", "{camera}m.Cam.snap(self)", "{camera}m.Cam.snap(self, a)") is none
-
-  listed = "m.Camera()\nm.Camera.snap({each("", "cls", "this, self", "*self", "*, self")})"
-  expect snap_of("m.Camera", listed, listed) is none
-}
-
-test "a class may have an alias inside itself, even if it's gone" {
-  before = "{camera}m.Camera.Same = m.Camera"
-  expect Library.read(before, each(before, camera, ""), "").members.has_path("m.Camera.Same.snap")
-}

@@ -1,6 +1,6 @@
 // These tests run the real main on a simulated machine.
 import server/scenarios { CommandResult, check_concurrent, read_file, run_command, write_file }
-import ./sample_library
+import ./sample_library { devices }
 
 const command = "--old old --new new --renames renames --out out lab"
 
@@ -547,9 +547,9 @@ const in_doubt = "this may be the library's, but the script doesn't show that fo
 
 fn expect_report_on_objects(scripts: [(Str, Str)], exit_code: Int, stdout: Text) {
   scenarios.run(main, autostart: false, () => {
-    write_file("old", sample_library.old_signatures)
-    write_file("new", sample_library.new_signatures)
-    write_file("renames", sample_library.renames)
+    write_file("old", devices.before)
+    write_file("new", devices.after)
+    write_file("renames", devices.renames)
     for (name, text) in scripts { write_file("lab/{name}", text) }
     expect run_command(command) == CommandResult { exit_code, stdout }
   })

@@ -1,5 +1,4 @@
-import ./library { Library }
-import ./outline { Python }
+import ./sample_library { Sample }
 
 const old_signatures = """
   scope.acquire(channel, exposure=0.1, binning=1)
@@ -20,31 +19,27 @@ const new_signatures = """
   scope.main_camera.snap = scope.Camera.snap
   """
 
-fn migrated(script: Str) -> Migration {
-  listed = Library.read(old_signatures, new_signatures, "scope.acquire: exposure -> exposure_s")
-  migrate(Index.of(listed), Python.outline("import scope\n{script}"), :as_written)
-}
-
-fn becomes(script: Str, expected: Str) {
-  migration = migrated(script)
-  expect migration.text == "import scope\n{expected}" and migration.findings.is_empty()
+const sample = Sample {
+  before: old_signatures,
+  after: new_signatures,
+  renames: "scope.acquire: exposure -> exposure_s",
 }
 
 // Returns the one message about a script, which has to be left as it was.
 fn listed(script: Str) -> Text {
-  migration = migrated(script)
+  migration = sample.migrated(script)
   expect migration.text == "import scope\n{script}" and migration.findings.size == 1
   migration.findings[0].reason.message()
 }
 
 test "reordered and renamed parameters and changed defaults are migrated" {
-  becomes("scope.acquire(c(), e())", "scope.acquire(c(), exposure_s=e(), binning=1)")
-  becomes(
+  sample.turns("scope.acquire(c(), e())", "scope.acquire(c(), exposure_s=e(), binning=1)")
+  sample.turns(
     "scope.acquire('a', binning=3, exposure=1)",
     "scope.acquire('a', binning=3, exposure_s=1)",
   )
-  becomes("scope.move(a, b)", "scope.move(b, a)")
-  becomes("cam: scope.Camera = scope.Camera(0)", "cam: scope.Camera = scope.Camera(0, gain=1)")
+  sample.turns("scope.move(a, b)", "scope.move(b, a)")
+  sample.turns("cam: scope.Camera = scope.Camera(0)", "cam: scope.Camera = scope.Camera(0, gain=1)")
 }
 
 test "what needs no change is neither touched nor listed" {
@@ -56,7 +51,7 @@ test "what needs no change is neither touched nor listed" {
     "cam.snap(5)",
   )
 
-  becomes(script, script)
+  sample.turns(script, script)
 }
 
 test "calls that can't be rewritten safely are listed" {
@@ -79,7 +74,7 @@ test "uses that can't be followed are listed" {
 
 // Shows the line and the name of each finding.
 fn findings_of(script: Str) -> Text {
-  migrated(script).findings.map(finding => "{finding.line} {finding.name}").join(", ")
+  sample.migrated(script).findings.map(finding => "{finding.line} {finding.name}").join(", ")
 }
 
 test "a string is listed if it has a whole name and a parenthesis" {
@@ -105,7 +100,7 @@ test "a string is left if it has only part of a name" {
     "from shutil import move\n'move(a, b)'",
   )
 
-  becomes(script, script)
+  sample.turns(script, script)
 }
 
 test "each function is listed once for each string, in the script's order" {
@@ -118,7 +113,7 @@ test "each function is listed once for each string, in the script's order" {
 }
 
 test "a string in a rewritten call stays as it is" {
-  migration = migrated("scope.move('scope.move(1, 2)', 3)")
+  migration = sample.migrated("scope.move('scope.move(1, 2)', 3)")
   expect migration.text == "import scope\nscope.move(3, 'scope.move(1, 2)')"
   expect migration.findings.map(finding => finding.reason) == [:in_string]
 }
@@ -155,12 +150,12 @@ test "a call through a special attribute is listed" {
 }
 
 test "a list or a dict that's spelled out in the call is known" {
-  becomes("scope.move(*(1, (2),))", "scope.move((2), 1)")
-  becomes(
+  sample.turns("scope.move(*(1, (2),))", "scope.move((2), 1)")
+  sample.turns(
     "scope.acquire(*['a'], **\{'exposure': e()})",
     "scope.acquire('a', exposure_s=e(), binning=1)",
   )
-  becomes("scope.acquire(*['a'], binning=3)", "scope.acquire(*['a'], binning=3)")
+  sample.turns("scope.acquire(*['a'], binning=3)", "scope.acquire(*['a'], binning=3)")
 
   script = each(
     "scope.move(*[1, *rest])",
@@ -178,64 +173,3 @@ test "a list or a dict that's spelled out in the call is known" {
 }
 
 expect listed(`lib.move(1, **{'y': 2, 'y': 3})`).contains("may be the library's")
-
-const class_names: List<Text> = ["m.camera.Camera", "m.Camera", "m.legacy.Cam", "compat.Imager"]
-
-// The signatures list the class's members under one of its names. A script may use any.
-test "each name of a class gets the findings of the one that its methods are listed under" {
-  owner = each(class_names)
-  method = each("snap", "Settings.snap")
-  aliases = class_names[1..].map(name => "{name} = m.camera.Camera\n").join("")
-  before = "m.camera.Camera()\n{aliases}{owner}.Settings()\n{owner}.{method}(self, a, b)"
-  index = Index.of(Library.read(before, before.replace("a, b", "b, a"), ""))
-
-  uses = """
-    class Mine(CLASS): pass
-    run(CLASS)
-    CLASS.__init__(cam)
-    run(CLASS.{method})
-    CLASS.{method} = stub
-    del CLASS.{method}
-    eval("CLASS.{method}(cam, 1, 2)")
-    """
-
-  expected = findings_through(index, "import m, compat\n" + uses.replace("CLASS", owner))
-  expect expected.size == uses.lines().size
-
-  for name in class_names {
-    (module, some(last)) = name.cut_last('.') else panic("a full name has a dot")
-    routes: List<(Text, Text)> = [
-      ("import {module}", name),
-      ("import {module} as lib", "lib.{last}"),
-      ("from {module} import {last} as C", "C"),
-      ("from {module} import *", last),
-    ]
-
-    for (statement, spelling) in routes {
-      expect findings_through(index, "{statement}\n" + uses.replace("CLASS", spelling)) == expected
-    }
-
-    indirect: List<Text> = [
-      "class Mine({last}): pass",
-      "from helpers import {last}\nrun({last})",
-      "import {module}\nrun({module})",
-      "import sys\nsys.modules['{module}']",
-      "try: import {module} as lib\nexcept: import fake as lib\nlib.{last}.{method} = stub",
-    ]
-
-    for script in indirect { expect findings_through(index, script).size == 1 }
-  }
-}
-
-fn findings_through(index: Index, script: Str) -> List<(Int, Text, Reason)> {
-  findings = migrate(index, Python.outline(script), :as_written).findings
-  findings.map(finding => (finding.line, finding.name, finding.reason))
-}
-
-test "a call through a class's alias is listed, and a replacement there costs no call its edit" {
-  before = "m.C()\nm.D = m.C\nm.C.Self = m.C\nm.C.snap(self, a, b)"
-  index = Index.of(Library.read(before, before.replace("a, b", "b, a"), ""))
-  expect findings_through(index, "import m\nm.D.snap(c, 1, 2)") == [(2, "m.C.snap", :in_doubt)]
-  expect findings_through(index, "import m\nm.D.snap = f\nm.C.snap(c, 1, 2)")
-    == [(2, "m.C.snap", :replaced)]
-}

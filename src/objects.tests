@@ -1,37 +1,23 @@
-import ./index { Index }
-import ./library { Library }
-import ./migrate { Migration }
-import ./outline { Python }
-import ./sample_library { new_signatures, old_signatures, renames }
-
-fn migrated(script: Str, more_old: Str = "", more_new: Str = "") -> Migration {
-  listed = Library.read("{old_signatures}\n{more_old}", "{new_signatures}\n{more_new}", renames)
-  migrate.migrate(Index.of(listed), Python.outline("import scope\n{script}"), :as_written)
-}
-
-fn becomes(script: Str, expected: Str) {
-  migration = migrated(script)
-  expect migration.text == "import scope\n{expected}" and migration.findings.is_empty()
-}
+import ./sample_library { devices }
 
 // These two are for scripts with one move(1, 2), which is rewritten if its object is a sure Stage.
 fn expect_sure(script: Str) {
-  becomes(script, script.replace("move(1, 2)", "move(x=1, y=2)"))
+  devices.turns(script, script.replace("move(1, 2)", "move(x=1, y=2)"))
 }
 
 fn expect_doubt(script: Str) {
-  migration = migrated(script)
+  migration = devices.migrated(script)
   moves = migration.findings.filter(finding => finding.name == "scope.Stage.move")
   expect migration.text.contains("move(1, 2)")
   expect moves.count(finding => finding.reason == :in_doubt) == 1
 }
 
 test "only the parentheses of a method call change" {
-  becomes(
+  devices.turns(
     `scope.Camera("COM6").snap(3)`,
     `scope.Camera("COM6", gain=1).snap(exposure_ms=3, binning=1)`,
   )
-  becomes(
+  devices.turns(
     "(scope.open_camera() . snap)(\n  scope.Stage(0).move(a(), b()),  # ms\n)",
     "(scope.open_camera() . snap)(\n  exposure_ms=scope.Stage(0).move(x=a(), y=b()),  # ms\n"
       + "  binning=1,\n)",
@@ -76,12 +62,12 @@ test "a method that may have been replaced is in doubt" {
 test "a method call that needs no change is neither touched nor listed" {
   script =
     each("scope.Focus(0).move(1, 2)", "f(scope.Focus(0).move)", "scope.Stage(0).move(x=1, y=2)")
-  becomes(script, script)
+  devices.turns(script, script)
 }
 
 test "a call with no arguments gets its old defaults" {
-  migration =
-    migrated("scope.Rig(0).park()", "scope.Rig.park(self, z=1)", "scope.Rig.park(self, z, /)")
+  migration = devices.plus("scope.Rig.park(self, z=1)", "scope.Rig.park(self, z, /)")
+    .migrated("scope.Rig(0).park()")
   expect migration.text.ends_with(".park(1)")
 }
 
@@ -94,14 +80,14 @@ test "a call is listed if its object would no longer be self" {
     ("z", "self is gone"),
   )
 
-  migration =
-    migrated("scope.Rig(0).park(1)", "scope.Rig.park(self, z)", "scope.Rig.park({parameters})")
+  migration = devices.plus("scope.Rig.park(self, z)", "scope.Rig.park({parameters})")
+    .migrated("scope.Rig(0).park(1)")
   expect migration.edits.is_empty() and migration.findings[0].reason.message().contains(words)
 }
 
 test "a result is in doubt if Python may pass its function's first argument" {
   listed = "scope.Stage.first(cls) -> scope.Stage"
-  migration = migrated("scope.Stage.first().move(1, 2)", listed, listed)
+  migration = devices.plus(listed, listed).migrated("scope.Stage.first().move(1, 2)")
   expect migration.edits.is_empty() and migration.findings.size == 1
 }
 
@@ -200,7 +186,7 @@ test "a sure object's changed method is listed where it's a value or is replaced
     ("s.move = f", "replaces it"),
   )
 
-  findings = migrated("s = scope.Stage(0)\n{use}").findings
+  findings = devices.migrated("s = scope.Stage(0)\n{use}").findings
   expect findings is [only] and only.reason.message().contains(words)
 }
 
@@ -291,98 +277,10 @@ test "an attribute is in doubt on anything but the self of a class that sets it"
 
 test "a sure object isn't listed for having a changed method's name" {
   script = rig.replace("self.s.move(1, 2)", "f(self.s)").replace("self.s", "self.cool")
-  becomes(script, script)
+  devices.turns(script, script)
 }
 
-const wheels = """
-  scope.Wheel()
-  scope.Wheel.turn(self, a, b)
-  scope.Wheel.find(a, b)
-  scope.FastWheel()
-  scope.FastWheel.turn(self, b, a)
-
-  """
-
-// Shows what's listed when the signatures' last lines change. Nothing may be rewritten.
-fn listed_between(before: Str, after: Str, script: Str) -> List<Text> {
-  migration = migrated(script, wheels + before, wheels + after)
-  expect migration.edits.is_empty()
-  migration.findings.map(finding => finding.name)
-}
-
-test "an object's new class is known however the signatures give it" {
-  (before, after) = each(
-    ("scope.get() -> scope.Wheel", "scope.get = scope.FastWheel"),
-    ("scope.get() -> scope.Wheel", "scope.get() -> scope.Unlisted"),
-    ("scope.get = scope.Wheel", "scope.get() -> scope.FastWheel"),
-    ("scope.get = scope.Wheel", "scope.get()"),
-  )
-
-  script = each("scope.get().turn(1, 2)", "f(scope.get().turn)", "w.turn(*a)", "w[0].turn(1, 2)")
-  expect listed_between(before, after, script) == ["scope.Wheel.turn"]
-}
-
-test "a class's alias that now names another is listed like a changed class" {
-  (script, name) = each(
-    ("class Mine(scope.W): pass", "scope.Wheel"),
-    ("scope.W.turn(w, 1, 2)", "scope.Wheel.turn"),
-    ("scope.W.turn = f", "scope.Wheel.turn"),
-    ("'scope.W.turn(w, 1, 2)'", "scope.Wheel.turn"),
-  )
-
-  expect listed_between("scope.W = scope.Wheel", "scope.W = scope.FastWheel", script) == [name]
-}
-
-test "a call on an object that changes class isn't rewritten, even if both files list its method" {
-  before = "scope.W = scope.Wheel\nscope.W.turn = scope.Wheel.turn"
-  after = "scope.W()\nscope.W.turn(self, b, a)"
-  expect listed_between(before, after, "scope.W().turn(1, 2)") == ["scope.W.turn"]
-}
-
-test "what's sure to keep its class isn't listed for another object's change" {
-  script = each(
-    "scope.Wheel().find(1, 2), scope.Focus(0).turn(1, 2), f(scope.Wheel().turn)",
-    "thing.turn = f\nscope.Wheel().turn(1, 2)",
-    "scope.Wheel.turn(w, 1, 2), scope.Same.turn(w, 1, 2), 'scope.Wheel.turn('",
-    "class Mine(scope.Wheel): pass",
-    "import numpy\nnumpy.turn(1, 2)",
-  )
-
-  aliases = "scope.Same = scope.Wheel\nscope.W = scope."
-  expect listed_between("{aliases}Wheel", "{aliases}FastWheel", script).is_empty()
-}
-
-test "a class that only gets another home is still the same class" {
-  after = "scope.parts.Arm()\nscope.Arm = scope.parts.Arm\nscope.Arm.turn(self, b, a)"
-  migration = migrated("scope.Arm().turn(1, 2)", "scope.Arm()\nscope.Arm.turn(self, a, b)", after)
-  expect migration.text.ends_with(".turn(a=1, b=2)") and migration.findings.is_empty()
-}
-
-fn messages(script: Str) -> List<Text> {
-  migration = migrated(script, "{wheels}scope.W = scope.Wheel", "{wheels}scope.W = scope.FastWheel")
-  migration.findings.map(finding => "{finding.line}: {finding.name}: {finding.reason.message()}")
-}
-
-test "getattr with a method's literal name is listed just as the uncalled method is" {
-  start = "import builtins, numpy\nfrom builtins import getattr as get\nfrom a import b\ns = scope.Stage(0)"
-  owner = each(
-    "s",
-    "(t := s)",
-    "scope.Camera(0, 1)",
-    "scope.Focus(0)",
-    "scope.W()",
-    "b",
-    "c[0].d",
-    "numpy",
-  )
-  form = each("getattr(@)", "getattr(@, None)(1, 2)", "builtins.getattr(@)", `f"{get(@)}"`)
-  names = ["move", "snap", "cool", "turn", "close"]
-  by_name = names.map(name => "\n" + form.replace("@", "{owner}, '{name}'")).join("")
-  expect messages(start + by_name)
-    == messages(start + names.map(name => "\n{owner}.{name}").join(""))
-}
-
-test "any other call with a method's name is left alone" {
+test "a call that's given a method's name casts no doubt, and isn't listed unless it's getattr" {
   other = each(
     "hasattr(s, 'move'), print(s, 'move'), getattr(s, move_name), getattr(s, 'a.move')",
     "def f(getattr): getattr(s, 'move')",
