@@ -1,8 +1,9 @@
 // These tests run the real main on a simulated machine.
 import server/scenarios { CommandResult, check_concurrent, read_file, run_command, write_file }
-import ./sample_library { devices }
+import ./sample_library { Sample, devices }
 
 const command = "--old old --new new --renames renames --out out lab"
+const without_renames = "--old old --new new --out out lab"
 
 const stack_patch = """
   --- a/lab-2/stack.py
@@ -14,41 +15,58 @@ const stack_patch = """
 
   """
 
-fn with_tool(scene: fn()) {
-  scenarios.run(
-    main,
-    autostart: false,
-    files: [
-      ("old", "scope.move(x, y, speed=5)\n"),
-      ("new", "scope.move(y, x_um, speed=9)\n"),
-      ("renames", "scope.move: x -> x_um\n"),
-      ("lab/lab-2/stack.py", "import scope as s\ns.move(1, 2)\n"),
-      ("lab/plot.py", "print(1)\n"),
-      ("lab/.venv/pyvenv.cfg", ""),
-      ("lab/.venv/hidden.py", "import scope\nscope.move(1, 2)\n"),
-    ],
-    scene,
-  )
+// Starts a machine that has a library's three files, and these scripts in lab/.
+fn with_lab(sample: Sample, scripts: [(Str, Str)], scene: fn()) {
+  scenarios.run(main, autostart: false, () => {
+    write_file("old", sample.before)
+    write_file("new", sample.after)
+    write_file("renames", sample.renames)
+    for (name, text) in scripts { write_file("lab/{name}", text) }
+    scene()
+  })
 }
 
-// Runs the command on these scripts alone, and compares its whole report.
-fn expect_report(scripts: [(Str, Str)], exit_code: Int, stdout: Text) {
-  scenarios.run(main, autostart: false, () => {
-    write_file("old", "scope.move(x, y)\nscope.acquire(channel, exposure=0.1)\nscope.home()\n")
-    write_file("new", "scope.move(y, x)\nscope.acquire(channel, exposure=0.2)\nscope.home()\n")
-    for (name, text) in scripts { write_file("lab/{name}", text) }
-    expect run_command("--old old --new new --out out lab") == CommandResult { exit_code, stdout }
-    expect read_file("out/report.txt") == stdout
-  })
+// Compares the whole report, as it's printed and as it's saved.
+fn expect_run(line: Str, exit_code: Int, stdout: Text) {
+  expect run_command(line) == CommandResult { exit_code, stdout }
+  expect read_file("out/report.txt") == stdout
+}
+
+fn expect_report(sample: Sample, scripts: [(Str, Str)], exit_code: Int, stdout: Text) {
+  line = if sample.renames.is_empty() { without_renames } else { command }
+  with_lab(sample, scripts, () => expect_run(line, exit_code, stdout))
+}
+
+const functions = Sample {
+  before: "scope.move(x, y)\nscope.acquire(channel, exposure=0.1)\nscope.home()\n",
+  after: "scope.move(y, x)\nscope.acquire(channel, exposure=0.2)\nscope.home()\n",
+}
+
+const renamed_move = Sample {
+  before: "scope.move(x, y, speed=5)\n",
+  after: "scope.move(y, x_um, speed=9)\n",
+  renames: "scope.move: x -> x_um\n",
+}
+
+// Starts with a small lab, in which only lab-2/stack.py needs a patch.
+fn with_stack(scene: fn()) {
+  scripts: List<(Str, Str)> = [
+    ("lab-2/stack.py", "import scope as s\ns.move(1, 2)\n"),
+    ("plot.py", "print(1)\n"),
+    (".venv/pyvenv.cfg", ""),
+    (".venv/hidden.py", one_move),
+  ]
+
+  with_lab(renamed_move, scripts, scene)
 }
 
 fn summary(scripts: Int, calls: Int, patches: Int, listed: Int) -> Text {
   "Read {scripts.with_noun("script", "scripts")}. Rewrote {calls.with_noun("call", "calls")} "
-    + "in {patches.with_noun("patch", "patches")}. Listed {listed} for a person.\n"
+    + "in {patches.with_noun("patch", "patches")}. Listed {listed.with_commas()} for a person.\n"
 }
 
 test "a script that needs changes gets a patch, and is left as it was" with scenarios {
-  with_tool(() => {
+  with_stack(() => {
     report = "Read 2 scripts. Rewrote 1 call in 1 patch. Listed 0 for a person.\n"
     expect run_command(command) == CommandResult { stdout: report }
     expect read_file("out/lab-2/stack.py.patch") == stack_patch
@@ -59,7 +77,7 @@ test "a script that needs changes gets a patch, and is left as it was" with scen
 }
 
 test "what needs a person is listed, and the rest is still patched" with scenarios {
-  with_tool(() => {
+  with_stack(() => {
     write_file("lab/a.py", "from scope import move\nmove(*xy)\nmove(3, 4)\n")
     write_file("lab/b.py", "x = (\n")
     write_file("lab/c.ipynb", "")
@@ -71,13 +89,13 @@ test "what needs a person is listed, and the rest is still patched" with scenari
 
       """
 
-    expect run_command(command) == CommandResult { exit_code: 1, stdout }
+    expect_run(command, 1, stdout)
     expect read_file("out/lab-2/stack.py.patch") == stack_patch
   })
 }
 
 test "a function that other scripts hand on under new names is listed" with scenarios {
-  with_tool(() => {
+  with_stack(() => {
     write_file("lab/a.py", "import b\nb.step(1, 2)\n")
     write_file("lab/b.py", "from c import go as step\n")
     write_file("lab/c.py", "from scope import move as go\n")
@@ -92,7 +110,7 @@ test "what another script hands on is listed, however it's used" with scenarios 
     "def f(module): module.go(1, 2)",
   )
 
-  with_tool(() => {
+  with_stack(() => {
     write_file("lab/a.py", use)
     write_file("lab/b.py", "import scope as lib\nclass Rig: from scope import move as step\n")
     write_file("lab/c.py", "from scope import move as go\n")
@@ -117,7 +135,7 @@ test "the library is listed where it's fetched by name" with scenarios {
 
     """
 
-  expect_report([("dyn.py", script)], 1, report)
+  expect_report(functions, [("dyn.py", script)], 1, report)
 }
 
 test "each fetch by a literal name is listed, and so are later calls" with scenarios {
@@ -140,7 +158,7 @@ test "each fetch by a literal name is listed, and so are later calls" with scena
 
     """
 
-  expect_report([("dyn.py", script)], 1, report)
+  expect_report(functions, [("dyn.py", script)], 1, report)
 }
 
 test "a string that may call a changed function is listed, and other calls are patched"
@@ -169,7 +187,7 @@ test "a string that may call a changed function is listed, and other calls are p
 
     """
 
-  expect_report([("run.py", script)], 1, report)
+  expect_report(functions, [("run.py", script)], 1, report)
 }
 
 test "comments, namesakes and unchanged functions in strings aren't listed" with scenarios {
@@ -183,47 +201,39 @@ test "comments, namesakes and unchanged functions in strings aren't listed" with
     """
 
   report = "Read 1 script. Rewrote 1 call in 1 patch. Listed 0 for a person.\n"
-  expect_report([("quiet.py", script)], 0, report)
+  expect_report(functions, [("quiet.py", script)], 0, report)
 }
 
 test "a replaced function and a list in a variable are listed, and the rest is patched"
     with scenarios {
-  with_tool(() => {
-    write_file("old", "scope.move(x, y)\nscope.acquire(channel, exposure=0.1)\nscope.home()\n")
-    write_file("new", "scope.move(y, x)\nscope.acquire(channel)\nscope.home()\n")
-    write_file("ann/wrap.py", "import scope\ndef safe(x, y):\n    print(x, y)\nscope.move = safe\n")
-    script = """
-      import scope, wrap
-      scope.move(1, 2)
-      scope.acquire("DAPI")
-      home = [0, 0]
-      scope.move(*home)
-      """
+  sample = Sample { ..functions, after: "scope.move(y, x)\nscope.acquire(channel)\nscope.home()\n" }
+  wrapper = "import scope\ndef safe(x, y):\n    print(x, y)\nscope.move = safe\n"
+  script = """
+    import scope, wrap
+    scope.move(1, 2)
+    scope.acquire("DAPI")
+    home = [0, 0]
+    scope.move(*home)
+    """
 
-    write_file("ann/user.py", script)
-    stdout = """
-      user.py:5: scope.move: the call unpacks an unknown list or dict
-      wrap.py:4: scope.move: the script replaces it
-      Read 2 scripts. Rewrote 1 call in 1 patch. Listed 2 for a person.
+  report = """
+    user.py:5: scope.move: the call unpacks an unknown list or dict
+    wrap.py:4: scope.move: the script replaces it
+    Read 2 scripts. Rewrote 1 call in 1 patch. Listed 2 for a person.
 
-      """
+    """
 
-    expect run_command("--old old --new new --out out ann")
-      == CommandResult { exit_code: 1, stdout }
-  })
+  expect_report(sample, [("wrap.py", wrapper), ("user.py", script)], 1, report)
 }
 
 test "a class with a changed method is listed as a value" with scenarios {
-  with_tool(() => {
-    write_file("old", "m.C()\nm.C.f(self, a, b)")
-    write_file("new", "m.C()\nm.C.f(self, b, a)")
-    write_file("lab/a.py", "import m\ngetattr(m.C, name)(c, 1, 2)")
-    expect run_command("--old old --new new --out out lab").stdout.starts_with("a.py:2: m.C")
-  })
+  sample = Sample { before: "m.C()\nm.C.f(self, a, b)", after: "m.C()\nm.C.f(self, b, a)" }
+  report = "a.py:2: m.C: {escapes}\n" + summary(1, 0, 0, 1)
+  expect_report(sample, [("a.py", "import m\ngetattr(m.C, name)(c, 1, 2)")], 1, report)
 }
 
 test "a researcher's own module isn't taken for the library" with scenarios {
-  with_tool(() => {
+  with_stack(() => {
     own = each("lab-2/scope.py", "lab-2/scope/__init__.py", "scope.py")
     write_file("lab/{own}", "def move(a, b): pass\n")
     stdout = run_command(command).stdout
@@ -234,7 +244,7 @@ test "a researcher's own module isn't taken for the library" with scenarios {
 }
 
 test "a module in another researcher's folder casts no doubt" with scenarios {
-  with_tool(() => {
+  with_stack(() => {
     write_file(each("lab/lab/scope.py", "lab/lab-2/old/scope.py"), "")
     _ = run_command(command)
     expect read_file("out/lab-2/stack.py.patch") == stack_patch
@@ -242,7 +252,7 @@ test "a module in another researcher's folder casts no doubt" with scenarios {
 }
 
 test "a researcher's own module isn't taken for one of Python's" with scenarios {
-  with_tool(() => {
+  with_stack(() => {
     write_file("lab/profile.py", "from scope import move\n")
     write_file("lab/a.py", "from profile import move\nmove(1, 2)\n")
     expect run_command(command).stdout.starts_with("a.py:2: scope.move: this may be the library's")
@@ -250,7 +260,7 @@ test "a researcher's own module isn't taken for one of Python's" with scenarios 
 }
 
 test ".pyw files are read, and installed packages aren't" with scenarios {
-  with_tool(() => {
+  with_stack(() => {
     for name in ["panel.pyw", "site-packages/tool.py"] {
       write_file("lab/{name}", "import scope\nscope.move(1, 2)\n")
     }
@@ -282,11 +292,11 @@ test "a hidden folder that has scripts is listed once" with scenarios {
 
     """
 
-  expect_report(scripts, 1, report)
+  expect_report(functions, scripts, 1, report)
 }
 
 test "a hidden folder that can't be searched is listed" with scenarios {
-  with_tool(() => {
+  with_stack(() => {
     write_file("lab/.old/locked/notes.txt", "")
 
     // On the fake disk, a denied path fails the listing of the folder that it's in.
@@ -338,11 +348,11 @@ test "each script is patched or its hidden folder is listed, unless it's no rese
   count = patched.size
   lines = listed.keys().sorted().map(name => "{name}: not migrated: hidden folders aren't read\n")
   report = lines.join("") + summary(count, count, count, listed.size)
-  expect_report(tree.map((path, text) => (path[..], text)), min(listed.size, 1), report)
+  expect_report(functions, tree.map((path, text) => (path[..], text)), min(listed.size, 1), report)
 }
 
 test "a script with no extension is known by its first line" with scenarios {
-  with_tool(() => {
+  with_stack(() => {
     write_file("lab/timelapse", "#!/usr/bin/env python3\nimport scope\nscope.move(1, 2)\n")
     expect run_command(command).exit_code == 0
     expect read_file("out/timelapse.patch") is not none
@@ -359,7 +369,7 @@ test "a file is read if its name or its first line says that it's Python" with s
     ("", false),
   )
 
-  with_tool(() => {
+  with_stack(() => {
     write_file("lab/{name}", "{first_line}\nimport scope  # python\nscope.move(1, 2)\n")
     is_script = name.ends_with(".py") or (is_python and not name.ends_with(".txt"))
     expect run_command(command).exit_code == 0
@@ -368,7 +378,7 @@ test "a file is read if its name or its first line says that it's Python" with s
 }
 
 test "an exception in Python costs only the script that caused it" with scenarios {
-  with_tool(() => {
+  with_stack(() => {
     write_file("lab/a.py", "# coding: idna\nfrom scope import move\nmove(1, 2)\n")
     result = run_command(command)
     expect result.exit_code == 1 and result.stdout.starts_with("a.py: not migrated")
@@ -391,7 +401,7 @@ test "a folder with the report's name costs only the patches in it" with scenari
 
     """
 
-  expect_report(scripts, 1, report)
+  expect_report(functions, scripts, 1, report)
 }
 
 test "a name of 250 bytes costs only its own patch" with scenarios {
@@ -403,7 +413,7 @@ test "a name of 250 bytes costs only its own patch" with scenarios {
 
     """
 
-  expect_report([(too_long, one_move), (longest, one_move)], 1, report)
+  expect_report(functions, [(too_long, one_move), (longest, one_move)], 1, report)
 }
 
 table Parent     | prefix: Str {
@@ -433,12 +443,12 @@ test "whatever scripts are called, each patch is saved and counted, or else list
     tree["{parent.prefix}{stem.letter.repeat(stem.count)}.py"] = calls
   }
 
-  with_tool(() => {
+  with_lab(renamed_move, [], () => {
     for path, calls in tree {
-      write_file("odd/{path}", "import scope\n" + "scope.move(1, 2)\n".repeat(calls))
+      write_file("lab/{path}", "import scope\n" + "scope.move(1, 2)\n".repeat(calls))
     }
 
-    result = run_command("--old old --new new --renames renames --out out odd")
+    result = run_command(command)
     var lines = List<Text>(), patches = 0, rewritten = 0
     for path in tree.keys().sorted() {
       clashes = path.starts_with("report.txt/")
@@ -462,18 +472,15 @@ test "whatever scripts are called, each patch is saved and counted, or else list
 }
 
 test "on a disk that ignores case, the second of two like names is listed" with scenarios {
-  with_tool(() => {
-    write_file("odd/A", "#!/usr/bin/python\n{one_move}")
-    write_file("odd/a.PATCH/b.py", one_move)
+  executable = "#!/usr/bin/python\n{one_move}"
+  with_lab(renamed_move, [("A", executable), ("a.PATCH/b.py", one_move)], () => {
     scenarios.main_host().edit_disk(disk => { disk.ignores_case = true })
-    stdout = "a.PATCH/b.py: {unsaved}\n" + summary(2, 1, 1, 1)
-    expect run_command("--old old --new new --renames renames --out out odd")
-      == CommandResult { exit_code: 1, stdout }
+    expect_run(command, 1, "a.PATCH/b.py: {unsaved}\n" + summary(2, 1, 1, 1))
   })
 }
 
 test "a full disk isn't blamed on a patch's name" with scenarios {
-  with_tool(() => {
+  with_stack(() => {
     // There's room for a report, but not for this patch.
     write_file("lab/a.py", "import scope\n" + "scope.move(1, 2)\n".repeat(2000))
     scenarios.main_host().edit_disk(disk => { disk.free_bytes = 50_000 })
@@ -483,25 +490,25 @@ test "a full disk isn't blamed on a patch's name" with scenarios {
 }
 
 test "forgetting the renames draws a warning" with scenarios {
-  with_tool(() => {
-    expect run_command("--old old --new new --out out lab").stderr
+  with_stack(() => {
+    expect run_command(without_renames).stderr
       == "migrate: warning: scope.move: x is assumed to be removed, and not renamed to x_um\n"
   })
 }
 
 test "bad input stops the run before anything is written" with scenarios {
-  with_tool(() => {
+  sample = Sample { ..renamed_move, renames: "scope.move: z -> y\n" }
+  with_lab(sample, [("a.py", one_move)], () => {
     expect run_command("--old old --new new --out out nowhere").exit_code == 2
-    write_file("renames", "scope.move: z -> y\n")
     stderr = "migrate: line 1 of the renames: the old scope.move has no parameter z\n"
     expect run_command(command) == CommandResult { exit_code: 2, stderr }
-    expect read_file("out/lab-2/stack.py.patch") is none
+    expect read_file("out/a.py.patch") is none
     expect read_file("out/report.txt") is none
   })
 }
 
 test "an output folder that has files in it is refused" with scenarios {
-  with_tool(() => {
+  with_stack(() => {
     write_file("out/stale.py.patch", "")
     result = run_command(command)
     expect result.exit_code == 3 and result.stdout == ""
@@ -512,7 +519,7 @@ test "an output folder that has files in it is refused" with scenarios {
 }
 
 test "the scripts' own folder can't be the output" with scenarios {
-  with_tool(() => {
+  with_stack(() => {
     expect run_command("--old old --new new --renames renames --out lab lab").exit_code == 3
     expect read_file("lab/lab-2/stack.py") == "import scope as s\ns.move(1, 2)\n"
     expect read_file("lab/lab-2/stack.py.patch") is none
@@ -520,7 +527,7 @@ test "the scripts' own folder can't be the output" with scenarios {
 }
 
 test "whatever fails, a saved report lists each script that lacks its patch" with scenarios {
-  with_tool(() => {
+  with_stack(() => {
     simulate(() => {
       if run_command(command).exit_code == 0 {
         expect read_file("out/lab-2/stack.py.patch") == stack_patch
@@ -540,20 +547,10 @@ test "whatever fails, a saved report lists each script that lacks its patch" wit
 
 test "two runs at once don't mix their patches" (is_same: Bool) with scenarios {
   other = if is_same { command } else { "--old old --new old --out out lab" }
-  with_tool(() => check_concurrent(command, other))
+  with_stack(() => check_concurrent(command, other))
 }
 
 const in_doubt = "this may be the library's, but the script doesn't show that for sure"
-
-fn expect_report_on_objects(scripts: [(Str, Str)], exit_code: Int, stdout: Text) {
-  scenarios.run(main, autostart: false, () => {
-    write_file("old", devices.before)
-    write_file("new", devices.after)
-    write_file("renames", devices.renames)
-    for (name, text) in scripts { write_file("lab/{name}", text) }
-    expect run_command(command) == CommandResult { exit_code, stdout }
-  })
-}
 
 test "method calls on a constructor's result are rewritten" with scenarios {
   tiles_script = """
@@ -574,7 +571,7 @@ test "method calls on a constructor's result are rewritten" with scenarios {
 
     """
 
-  expect_report_on_objects([("tiles.py", tiles_script)], 0, report)
+  expect_report(devices, [("tiles.py", tiles_script)], 0, report)
 }
 
 test "a result is followed if both files declare it by its full name" with scenarios {
@@ -595,7 +592,7 @@ test "a result is followed if both files declare it by its full name" with scena
 
     """
 
-  expect_report_on_objects([("rig.py", rig_script)], 1, report)
+  expect_report(devices, [("rig.py", rig_script)], 1, report)
 }
 
 test "a variable is followed if all its bindings are sure, and a parameter isn't" with scenarios {
@@ -626,7 +623,7 @@ test "a variable is followed if all its bindings are sure, and a parameter isn't
 
     """
 
-  expect_report_on_objects([("run.py", run_script)], 1, report)
+  expect_report(devices, [("run.py", run_script)], 1, report)
 }
 
 test "an object's own class decides which method is called" with scenarios {
@@ -652,7 +649,7 @@ test "an object's own class decides which method is called" with scenarios {
 
     """
 
-  expect_report_on_objects([("z.py", z_script)], 1, report)
+  expect_report(devices, [("z.py", z_script)], 1, report)
 }
 
 test "a sure method call is listed for its real reason" with scenarios {
@@ -679,7 +676,7 @@ test "a sure method call is listed for its real reason" with scenarios {
 
     """
 
-  expect_report_on_objects([("odd.py", odd_script)], 1, report)
+  expect_report(devices, [("odd.py", odd_script)], 1, report)
 }
 
 test "assigning to a method's name puts its calls in doubt" with scenarios {
@@ -709,7 +706,7 @@ test "assigning to a method's name puts its calls in doubt" with scenarios {
 
     """
 
-  expect_report_on_objects([("mute.py", mute_script), ("wrap.py", wrap_script)], 1, report)
+  expect_report(devices, [("mute.py", mute_script), ("wrap.py", wrap_script)], 1, report)
 }
 
 test "an object from a doubtful import or another script isn't followed" with scenarios {
@@ -740,7 +737,8 @@ test "an object from a doubtful import or another script isn't followed" with sc
 
     """
 
-  expect_report_on_objects(
+  expect_report(
+    devices,
     [("bench.py", bench_script), ("maybe.py", maybe_script), ("user.py", user_script)],
     1,
     report,
@@ -779,19 +777,19 @@ test "an attribute is followed if all that the script assigns to it is sure" wit
 
     """
 
-  expect_report_on_objects([("lapse.py", lapse_script), ("swap.py", swap_script)], 1, report)
+  expect_report(devices, [("lapse.py", lapse_script), ("swap.py", swap_script)], 1, report)
 }
 
 test "a method's keyword that a script can't spell doesn't cost a function its patch"
     with scenarios {
-  with_tool(() => {
-    write_file("old", "m.C(gain=1)\nm.C.move(self, x)")
-    write_file("new", "m.C(gain=2)\nm.C.move(self, *, x_µm)")
-    write_file("renames", "m.C.move: x -> x_µm")
-    write_file("odd/a.py", "# coding: ascii\nimport m\nm.C().move(1)\n")
-    stdout = "a.py:3: m.C.move: {in_doubt}\n" + summary(1, 1, 1, 1)
-    expect run_command("--old old --new new --renames renames --out out odd")
-      == CommandResult { exit_code: 1, stdout }
+  sample = Sample {
+    before: "m.C(gain=1)\nm.C.move(self, x)",
+    after: "m.C(gain=2)\nm.C.move(self, *, x_µm)",
+    renames: "m.C.move: x -> x_µm",
+  }
+
+  with_lab(sample, [("a.py", "# coding: ascii\nimport m\nm.C().move(1)\n")], () => {
+    expect_run(command, 1, "a.py:3: m.C.move: {in_doubt}\n" + summary(1, 1, 1, 1))
     expect (read_file("out/a.py.patch") else "").contains("+m.C(gain=1).move(1)")
   })
 }
@@ -812,14 +810,10 @@ const after_reordering = """
   scope.Camera.snap(self, binning=2, exposure_ms=10)
   """
 
-fn with_reordered_library(scene: fn()) {
-  renames = "scope.acquire: exposure -> exposure_s\nscope.Camera.snap: ms -> exposure_ms\n"
-  scenarios.run(
-    main,
-    autostart: false,
-    files: [("old", before_reordering), ("new", after_reordering), ("renames", renames)],
-    scene,
-  )
+const reordered = Sample {
+  before: before_reordering,
+  after: after_reordering,
+  renames: "scope.acquire: exposure -> exposure_s\nscope.Camera.snap: ms -> exposure_ms\n",
 }
 
 // The lines that a script's patch adds or keeps.
@@ -844,9 +838,8 @@ const tiles_to_sort = """
   """
 
 test "--sort-keywords puts keywords in the new signature's order" with scenarios {
-  with_reordered_library(() => {
-    write_file("lab/tiles.py", tiles_to_sort)
-    expect run_command(sort_command) == CommandResult { stdout: summary(1, 4, 1, 0) }
+  with_lab(reordered, [("tiles.py", tiles_to_sort)], () => {
+    expect_run(sort_command, 0, summary(1, 4, 1, 0))
     expect patched_lines("tiles.py") == """
       import scope
       a, b = 10, 20
@@ -860,9 +853,8 @@ test "--sort-keywords puts keywords in the new signature's order" with scenarios
 }
 
 test "keywords keep their written order without --sort-keywords" with scenarios {
-  with_reordered_library(() => {
-    write_file("lab/tiles.py", tiles_to_sort)
-    expect run_command(command) == CommandResult { stdout: summary(1, 4, 1, 0) }
+  with_lab(reordered, [("tiles.py", tiles_to_sort)], () => {
+    expect_run(command, 0, summary(1, 4, 1, 0))
     expect patched_lines("tiles.py") == """
       import scope
       a, b = 10, 20
@@ -876,21 +868,18 @@ test "keywords keep their written order without --sort-keywords" with scenarios 
 }
 
 test "sorting doesn't touch or count a call that needs no change" with scenarios {
-  with_reordered_library(() => {
-    write_file(
-      "lab/done.py",
-      "import scope\nscope.move(x=1, y=2)\nscope.acquire(binning=4, channel=\"GFP\")\n",
-    )
-    expect run_command(sort_command) == CommandResult { stdout: summary(1, 0, 0, 0) }
+  script = "import scope\nscope.move(x=1, y=2)\nscope.acquire(binning=4, channel=\"GFP\")\n"
+  with_lab(reordered, [("done.py", script)], () => {
+    expect_run(sort_command, 0, summary(1, 0, 0, 0))
     expect read_file("out/done.py.patch") is none
   })
 }
 
 test "sorting keeps one argument on each line, and each comment beside its own" with scenarios {
-  with_reordered_library(() => {
-    write_file("lab/lines.py", "import scope\nscope.acquire(\n    \"DAPI\",\n    0.5,\n)\n")
-    write_file("lab/noted.py", "import scope\nscope.move(\n    1,  # across\n    2,  # down\n)\n")
-    expect run_command(sort_command) == CommandResult { stdout: summary(2, 2, 2, 0) }
+  lines = "import scope\nscope.acquire(\n    \"DAPI\",\n    0.5,\n)\n"
+  noted = "import scope\nscope.move(\n    1,  # across\n    2,  # down\n)\n"
+  with_lab(reordered, [("lines.py", lines), ("noted.py", noted)], () => {
+    expect_run(sort_command, 0, summary(2, 2, 2, 0))
     expect patched_lines("lines.py")
       == "import scope\nscope.acquire(\n    \"DAPI\",\n    binning=1,\n    exposure_s=0.5,\n)"
     expect patched_lines("noted.py")
@@ -899,18 +888,15 @@ test "sorting keeps one argument on each line, and each comment beside its own" 
 }
 
 test "a constructor's and a method's keywords are sorted" with scenarios {
-  with_reordered_library(() => {
-    write_file(
-      "lab/cold.py",
-      """
-        from scope import Camera
-        with Camera("COM3", cooled=True) as cam:
-            cam.snap(ms=30, binning=4)
+  script = """
+    from scope import Camera
+    with Camera("COM3", cooled=True) as cam:
+        cam.snap(ms=30, binning=4)
 
-        """,
-    )
+    """
 
-    expect run_command(sort_command) == CommandResult { stdout: summary(1, 2, 1, 0) }
+  with_lab(reordered, [("cold.py", script)], () => {
+    expect_run(sort_command, 0, summary(1, 2, 1, 0))
     expect patched_lines("cold.py") == """
       from scope import Camera
       with Camera("COM3", gain=1, cooled=True) as cam:
@@ -920,60 +906,45 @@ test "a constructor's and a method's keywords are sorted" with scenarios {
 }
 
 test "sorting still lists a call that unpacks an unknown list" with scenarios {
-  with_reordered_library(() => {
-    start = "import scope\nhome = [0, 0]\nscope.move(*home)\n"
-    write_file("lab/home.py", "{start}scope.move(1, 2)\n")
-    stdout =
-      "home.py:3: scope.move: the call unpacks an unknown list or dict\n" + summary(1, 1, 1, 1)
-    expect run_command(sort_command) == CommandResult { exit_code: 1, stdout }
+  start = "import scope\nhome = [0, 0]\nscope.move(*home)\n"
+  script = "{start}scope.move(1, 2)\n"
+  report = "home.py:3: scope.move: the call unpacks an unknown list or dict\n" + summary(1, 1, 1, 1)
+  with_lab(reordered, [("home.py", script)], () => {
+    expect_run(sort_command, 1, report)
     expect patched_lines("home.py") == "{start}scope.move(y=2, x=1)"
   })
 }
 
 test "a script that only gets its function edits has those sorted" with scenarios {
-  scenarios.run(main, autostart: false, () => {
-    write_file("old", "m.C(x, y)\nm.C.move(self, x)")
-    write_file("new", "m.C(y, x)\nm.C.move(self, *, x_µm)")
-    write_file("renames", "m.C.move: x -> x_µm")
-    write_file("lab/a.py", "# coding: ascii\nimport m\nm.C(1, 2).move(3)\n")
-    stdout = "a.py:3: m.C.move: {in_doubt}\n" + summary(1, 1, 1, 1)
-    expect run_command(sort_command) == CommandResult { exit_code: 1, stdout }
+  sample = Sample {
+    before: "m.C(x, y)\nm.C.move(self, x)",
+    after: "m.C(y, x)\nm.C.move(self, *, x_µm)",
+    renames: "m.C.move: x -> x_µm",
+  }
+
+  with_lab(sample, [("a.py", "# coding: ascii\nimport m\nm.C(1, 2).move(3)\n")], () => {
+    expect_run(sort_command, 1, "a.py:3: m.C.move: {in_doubt}\n" + summary(1, 1, 1, 1))
     expect patched_lines("a.py").ends_with("\nm.C(y=2, x=1).move(3)")
   })
 }
 
 test "the help shows --sort-keywords" with scenarios {
-  with_tool(() => {
+  with_stack(() => {
     expect run_command("--help").stdout.contains("--sort-keywords")
   })
 }
 
-const plain_library = """
+fn swapping(before: Str) -> Sample {
+  Sample { before, after: before.replace("x, y", "y, x").replace("ms, binning", "binning, ms") }
+}
+
+const one_camera = swapping("""
   scope.move(x, y)
   scope.Camera(port)
   scope.Camera.snap(self, ms, binning)
   scope.Camera.close(self)
 
-  """
-
-fn swapped(signatures: Str) -> Text {
-  signatures.replace("x, y", "y, x").replace("ms, binning", "binning, ms")
-}
-
-fn expect_report_between(
-  before: Str,
-  after: Str,
-  scripts: [(Str, Str)],
-  exit_code: Int,
-  stdout: Text,
-) {
-  scenarios.run(main, autostart: false, () => {
-    write_file("old", before)
-    write_file("new", after)
-    for (name, text) in scripts { write_file("lab/{name}", text) }
-    expect run_command("--old old --new new --out out lab") == CommandResult { exit_code, stdout }
-  })
-}
+  """)
 
 test "neither a star import nor a bare annotation hides a macro's calls" with scenarios {
   scripts: List<(Str, Str)> = [
@@ -992,7 +963,7 @@ test "neither a star import nor a bare annotation hides a macro's calls" with sc
 
     """
 
-  expect_report_between(plain_library, swapped(plain_library), scripts, 1, report)
+  expect_report(one_camera, scripts, 1, report)
 }
 
 test "a class's alias doesn't hide its changed methods" with scenarios {
@@ -1028,7 +999,7 @@ test "a class's alias doesn't hide its changed methods" with scenarios {
 
     """
 
-  expect_report_between(before, swapped(before), [("a.py", first), ("b.py", second)], 1, report)
+  expect_report(swapping(before), [("a.py", first), ("b.py", second)], 1, report)
 }
 
 const two_cameras = """
@@ -1063,7 +1034,7 @@ test "calls are listed if a function now gives another class" with scenarios {
 
   before = "{two_cameras}scope.open_camera() -> scope.Camera"
   after = "{two_cameras}scope.open_camera() -> scope.FastCamera"
-  expect_report_between(before, after, [("a.py", script)], 1, report)
+  expect_report(Sample { before, after }, [("a.py", script)], 1, report)
 }
 
 test "calls are listed if an alias now names another class, or is one" with scenarios {
@@ -1089,7 +1060,7 @@ test "calls are listed if an alias now names another class, or is one" with scen
   )
 
   before = "{two_cameras}scope.Cam = scope.Camera"
-  expect_report_between(before, "{two_cameras}{alias}", [("a.py", script)], 1, report)
+  expect_report(Sample { before, after: "{two_cameras}{alias}" }, [("a.py", script)], 1, report)
 }
 
 test "a repeated file option is refused, and nothing is written" with scenarios {
@@ -1097,7 +1068,7 @@ test "a repeated file option is refused, and nothing is written" with scenarios 
     each(("--old", "old"), ("--new", "new"), ("--renames", "renames"), ("--out", "more"))
   again = option + each(" ", "=") + value
   line = each("{again} {command}", "{command} {again}")
-  with_tool(() => {
+  with_stack(() => {
     result = run_command(line)
     expect result.exit_code == 2 and result.stdout == ""
     expect result.stderr.starts_with("migrate: {option} was given twice")
@@ -1106,9 +1077,8 @@ test "a repeated file option is refused, and nothing is written" with scenarios 
 }
 
 test "--sort-keywords may be repeated, since that drops nothing" with scenarios {
-  with_tool(() => {
-    expect run_command("--sort-keywords {sort_command}")
-      == CommandResult { stdout: summary(2, 1, 1, 0) }
+  with_stack(() => {
+    expect_run("--sort-keywords {sort_command}", 0, summary(2, 1, 1, 0))
     expect patched_lines("lab-2/stack.py").ends_with("s.move(y=2, x_um=1, speed=5)")
   })
 }
@@ -1135,12 +1105,12 @@ test "a script that uses sys.path may reach a module with the library's name" wi
 
     """
 
-  expect_report_between(plain_library, swapped(plain_library), scripts, 1, report)
+  expect_report(one_camera, scripts, 1, report)
 }
 
 test "sys.path casts no doubt if no module has the library's name" with scenarios {
   scripts: List<(Str, Str)> = [("a.py", path_setter), ("mine/tools.py", own_move)]
-  expect_report_between(plain_library, swapped(plain_library), scripts, 0, summary(2, 1, 1, 0))
+  expect_report(one_camera, scripts, 0, summary(2, 1, 1, 0))
 }
 
 test "a changed method that getattr takes by its literal name is listed" with scenarios {
@@ -1158,7 +1128,7 @@ test "a changed method that getattr takes by its literal name is listed" with sc
 
     """
 
-  expect_report_between(plain_library, swapped(plain_library), [("a.py", script)], 1, report)
+  expect_report(one_camera, [("a.py", script)], 1, report)
 }
 
 test "the README's example gives its report and its patch" with scenarios {
@@ -1180,12 +1150,9 @@ test "the README's example gives its report and its patch" with scenarios {
 
     """
 
-  scenarios.run(main, autostart: false, () => {
-    write_file("old", before + alias)
-    write_file("new", after + alias)
-    write_file("renames", renames)
-    write_file("lab/tiles.py", script)
-    expect run_command(command) == CommandResult { exit_code: 1, stdout: report }
+  sample = Sample { before: before + alias, after: after + alias, renames }
+  with_lab(sample, [("tiles.py", script)], () => {
+    expect_run(command, 1, report)
     expect patched_lines("tiles.py") == """
       from scope import acquire as grab, stage
       stage.move(x=next_x(), y=next_y())
@@ -1217,7 +1184,7 @@ test "arguments that have to move never pass a side effect or a comment" with sc
 
   before = "scope.move(x, y)\n"
   after = "scope.move(y, x, /)\n"
-  expect_report_between(before, after, [("a.py", script)], 1, report)
+  expect_report(Sample { before, after }, [("a.py", script)], 1, report)
 }
 
 test "a call that can't keep its meaning is listed with the reason" with scenarios {
@@ -1255,7 +1222,7 @@ test "a call that can't keep its meaning is listed with the reason" with scenari
 
     """
 
-  expect_report_between(before, after, [("a.py", script)], 1, report)
+  expect_report(Sample { before, after }, [("a.py", script)], 1, report)
 }
 
 test "each kind of file is patched, listed or passed over" with scenarios {
@@ -1276,7 +1243,7 @@ test "each kind of file is patched, listed or passed over" with scenarios {
 
     """
 
-  expect_report(scripts, 1, report)
+  expect_report(functions, scripts, 1, report)
 }
 
 test "calls are listed if an alias becomes a class, even if both files list its method"
@@ -1294,7 +1261,7 @@ test "calls are listed if an alias becomes a class, even if both files list its 
     """
 
   report = "a.py:3: scope.Cam.snap: {in_doubt}\n" + summary(1, 0, 0, 1)
-  expect_report_between(before, after, [("a.py", script)], 1, report)
+  expect_report(Sample { before, after }, [("a.py", script)], 1, report)
 }
 
 test "on an unknown object, only getattr with a literal name is listed" with scenarios {
@@ -1308,7 +1275,7 @@ test "on an unknown object, only getattr with a literal name is listed" with sce
     """
 
   report = "a.py:3: scope.Camera.snap: {in_doubt}\n" + summary(1, 0, 0, 1)
-  expect_report_between(plain_library, swapped(plain_library), [("a.py", script)], 1, report)
+  expect_report(one_camera, [("a.py", script)], 1, report)
 }
 
 test "sys.path counts as used if a call is given sys and its literal name" with scenarios {
@@ -1321,5 +1288,5 @@ test "sys.path counts as used if a call is given sys and its literal name" with 
     """
 
   scripts: List<(Str, Str)> = [("a.py", script), ("mine/scope.py", own_move)]
-  expect_report_between(plain_library, swapped(plain_library), scripts, 1, report)
+  expect_report(one_camera, scripts, 1, report)
 }
