@@ -86,7 +86,7 @@ fn run(options: Options) -> Bool {
   not outcome.for_a_person.is_empty()
 }
 
-fn main() -> u8 {
+pub fn main() -> u8 {
   options = cli.read<Options>("migrate", reject_repeats: true) catch e { return cli.report(e) }
   needs_a_person = run(options) catch failure {
     return match failure {
