@@ -9,12 +9,10 @@ import ast
 import collections
 import inspect
 import itertools
-import os
 import random
-import re
-import subprocess
 from inspect import Parameter
-from pathlib import Path
+
+from program import migrate
 
 FUNCTIONS, CALLS = 400, 25
 NAMES = list("abcdef")
@@ -163,40 +161,31 @@ def with_sorted_keywords(patched, new):
     return text + rest, "in order already" if wanted == written else "sorted"
 
 
-def migrate(files, folder, *options):
-    """Patches the scripts in a new folder, and returns the report."""
-    os.makedirs(f"{folder}/scripts")
-    for path, text in files.items():
-        Path(folder, path).write_text(text, "utf-8")
-    command = [os.environ["PROGRAM"], *options, *"--old old --new new --renames renames --out patches scripts".split()]
-    result = subprocess.run(command, capture_output=True, encoding="utf-8", cwd=folder)
-    assert result.returncode == 1, result.stderr
-    assert "doesn't fit" not in result.stdout, "a call that Python accepts is said not to fit"
-    subprocess.run("cat patches/*.patch | patch -s -p1 -d scripts", shell=True, check=True, cwd=folder)
-    return result.stdout
-
-
 def main():
     functions = {f"f{number}": make_function() for number in range(FUNCTIONS)}
-    files = collections.defaultdict(str)
+    old_text = new_text = renames = ""
+    scripts = {}
     for name, (old, new, successors) in functions.items():
-        files["old"] += f"scope.{name}{old}\n"
-        files["new"] += f"scope.{name}{new}\n"
-        files["renames"] += "".join(f"scope.{name}: {a} -> {b}\n" for a, b in successors.items() if a != b)
+        old_text += f"scope.{name}{old}\n"
+        new_text += f"scope.{name}{new}\n"
+        renames += "".join(f"scope.{name}: {a} -> {b}\n" for a, b in successors.items() if a != b)
         calls = [make_call(old) for _ in range(CALLS)]
-        files[f"scripts/{name}.py"] = SEPARATOR.join([f"from scope import {name} as f", *calls])
+        scripts[f"{name}.py"] = SEPARATOR.join([f"from scope import {name} as f", *calls])
 
-    report = migrate(files, "plain")
-    assert migrate(files, "sorted", "--sort-keywords") == report
+    plain = migrate(old_text, new_text, scripts, renames, folder="plain")
+    sorting = migrate(old_text, new_text, scripts, renames, ["--sort-keywords"], folder="sorted")
+    assert (sorting.entries, sorting.summary) == (plain.entries, plain.summary)
+    for entry in plain.entries:
+        assert "doesn't fit" not in entry.message, "a call that Python accepts is said not to fit"
 
-    listed = set(re.findall(r"^(\w+)\.py:(\d+):", report, re.MULTILINE))
+    listed = {(entry.script, entry.line) for entry in plain.entries}
     outcomes = collections.Counter()
     for name, function in functions.items():
-        path, line = f"scripts/{name}.py", 3
-        texts = [files[path], *(Path(folder, path).read_text("utf-8") for folder in ["plain", "sorted"])]
+        path, line = f"{name}.py", 3
+        texts = [scripts[path], plain.patched[path], sorting.patched[path]]
         for call, patched, in_order in zip(*(text.split(SEPARATOR)[1:] for text in texts), strict=True):
             try:
-                is_listed = (name, str(line)) in listed
+                is_listed = (path, line) in listed
                 outcome = check(call, patched, is_listed, *function)
                 assert check(call, in_order, is_listed, *function) == outcome
                 outcomes[outcome] += 1

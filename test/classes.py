@@ -5,13 +5,12 @@ A call has to deliver the same values with the new library, or else be listed an
 """
 import collections
 import itertools
-import os
 import random
 import re
-import subprocess
 import types
-from pathlib import Path
 from typing import NamedTuple
+
+from program import migrate
 
 LIBRARIES = 300
 CLASSES = ["Camera", "Fast", "Slow"]
@@ -78,19 +77,8 @@ def draw_versions(keeps_methods):
     return old, Version(classes, alias, opened)
 
 
-def migrate(libraries):
-    """Patches the scripts on disk, and returns the listed lines, each with its library's number."""
-    for at, name in enumerate(["old", "new"]):
-        Path(name).write_text("".join(numbered(pair[at].signatures(), number) for number, pair in enumerate(libraries)))
-    os.mkdir("scripts")
-    for number in range(len(libraries)):
-        Path(f"scripts/{number}.py").write_text(numbered("\n".join(["import lib# as lib", *CALLS, ""]), number))
-
-    command = [os.environ["PROGRAM"], *"--old old --new new --out patches scripts".split()]
-    result = subprocess.run(command, capture_output=True, encoding="utf-8")
-    assert result.returncode == 1 and "not migrated" not in result.stdout, result
-    subprocess.run("cat patches/*.patch | patch -s -p1 -d scripts", shell=True, check=True)
-    return {(int(number), int(line)) for number, line in re.findall(r"^(\d+)\.py:(\d+):", result.stdout, re.MULTILINE)}
+def all_signatures(versions):
+    return "".join(numbered(version.signatures(), number) for number, version in enumerate(versions))
 
 
 def run(expression, module):
@@ -125,15 +113,19 @@ def judge(call, patched, is_listed, may_be_doubted, old, new):
 def main():
     keeps_methods = [number % 3 > 0 for number in range(LIBRARIES)]
     libraries = list(map(draw_versions, keeps_methods))
-    listed = migrate(libraries)
+    old, new = map(all_signatures, zip(*libraries))
+    script = "\n".join(["import lib# as lib", *CALLS, ""])
+    migration = migrate(old, new, {f"{number}.py": numbered(script, number) for number in range(LIBRARIES)})
+    listed = {(entry.script, entry.line) for entry in migration.entries}
 
     outcomes = collections.defaultdict(list)
     for number, versions in enumerate(libraries):
         modules = [version.module(number) for version in versions]
-        _, *patched = Path(f"scripts/{number}.py").read_text().splitlines()
+        name = f"{number}.py"
+        _, *patched = migration.patched[name].splitlines()
         for line, (call, after) in enumerate(zip(CALLS, patched, strict=True), 2):
             may_be_doubted = not keeps_methods[number] or call.rpartition(".")[0] in OTHERS
-            outcome = judge(numbered(call, number), after, (number, line) in listed, may_be_doubted, *modules)
+            outcome = judge(numbered(call, number), after, (name, line) in listed, may_be_doubted, *modules)
             outcomes[outcome].append((call, versions))
 
     print({outcome: len(found) for outcome, found in outcomes.items()})

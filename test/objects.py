@@ -7,14 +7,12 @@ one. Each object, the library's or not, has to receive the same values in the sa
 import collections
 import contextlib
 import itertools
-import os
 import random
 import re
-import subprocess
 import sys
 import types
-from pathlib import Path
 
+from program import migrate
 from random_scripts import indented
 
 SCRIPTS = 3000
@@ -26,6 +24,7 @@ NEW = {
     "Wheel": ("self, y, x, /, z=7", "x, y, z"),
     "Focus": (OLD_PARAMETERS, "x, y, z"),
 }
+RENAMES = "scope.Stage.move: x -> x_um\n"
 SIGNATURES = """
 scope.Stage()
 scope.Table = scope.Stage
@@ -201,26 +200,6 @@ def run(script, flag, unmigrated):
     return list(events)
 
 
-def migrate(scripts):
-    """Patches the scripts on disk, and returns the listed lines of each."""
-    Path("old").write_text(SIGNATURES + "".join(f"scope.{name}.move({OLD_PARAMETERS})\n" for name in NEW))
-    Path("new").write_text(SIGNATURES + "".join(f"scope.{name}.move({NEW[name][0]})\n" for name in NEW))
-    Path("renames").write_text("scope.Stage.move: x -> x_um\n")
-    os.mkdir("scripts")
-    for name, text in scripts.items():
-        Path("scripts", name).write_text(text)
-
-    command = [os.environ["PROGRAM"], *"--old old --new new --renames renames --out patches scripts".split()]
-    result = subprocess.run(command, capture_output=True, encoding="utf-8")
-    assert result.returncode == 1 and "not migrated" not in result.stdout, result
-    subprocess.run("cat patches/*.patch | patch -s -p1 -d scripts", shell=True, check=True)
-
-    listed = collections.defaultdict(set)
-    for name, line in re.findall(r"^(\w+\.py):(\d+):", result.stdout, re.MULTILINE):
-        listed[name].add(int(line))
-    return listed
-
-
 def check(text, patched, listed, outcomes):
     pairs = dict(enumerate(zip(text.split("\n"), patched.split("\n"), strict=True), 1))
     rewritten = {line for line, (before, after) in pairs.items() if before != after}
@@ -241,12 +220,17 @@ def main():
     rng = random.Random(int(sys.argv[1]) if sys.argv[1:] else 1)
     names = [f"{'tangled' if number % 6 else 'tidy'}{number}.py" for number in range(SCRIPTS)]
     scripts = {name: make_script(rng, name.startswith("tidy")) for name in names}
-    listed = migrate(scripts)
+    old = SIGNATURES + "".join(f"scope.{name}.move({OLD_PARAMETERS})\n" for name in NEW)
+    new = SIGNATURES + "".join(f"scope.{name}.move({NEW[name][0]})\n" for name in NEW)
+    migration = migrate(old, new, scripts, RENAMES)
+    listed = collections.defaultdict(set)
+    for entry in migration.entries:
+        listed[entry.script].add(entry.line)
     install_modules()
 
     tidy, tangled = collections.Counter(), collections.Counter()
     for name, text in scripts.items():
-        patched = Path("scripts", name).read_text()
+        patched = migration.patched[name]
         try:
             assert not (name.startswith("tidy") and listed[name])
             check(text, patched, listed[name], tidy if name.startswith("tidy") else tangled)

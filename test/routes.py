@@ -7,13 +7,11 @@ values with the new library as it did with the old.
 import collections
 import contextlib
 import itertools
-import os
-import re
-import subprocess
 import sys
 import tempfile
-from pathlib import Path
 from typing import NamedTuple
+
+from program import migrate, write
 
 PARAMETERS = {"old": "x=1, y=2, z=3", "new": "y=2, x=1, z=3"}
 
@@ -286,31 +284,22 @@ def code_in_strings():
         yield Case(script, may_be_listed=(statement, name) in changed, beside=helpers)
 
 
-def write(path, text):
-    Path(path).parent.mkdir(parents=True, exist_ok=True)
-    Path(path).write_text(text + "\n")
-
-
-def migrate(cases):
-    """Patches the scripts on disk, and returns the numbers of those that are listed."""
+def write_libraries():
     for version, parameters in PARAMETERS.items():
         write(f"{version}/scope/__init__.py", LIBRARY.replace("@)", parameters + ")"))
         write(f"{version}/scope/stage.py", f"def move({parameters}): return x, y, z")
         write(f"{version}/scope/units.py", "def move(*args): return args")
         for installed in ["numpy", "helpers"]:
             write(f"{version}/{installed}.py", "")
-        write(f"{version}.txt", SIGNATURES.replace("@", parameters))
-    for number, case in enumerate(cases):
-        write(f"scripts/{number}/main.py", case.script)
-        for name, text in case.beside.items():
-            write(f"scripts/{number}/{name}", text)
 
-    command = [os.environ["PROGRAM"], *"--old old.txt --new new.txt --out patches scripts".split()]
-    result = subprocess.run(command, capture_output=True, encoding="utf-8")
-    assert result.returncode == 1 and "not migrated" not in result.stdout, result
-    patches = b"".join(path.read_bytes() for path in Path("patches").glob("*/*.patch"))
-    subprocess.run("patch -s -p1 -d scripts".split(), input=patches, check=True)
-    return {int(number) for number in re.findall(r"^(\d+)/main\.py:", result.stdout, re.MULTILINE)}
+
+def scripts_of(cases):
+    """Gives each case a folder, named by its number."""
+    return {
+        f"{number}/{name}": text + "\n"
+        for number, case in enumerate(cases)
+        for name, text in {"main.py": case.script, **case.beside}.items()
+    }
 
 
 def run(script, folder, version):
@@ -326,9 +315,8 @@ def run(script, folder, version):
             del sys.modules[name]
 
 
-def judge(number, case, is_listed):
+def judge(number, case, patched, is_listed):
     folder = f"scripts/{number}"
-    patched = Path(folder, "main.py").read_text().removesuffix("\n")
     before = run(case.script, folder, "old")
     if is_listed and patched == case.script:
         return "listed" if case.may_be_listed else "listed needlessly"
@@ -343,10 +331,15 @@ def judge(number, case, is_listed):
 
 
 def check(cases):
-    listed = migrate(cases)
+    write_libraries()
+    old, new = (SIGNATURES.replace("@", PARAMETERS[version]) for version in ["old", "new"])
+    migration = migrate(old, new, scripts_of(cases))
+    listed = {entry.script for entry in migration.entries}
     outcomes = collections.defaultdict(list)
     for number, case in enumerate(cases):
-        outcomes[judge(number, case, number in listed)].append(case)
+        name = f"{number}/main.py"
+        patched = migration.patched[name].removesuffix("\n")
+        outcomes[judge(number, case, patched, name in listed)].append(case)
 
     print({outcome: len(found) for outcome, found in outcomes.items()})
     for outcome, found in outcomes.items():

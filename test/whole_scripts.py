@@ -8,14 +8,12 @@ import ast
 import builtins
 import collections
 import contextlib
-import os
 import random
 import re
-import subprocess
 import sys
 import types
-from pathlib import Path
 
+from program import migrate
 from random_scripts import HELPERS, make_script
 
 SCRIPTS = 900
@@ -28,6 +26,7 @@ NEW = {
     "scope.open": ("x, y=2, z=3", "x, z, y"),
     "scope.home": (OLD_PARAMETERS, "x, y, z"),
 }
+RENAMES = "scope.move: x -> x_um\nscope.open: y -> z\nscope.open: z -> y\n"
 
 events = []
 
@@ -137,38 +136,22 @@ def check(before, after, listed_lines, outcomes):
     )
 
 
-def migrate(scripts):
-    """Patches the scripts on disk, and returns the report's lines and messages for each."""
-    Path("old").write_text("".join(f"{name}({OLD_PARAMETERS})\n" for name in NEW))
-    Path("new").write_text("".join(f"{name}({parameters})\n" for name, (parameters, _) in NEW.items()))
-    Path("renames").write_text("scope.move: x -> x_um\nscope.open: y -> z\nscope.open: z -> y\n")
-    os.mkdir("scripts")
-    for name, text in (scripts | {"helpers.py": HELPERS}).items():
-        Path("scripts", name).write_bytes(text.encode())
-
-    command = [os.environ["PROGRAM"], *"--old old --new new --renames renames --out patches scripts".split()]
-    result = subprocess.run(command, capture_output=True, encoding="utf-8")
-    assert result.returncode == 1, result.stderr
-    subprocess.run("cat patches/*.patch | patch --binary -s -p1 -d scripts", shell=True, check=True)
-
-    report = collections.defaultdict(list)
-    for entry in result.stdout.splitlines()[:-1]:
-        assert "not migrated" not in entry, entry
-        name, line, message = entry.split(":", 2)
-        report[name].append((int(line), message))
-    return report
-
-
 def main():
     rng = random.Random(int(sys.argv[1]) if sys.argv[1:] else 1)
     names = [f"{'tangled' if number % 3 else 'tidy'}{number}.py" for number in range(SCRIPTS)]
     scripts = {name: make_script(rng, name.startswith("tidy")) for name in names}
-    report = migrate(scripts)
+    old = "".join(f"{name}({OLD_PARAMETERS})\n" for name in NEW)
+    new = "".join(f"{name}({parameters})\n" for name, (parameters, _) in NEW.items())
+    migration = migrate(old, new, scripts | {"helpers.py": HELPERS}, RENAMES)
+    report = collections.defaultdict(list)
+    for name, line, message in migration.entries:
+        assert line, (name, message)
+        report[name].append((line, message))
     install_modules()
 
     outcomes = collections.Counter()
     for name, text in scripts.items():
-        patched = Path("scripts", name).read_bytes().decode()
+        patched = migration.patched[name]
         reasons = "unknown list|change order|a comment" + ("" if name.startswith("tidy") else "|for sure")
         try:
             assert all(re.search(reasons, message) for _, message in report[name])
