@@ -1,12 +1,27 @@
 #!/bin/sh
-# Runs the built program on a facility's worth of scripts, and on a very long and a very deep call.
+# Runs the built program on six large inputs: a facility's worth of scripts, calls with a great deal
+# to sort, a recorded macro, long strings, objects to follow, and an object that changes class.
+# Each load runs in a folder of its own, where it writes its own old, new and scripts/.
 set -eu
 
-echo 'scope.scan(well, gain=1, *channels)' > old
-echo 'scope.scan(gain, well, *channels)' > new
+# Takes a time limit in seconds, the exit code, the report's last line, and then any options.
+expect_run() {
+  seconds=$1 expected_code=$2 summary=$3
+  shift 3
+  code=0
+  timeout "$seconds" "$PROGRAM" "$@" --old old --new new --out patches scripts > report || code=$?
+  test "$code" = "$expected_code"
+  test "$(tail -n 1 report)" = "$summary"
+  if [ "$code" = 0 ]; then echo "$summary" | diff - report; fi
+}
 
-mkdir scripts
-python3 - <<'END'
+no_time_limit=0
+
+# Hundreds of ordinary scripts, a very long call and a very deep one.
+facility() {
+  echo 'scope.scan(well, gain=1, *channels)' > old
+  echo 'scope.scan(gain, well, *channels)' > new
+  python3 - <<'END'
 from pathlib import Path
 
 for number in range(900):
@@ -15,58 +30,59 @@ Path("scripts/long.py").write_text("import scope\nscope.scan(1, " + "2, " * 10_0
 Path("scripts/deep.py").write_text("import scope\n" + "scope.scan(" * 150 + "0" + ")" * 150)
 END
 
-"$PROGRAM" --old old --new new --out patches scripts > report
-echo 'Read 902 scripts. Rewrote 90,151 calls in 902 patches. Listed 0 for a person.' | diff - report
+  expect_run $no_time_limit 0 'Read 902 scripts. Rewrote 90,151 calls in 902 patches. Listed 0 for a person.'
+}
 
 # Sorting moves a default past thousands of keywords, and past each call inside another.
-echo 'scope.log(text, level=0, **tags)' > old_log
-echo 'scope.log(level, text, **tags)' > new_log
-
-mkdir tagged
-python3 - <<'END'
+sorting() {
+  echo 'scope.log(text, level=0, **tags)' > old
+  echo 'scope.log(level, text, **tags)' > new
+  python3 - <<'END'
 from pathlib import Path
 
 tags = "".join(f", tag{number}=read()" for number in range(10_000))
 script = "import scope\nscope.log(%s)\n%s0" + ")" * 150 + "\n"
-Path("tagged/log.py").write_text(script % ("1" + tags, "scope.log(" * 150))
+Path("scripts/log.py").write_text(script % ("1" + tags, "scope.log(" * 150))
 Path("expected.py").write_text(script % ("level=0, text=1" + tags, "scope.log(level=0, text=" * 150))
 END
 
-timeout 60 "$PROGRAM" --sort-keywords --old old_log --new new_log --out sorted tagged > report
-patch -s -p1 -d tagged < sorted/log.py.patch
-cmp expected.py tagged/log.py
+  expect_run 60 0 'Read 1 script. Rewrote 151 calls in 1 patch. Listed 0 for a person.' --sort-keywords
+  patch -s -p1 -d scripts < patches/log.py.patch
+  cmp expected.py scripts/log.py
+}
 
 # A recorded macro assigns and reads the same variable at every step.
-mkdir recorded
-python3 - <<'END'
+recorded_macro() {
+  echo 'scope.scan(well, gain=1, *channels)' > old
+  echo 'scope.scan(gain, well, *channels)' > new
+  python3 - <<'END'
 from pathlib import Path
 
-Path("recorded/macro.py").write_text("import scope\nscope.scan(1)\n" + "z = z * z + z\n" * 50_000)
+Path("scripts/macro.py").write_text("import scope\nscope.scan(1)\n" + "z = z * z + z\n" * 50_000)
 END
 
-timeout 60 "$PROGRAM" --old old --new new --out more recorded > report
-echo 'Read 1 script. Rewrote 1 call in 1 patch. Listed 0 for a person.' | diff - report
+  expect_run 60 0 'Read 1 script. Rewrote 1 call in 1 patch. Listed 0 for a person.'
+}
 
 # A string may be a long macro, or a picture that looks like one long name.
-mkdir quoted
-python3 - <<'END'
+long_strings() {
+  echo 'scope.scan(well, gain=1, *channels)' > old
+  echo 'scope.scan(gain, well, *channels)' > new
+  python3 - <<'END'
 from pathlib import Path
 
-Path("quoted/steps.py").write_text("eval('scope.scan(1)')\n" * 900 + repr("scope.scan(1)\n" * 100_000))
-Path("quoted/logo.py").write_text(repr("A" * 5_000_000 + " ("))
+Path("scripts/steps.py").write_text("eval('scope.scan(1)')\n" * 900 + repr("scope.scan(1)\n" * 100_000))
+Path("scripts/logo.py").write_text(repr("A" * 5_000_000 + " ("))
 END
 
-code=0
-timeout 60 "$PROGRAM" --old old --new new --out strings quoted > report || code=$?
-test "$code" = 1
-test "$(tail -n 1 report)" = 'Read 2 scripts. Rewrote 0 calls in 0 patches. Listed 901 for a person.'
+  expect_run 60 1 'Read 2 scripts. Rewrote 0 calls in 0 patches. Listed 901 for a person.'
+}
 
 # An object may be opened again at every step, or handed along a long line of names or calls.
-printf 'scope.Stage()\nscope.Stage.move(self, x, y) -> scope.Stage\n' > old
-printf 'scope.Stage()\nscope.Stage.move(self, y, x) -> scope.Stage\n' > new
-
-mkdir objects
-python3 - <<'END'
+followed_objects() {
+  printf 'scope.Stage()\nscope.Stage.move(self, x, y) -> scope.Stage\n' > old
+  printf 'scope.Stage()\nscope.Stage.move(self, y, x) -> scope.Stage\n' > new
+  python3 - <<'END'
 from pathlib import Path
 
 names = "".join(f" s{number} = s{number + 1}\n" for number in range(20_000))
@@ -77,26 +93,38 @@ scripts = {
     "chain": "scope.Stage()" + ".move(1, 2)" * 500,
 }
 for name, text in scripts.items():
-    Path(f"objects/{name}.py").write_text("import scope\n" + text)
+    Path(f"scripts/{name}.py").write_text("import scope\n" + text)
 END
 
-timeout 120 "$PROGRAM" --old old --new new --out methods objects > report
-echo 'Read 4 scripts. Rewrote 40,501 calls in 4 patches. Listed 0 for a person.' | diff - report
+  expect_run 120 0 'Read 4 scripts. Rewrote 40,501 calls in 4 patches. Listed 0 for a person.'
+}
 
 # An object that changes class may be opened, called and looked into at every step.
-printf 'scope.Fast()\nscope.Fast.move(self, y, x)\nscope.open() -> scope.Stage\n' >> old
-sed '$s/Stage/Fast/' old > new
+changed_class() {
+  tee old > new <<'END'
+scope.Stage()
+scope.Stage.move(self, x, y) -> scope.Stage
+scope.Fast()
+scope.Fast.move(self, y, x)
+END
+  echo 'scope.open() -> scope.Stage' >> old
+  echo 'scope.open() -> scope.Fast' >> new
 
-mkdir -p switched/mine
-touch switched/mine/scope.py
-python3 - <<'END'
+  # A module with the library's name has the macro searched for sys.path too.
+  mkdir scripts/mine
+  touch scripts/mine/scope.py
+  python3 - <<'END'
 from pathlib import Path
 
 step = "s = scope.open(); s.move(1, 2); getattr(s, 'move')\n"
-Path("switched/macro.py").write_text("import scope\nfrom numpy import *\n" + step * 10_000)
+Path("scripts/macro.py").write_text("import scope\nfrom numpy import *\n" + step * 10_000)
 END
 
-code=0
-timeout 60 "$PROGRAM" --old old --new new --out classes switched > report || code=$?
-test "$code" = 1
-test "$(tail -n 1 report)" = 'Read 2 scripts. Rewrote 0 calls in 0 patches. Listed 20,001 for a person.'
+  expect_run 60 1 'Read 2 scripts. Rewrote 0 calls in 0 patches. Listed 20,001 for a person.'
+}
+
+for load in facility sorting recorded_macro long_strings followed_objects changed_class; do
+  echo "$load"
+  mkdir -p "$load/scripts"
+  (cd "$load"; "$load")
+done
