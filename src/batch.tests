@@ -1,4 +1,5 @@
 import ./library { Library }
+import ./report
 
 test "Python has to read just the planned keywords and values" {
   words: List<Text> = ["_", "-1", "gain=", "(1, 2)"]
@@ -22,7 +23,8 @@ fn dropping_default(name: Str, default: Str) -> Outcome {
   index = Index.of(Library.read("m.f({name}={default})", "m.f({name})", ""))
   bytes = concat(["# coding: ascii\nimport m\nm.f()\n"])
   var outcome = Outcome {}
-  outcome.migrate_script(
+  migrate_script(
+    edit outcome,
     index,
     Script { name: "a.py", bytes, outline: Python.outline(bytes) },
     :as_written,
@@ -50,25 +52,12 @@ test "every kind of literal reads back" {
 test "a script whose edit doesn't read back is listed, and gets no patch" {
   Python.read_arguments.answer_next(["a=", "2"])
   outcome = dropping_default("a", "1")
-  expect outcome.patches.is_empty() and outcome.report().contains("Rewrote 0 calls")
-  expect outcome.report().starts_with("a.py: not migrated: Python wouldn't read")
+  expect outcome.patches.is_empty() and report.of(outcome).contains("Rewrote 0 calls")
+  expect report.of(outcome).starts_with("a.py: not migrated: Python wouldn't read")
 }
 
 test "a script whose encoding can't spell a keyword is listed, and gets no patch" {
   outcome = dropping_default("é", "1")
-  expect outcome.patches.is_empty() and outcome.report().contains("Rewrote 0 calls")
-  expect outcome.report().starts_with("a.py: not migrated: once rewritten in ascii")
-}
-
-test "the summary groups the digits of every count" {
-  outcome = Outcome {
-    scripts_read: 1001,
-    patches: List.filled(1000, Patch { script: "a.py", contents: [], calls_rewritten: 52 }),
-    for_a_person: List.filled(1200, Note { script: "a.py", line: 1234, message: "why" }),
-  }
-
-  expect outcome.report().lines().last_items(2) == [
-    "a.py:1234: why",
-    "Read 1,001 scripts. Rewrote 52,000 calls in 1,000 patches. Listed 1,200 for a person.",
-  ]
+  expect outcome.patches.is_empty() and report.of(outcome).contains("Rewrote 0 calls")
+  expect report.of(outcome).starts_with("a.py: not migrated: once rewritten in ascii")
 }

@@ -1,5 +1,5 @@
 // Follows a dotted name through import statements, and so through the researchers' own modules.
-import ./own_modules
+import ./file_names
 import ./scopes { Scope }
 
 // The paths that each name is imported from. Star imports are under "*".
@@ -33,7 +33,7 @@ pub fn Exports.new() -> Exports { Exports { by_module: Map() } }
 
 // Any folder may be on Python's path, so lab/helpers.py is both lab.helpers and helpers.
 pub fn Exports.add(edit self, file: Str, top_level: Scope) {
-  parts = (own_modules.module_path(file) else return).split('/').list()
+  parts = (file_names.module_path(file) else return).split('/').list()
   for start in 0..parts.size {
     @by_module.get_or_insert(parts[start..].join("."), Imports()).add(top_level)
   }

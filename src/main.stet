@@ -8,6 +8,8 @@ import ./batch
 import ./index { Index }
 import ./keywords { KeywordOrder }
 import ./library { Library }
+import ./output
+import ./report
 import ./warnings
 
 // Updates Python scripts' calls after a library's parameters are reordered, renamed or given new
@@ -41,7 +43,7 @@ claim never uses files except [
 ]
 
 // A report is only made once each patch has been saved or dropped.
-claim before batch.Outcome.report(_) { batch.Outcome.save_patches returned _ }
+claim before report.of(_) { output.save_patches returned _ }
 
 fn read_text(file: cli.File) -> Text {
   io.read_text(file.path()) catch e { fail Failure.bad_input("{e}") }
@@ -59,18 +61,6 @@ fn read_library(options: Options) -> Library {
   listed
 }
 
-// The report is saved last, so a folder that has one has every patch that it counts.
-fn save(out: Path, edit outcome: batch.Outcome) {
-  folder = io.Folder.open_or_create(out)
-  _lock = folder.lock()
-
-  // A patch left by an earlier run could be applied by mistake, and any other file isn't ours.
-  if not folder.list_names().is_empty() { fail io.error(out, :not_empty) }
-
-  outcome.save_patches(folder)
-  folder.save_new(batch.report_name, outcome.report())
-}
-
 // Returns whether anything needs a person.
 fn run(options: Options) -> Bool {
   listed = read_library(options)
@@ -81,8 +71,8 @@ fn run(options: Options) -> Bool {
     fail Failure.bad_input("{e}")
   }
 
-  save(options.out.path(), edit outcome) catch e { fail Failure.write_failed("{e}") }
-  io.write_stdout(outcome.report()) catch e { fail Failure.write_failed("{e}") }
+  output.save(options.out.path(), edit outcome) catch e { fail Failure.write_failed("{e}") }
+  io.write_stdout(report.of(outcome)) catch e { fail Failure.write_failed("{e}") }
   not outcome.for_a_person.is_empty()
 }
 

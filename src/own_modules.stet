@@ -1,5 +1,6 @@
 // The researchers' own modules. Python looks for a module beside the script that's run before it
 // looks among the installed ones, so a scope.py there hides the library.
+import ./file_names { module_path }
 import ./imports { Imports }
 import ./index { Index }
 import ./outline { Outline }
@@ -12,18 +13,6 @@ pub fn OwnModules.of(files: [Text]) -> OwnModules {
   var paths = Set<Text>()
   for file in files { paths.add(module_path(file) else continue) }
   OwnModules { paths }
-}
-
-// For lab/helpers.py or lab/helpers/__init__.py, returns lab/helpers.
-pub fn module_path(file: Str) -> Str? {
-  file.strip_suffix("/__init__.py") else file.strip_suffix(".py")
-}
-
-// Returns none for a file that can't be imported.
-pub fn module_name(file: Str) -> Str? {
-  path = try module_path(file)
-  name = path.cut_last('/').1 else path
-  if name.has('.') { none } else { name }
 }
 
 // Marks each import of a script that may find one of these modules.
@@ -77,6 +66,3 @@ pub fn uses_sys_path(index: Index, script: Outline) -> Bool {
   // Any module may hand it on, as in os.sys.path.append.
   paths.any(path => index.exports.follow(path).any(reached => ".{reached}.".contains(".sys.path.")))
 }
-
-expect module_name(each("v1.2/scope.py", "scope/__init__.py")) == "scope"
-expect module_name(each("scope.move.py", "scope.pyw", "scope")) is none
