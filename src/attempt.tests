@@ -18,17 +18,13 @@ test "Python has to read just the planned keywords and values" {
   expect not reads_back(Sketch { source, words })
 }
 
-// Migrates an ASCII script that relied on a default which is gone.
+// Makes one attempt at an ASCII script that relied on a default which is gone.
 fn dropping_default(name: Str, default: Str) -> Outcome {
   index = Index.of(Library.read("m.f({name}={default})", "m.f({name})", ""))
   bytes = concat(["# coding: ascii\nimport m\nm.f()\n"])
+  script = Script { name: "a.py", bytes, outline: Python.outline(bytes) }
   var outcome = Outcome {}
-  migrate_script(
-    edit outcome,
-    index,
-    Script { name: "a.py", bytes, outline: Python.outline(bytes) },
-    :as_written,
-  )
+  Attempt.of(index, script, :as_written).record(script.name, edit outcome)
   outcome
 }
 
