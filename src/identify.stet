@@ -86,6 +86,7 @@ fn Evidence.is_owner_listed(self, attribute: Attribute, followed: [Followed]) ->
   @script.uses[owner].role == :reference and @judge(owner, followed) is not :unrelated
 }
 
+// What getattr takes only counts if it's a method.
 fn only_methods(take identity: Identity) -> Identity {
   match identity {
     :on_object(_) => identity

@@ -53,20 +53,6 @@ fn Index.add_suspect(edit self, path: Str) {
   @suspects.get_or_insert(last_part(path), Set()).add(path)
 }
 
-// With this one, no call on an object is sure of its method, so none is rewritten.
-pub fn Index.doubting_methods(self) -> Index { Index { ..self, follows_methods: false } }
-
-pub fn Index.has_path(self, path: Str) -> Bool { @paths.has(path) }
-
-pub fn Index.is_in_library(self, from: Import) -> Bool {
-  @paths.has(from.full_name() else return false)
-}
-
-// The name that a module or a class is reported under, if it has changed functions in it.
-pub fn Index.changed_container(self, path: Str) -> Text? { @changed_containers.get(path) }
-
-pub fn Index.is_class_attribute(self, name: Str) -> Bool { @class_attributes.has(name) }
-
 pub fn Index.learn_exports(edit self, file: Str, script: Outline) {
   @exports.add(file, script.scopes[0])
 }
@@ -87,6 +73,24 @@ pub fn Index.learn_nicknames(edit self, aliases: [Alias]) {
   }
 }
 
+// With this one, no call on an object is sure of its method, so none is rewritten.
+pub fn Index.doubting_methods(self) -> Index { Index { ..self, follows_methods: false } }
+
+pub fn Index.has_path(self, path: Str) -> Bool { @paths.has(path) }
+
+pub fn Index.is_in_library(self, from: Import) -> Bool {
+  @paths.has(from.full_name() else return false)
+}
+
+pub fn Index.lists(self, reading: Reading) -> Bool {
+  reading.full_name() is some(path) and @library.functions.has(path)
+}
+
+// The name that a module or a class is reported under, if it has changed functions in it.
+pub fn Index.changed_container(self, path: Str) -> Text? { @changed_containers.get(path) }
+
+pub fn Index.is_class_attribute(self, name: Str) -> Bool { @class_attributes.has(name) }
+
 // The suspects that a name may lead to. If the signatures don't list it, it may come from a module
 // or a host that imported it from the library.
 pub fn Index.reachable_as(self, reading: Reading) -> List<Text> {
@@ -96,10 +100,6 @@ pub fn Index.reachable_as(self, reading: Reading) -> List<Text> {
   }
 
   namesakes
-}
-
-pub fn Index.lists(self, reading: Reading) -> Bool {
-  reading.full_name() is some(path) and @library.functions.has(path)
 }
 
 pub fn Index.suspects_named(self, name: Str) -> List<Text> { @suspects.get(name)?.keys() else [] }

@@ -35,9 +35,11 @@ pub data Attribute { owner: Size?, root: Text?, base: Size?, attributes: List<Te
 pub type Role =
   | call(Call)
   | call_in_f_string(List<Argument>)  // Python before 3.12 can't say reliably where it is.
-  | reference  // read without being called
-  | assigned  // an attribute that's set or deleted
-  | fetch(Fetch)  // called or subscripted with a literal name, in addition to its role above
+  | reference                         // read without being called
+  | assigned                          // an attribute that's set or deleted
+
+  // A name that's called or subscripted with a literal name has this use besides its ordinary one.
+  | fetch(Fetch)
 
 // A dotted name such as scope.stage.move. It has no root if it starts with another kind of
 // expression, as `stages[0].move` does.

@@ -46,6 +46,7 @@ fn OwnModules.resolve(self, script: Str, on_path: [Text], from: Import) -> Impor
   from
 }
 
+// Any call that may fetch it by name counts too, as `get(sys, "path")` does.
 pub fn uses_sys_path(index: Index, script: Outline) -> Bool {
   var paths = Set<Text>()
   for use in script.uses {
